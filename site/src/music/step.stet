@@ -1,0 +1,59 @@
+// The rules that every arrangement has to keep. Which of the allowed ones sounds best is a matter
+// for taste.stet.
+import ./board { Pad }
+import ./chord { Chord }
+import ./pitch { Note }
+import ./voices { Pins, Voice, Voicing, includes, no_pins }
+
+// What the player has asked of one chord. A pinned note has to belong to the chord, but a melody
+// note, which the soprano sings, may lie outside it.
+pub data Request { pad: Pad, pins: Pins = no_pins, melody: Note? = none }
+
+// One chord of a song. The page draws and sings only Steps, so these claims hold for all of it.
+pub type Step { pub readonly request: Request, pub readonly voicing: Voicing }
+  claim @request.allows(@request.pad.chord(), @voicing)
+  // The rest say what the player is promised, without relying on `allows` or the table of ranges.
+  claim 40 <= @voicing.bass <= 60 and 48 <= @voicing.tenor <= 67
+  claim 55 <= @voicing.alto <= 74 and 60 <= @voicing.soprano <= 81
+  claim @voicing.bass < @voicing.tenor < @voicing.alto < @voicing.soprano
+  claim is_sung(@voicing, @request.pad.chord().root.class)
+  claim if @request.pad.chord().third is some(third) { is_sung(@voicing, third.class) }
+  claim every voice: Voice {
+    if @request.pins.get(voice) is some(pinned) { @voicing.get(voice) == pinned }
+  }
+  claim if @request.melody is some(melody) { @voicing.soprano == melody }
+
+spec fn is_sung(voicing: Voicing, class: Int) -> Bool {
+  any voice: Voice { voicing.get(voice) % 12 == class }
+}
+
+pub fn Step.checked(request: Request, voicing: Voicing) -> Step? {
+  if not request.allows(request.pad.chord(), voicing) { return none }
+  Step { request, voicing }
+}
+
+// `chord` is the pad's. The caller works it out, since a search asks this thousands of times.
+pub fn Request.allows(self, chord: Chord, voicing: Voicing) -> Bool {
+  voicing.bass < voicing.tenor < voicing.alto < voicing.soprano
+    and is_complete(chord, voicing)
+    and @may_sing(chord, :bass, voicing.bass)
+    and @may_sing(chord, :tenor, voicing.tenor)
+    and @may_sing(chord, :alto, voicing.alto)
+    and @may_sing(chord, :soprano, voicing.soprano)
+}
+
+pub fn Request.may_sing(self, chord: Chord, voice: Voice, note: Note) -> Bool {
+  if not voice.reaches(note) { return false }
+  if @pins.get(voice) is some(pinned) and note != pinned { return false }
+  if voice == :soprano and @melody is some(melody) { return note == melody }
+  chord.has(note)
+}
+
+// Only a plain fifth may be left out. Without any other note, the chord wouldn't be the one that
+// its pad names.
+fn is_complete(chord: Chord, voicing: Voicing) -> Bool {
+  if chord.third is some(third) and not includes(voicing, third) { return false }
+  if chord.color is some(color) and not includes(voicing, color) { return false }
+  includes(voicing, chord.root)
+    and (chord.quality.fifth == :fifth or includes(voicing, chord.fifth))
+}
