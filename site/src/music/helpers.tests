@@ -2,6 +2,7 @@
 import ./board { Pad, pad_count }
 import ./keys { MusicKey }
 import ./pitch { Note }
+import ./song { Song }
 import ./voices { Voice, Voicing }
 
 const class_names: List<Text> = ["C", "C#", "D", "Eb", "E", "F", "F#", "G", "G#", "A", "Bb", "B"]
@@ -30,4 +31,21 @@ pub fn spelled(voicing: Voicing) -> Text {
 pub fn pad_named(name: Str) -> Pad {
   pads = List.filled_by(pad_count, place => Pad { music_key: MusicKey {}, place })
   pads.first_where(pad => pad.chord().name() == name) else panic("no pad is called {name}")
+}
+
+// Presses each of these pads in turn, as in "C F G7".
+pub fn press_all(edit song: Song, chords: Str) {
+  for name in chords.split(' ') {
+    if not song.press(pad_named(name).place) { panic("{name} was refused") }
+  }
+}
+
+pub fn song_of(chords: Str) -> Song {
+  var song = Song {}
+  press_all(edit song, chords)
+  song
+}
+
+pub fn chords_of(song: Song) -> Text {
+  song.steps.map(step => step.request.pad.chord().name()).join(" ")
 }

@@ -1,0 +1,36 @@
+.board {
+  display: grid;
+  grid-template: 1.25fr 1fr 1fr / repeat(7, minmax(0, 1fr));
+  gap: 9px;
+}
+
+.pad {
+  --lightness: 0.33;
+  --chroma: 0.055;
+  position: relative;
+  display: flex;
+  flex-direction: column;
+  align-items: start;
+  justify-content: end;
+  gap: 0;
+  padding: 9px 13px;
+  border-radius: 14px;
+  color: oklch(0.96 0.03 var(--hue));
+  background: linear-gradient(160deg, #ffffff14, #00000024) oklch(var(--lightness) var(--chroma) var(--hue));
+  box-shadow: inset 0 1px 0 #ffffff24, 0 3px 0 #00000059;
+  transition: background-color 0.35s, box-shadow 0.35s, opacity 0.25s, translate 0.1s;
+  touch-action: none;
+  user-select: none;
+  -webkit-user-select: none;
+}
+
+/* The first row has the key's plain chords, which are the ones to try first. */
+.pad:nth-child(-n + 7) { --lightness: 0.47; --chroma: 0.105 }
+
+@media (hover: hover) {
+  .pad:hover { background-color: oklch(calc(var(--lightness) + 0.06) var(--chroma) var(--hue)) }
+}
+
+.name { font: 1.05rem/1.1 var(--font-heading); white-space: nowrap }
+.name b { font-size: 1.75rem; font-weight: 600 }
+.mood { font-size: 0.76rem; line-height: 1.2; opacity: 0.85 }
