@@ -26,6 +26,11 @@ html, body { background: var(--night) }
   --border: #3a3048;
 }
 
+.voice-soprano { --voice: #ffcb6b }
+.voice-alto { --voice: #ff8a7a }
+.voice-tenor { --voice: #d99bff }
+.voice-bass { --voice: #6fc7e8 }
+
 main {
   display: grid;
   grid-template: auto minmax(250px, 1fr) auto clamp(190px, 31dvh, 360px) / minmax(0, 1fr);

@@ -1,4 +1,5 @@
 import test_tabs { css, open_tab }
+import ./helpers { chords_shown, play, ribbon }
 
 with test_tabs
 
@@ -11,4 +12,22 @@ test "the board follows the key" {
   tab.click("minor")
   expect tab.texts(css(".pad .name"))[..7].join(" ") == "Dm Edim F Gm Am B♭ C"
   expect tab.texts(css(".key-picker [aria-pressed=true]")) == ["D", "minor"]
+}
+
+test "each press adds a chord, and the ribbons and beads show each voice's path" {
+  tab = open_tab("/")
+  play(tab, "C F G7 C")
+  expect chords_shown(tab) == "C F G7 C"
+  expect ribbon(tab, :soprano) == "C5 C5 B4 C5"
+  expect ribbon(tab, :alto) == "E4 F4 F4 E4"
+  expect ribbon(tab, :tenor) == "G3 A3 G3 G3"
+  expect ribbon(tab, :bass) == "C3 F2 G2 C3"
+  expect tab.texts(css(".column .voice-alto")) == ["E", "F", "F", "E"]
+}
+
+test "a bead spells its note as its own chord does" {
+  tab = open_tab("/")
+  play(tab, "E7 Fm")
+  expect tab.texts(css(".column:nth-child(1) .bead")).has("G♯")
+  expect tab.texts(css(".column:nth-child(2) .bead")).has("A♭")
 }

@@ -2,7 +2,7 @@
 // key's plain chords, their sevenths, and some surprises.
 import ./chord { Chord, Quality }
 import ./keys { MusicKey }
-import ./pitch { Interval }
+import ./pitch { Interval, Note, Tone, class_of }
 
 pub const columns = 7
 pub const pad_count = 21
@@ -80,3 +80,13 @@ pub fn Pad.chord(self) -> Chord {
 }
 
 pub fn Pad.mood(self) -> Text { @recipe().2 }
+
+// Names a note as this pad's chord spells it, or else as its key does.
+pub fn Pad.spell(self, note: Note) -> Text {
+  class = class_of(note)
+  tone = (@chord().tones() + @music_key.scale()).first_where(tone => tone.class == class)
+  (tone else Tone { letter: @music_key.home().letter, class }).name()
+}
+
+// Middle C is "C4".
+pub fn Pad.spell_with_octave(self, note: Note) -> Text { "{@spell(note)}{note / 12 - 1}" }

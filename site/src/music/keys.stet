@@ -1,5 +1,5 @@
 // The twelve major and twelve minor keys.
-import ./pitch { Interval, Letter, PitchClass, Tone }
+import ./pitch { Interval, Letter, Note, PitchClass, Tone, class_of }
 
 pub type Mode = major | minor
 
@@ -30,3 +30,5 @@ pub fn MusicKey.name(self) -> Text { "{@home().name()} {@mode.name}" }
 pub fn MusicKey.scale(self) -> List<Tone> {
   scale_intervals(@mode).map(interval => @home().up(interval))
 }
+
+pub fn MusicKey.has(self, note: Note) -> Bool { @scale().any(tone => tone.class == class_of(note)) }

@@ -1,0 +1,23 @@
+// Ways for a page test to play the page, and to read back what it draws.
+import test_tabs { BrowserTab, css }
+import ./music/helpers { name_of }
+import ./music/voices { Voice }
+
+pub fn play(tab: BrowserTab, chords: Str) {
+  for name in chords.split(' ') { tab.click("Play {name}") }
+}
+
+pub fn chords_shown(tab: BrowserTab) -> Text { tab.texts(css(".column .chord")).join(" ") }
+
+// Reads a voice's notes off the curve of its ribbon. Each piece of that ends at a chord, apart from
+// the lead-in and the lead-out.
+pub fn ribbon(tab: BrowserTab, voice: Voice) -> Text {
+  path = tab.attribute(css(".score .voice-{voice.name} .thread"), "d") else panic("no ribbon")
+  pieces = path.split('C').list()
+  pieces[1..pieces.size - 1]
+    .map(piece => {
+      y = piece.trim().cut_last(',').1?.to_int() else panic("a piece doesn't end with a point")
+      name_of(83 - y / 10)
+    })
+    .join(" ")
+}

@@ -1,0 +1,34 @@
+import ../music/step { Step }
+import ../music/voices { Voice }
+import ./shapes { band, center_line, percent_down }
+
+// The path of each voice through at least one chord.
+pub view Ribbons(steps: [Step]) {
+  <div class="reveal" style.--count={steps.size}>
+    <svg
+      viewBox="0 0 {steps.size * shapes.column_width} {shapes.height}"
+      preserveAspectRatio="none"
+      aria-hidden="true"
+    >
+      for voice in Voice.all {
+        notes = steps.map(step => step.voicing.get(voice))
+        <g class="voice-{voice.name}">
+          <path class="silk" d={band(notes, 6, sway: 7)}/>
+          <path class="silk" d={band(notes, 6, sway: -7)}/>
+          <path class="band" d={band(notes, 6)}/>
+          <path class="thread" d={center_line(notes)}/>
+        </g>
+      }
+    </svg>
+  </div>
+}
+
+// Carries each voice on from the latest chord to the edge of the stage.
+pub view Tails(latest: Step) {
+  for voice in Voice.all {
+    <div
+      class="tail voice-{voice.name}"
+      style.top="{percent_down(latest.voicing.get(voice))}%"
+    ></div>
+  }
+}

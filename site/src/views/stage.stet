@@ -1,0 +1,57 @@
+// The picture of the song, in which time runs to the right and pitch goes up.
+import ../music/keys { MusicKey }
+import ../music/pitch { class_of }
+import ../session
+import ./column { Column }
+import ./ribbons { Ribbons, Tails }
+import ./shapes { percent_down }
+
+pub view Stage() {
+  <section class="stage" aria-label="The four voices">
+    <Guides music_key={session.song.music_key}/>
+    <Score/>
+  </section>
+}
+
+// A faint line for each note of the key, and a stronger one for each home note.
+view Guides(music_key: MusicKey) {
+  <div class="guides" aria-hidden="true">
+    for note in shapes.bottom_note + 2..shapes.top_note - 1 {
+      if class_of(note) == music_key.tonic {
+        <div class="home" style.top="{percent_down(note)}%">
+          <span>{music_key.home().name()}</span>
+        </div>
+      } else if music_key.has(note) {
+        <div style.top="{percent_down(note)}%"></div>
+      }
+    }
+  </div>
+}
+
+view Score() {
+  live steps = session.song.steps
+
+  task follow_the_end {
+    restart on @steps.size
+
+    await next_draw()
+    Window.scroll_into_view("ahead")
+  }
+
+  <div class="scroller">
+    <div class="score" style.--count={@steps.size}>
+      if @steps.last() is some(latest) {
+        <div class="field">
+          <Tails latest={latest}/>
+          <Ribbons steps={@steps}/>
+        </div>
+      }
+      <ol aria-label="Chords played">
+        for at, step in @steps key at {
+          <Column step={step} from={@steps[max(at - 1, 0)].voicing}/>
+        }
+      </ol>
+      <div id="ahead"></div>
+    </div>
+  </div>
+}
