@@ -1,9 +1,19 @@
+import ./sound/choir
+import ./sound/speaker { BrowserSpeaker, Speaker }
 import ./views/key_picker { KeyPicker }
 import ./views/pads { Board }
 import ./views/stage { Stage }
 
+with Speaker = BrowserSpeaker {}
+
 view Page() {
-  <main class="dark">
+  <main
+    class="dark"
+    on.keydown={pads.press_by_key(event)}
+    on.keyup={choir.let_go(:keyboard(event.code))}
+    on.pointerup={choir.let_go(:pointer(event.id))}
+    on.pointercancel={choir.let_go(:pointer(event.id))}
+  >
     <header><h1>"One Finger " <em>"Chord Pads"</em></h1></header>
     <Stage/>
     <KeyPicker/>

@@ -1,7 +1,20 @@
 // Ways for a page test to play the page, and to read back what it draws.
 import test_tabs { BrowserTab, css }
-import ./music/helpers { name_of }
-import ./music/voices { Voice }
+import ./music/helpers { name_of, spelled }
+import ./music/voices { Voice, Voicing }
+import ./sound/speaker { Speaker }
+
+pub data SilentSpeaker {}
+
+pub SilentSpeaker is Speaker {
+  fn sing(self, _voicing: Voicing) {}
+  fn rest(self) {}
+  fn wake(self) {}
+}
+
+pub fn sung() -> List<Text> { Speaker.sing.calls.map(call => spelled(call.args.voicing)) }
+
+pub fn rests() -> Int { Speaker.rest.calls.size }
 
 pub fn play(tab: BrowserTab, chords: Str) {
   for name in chords.split(' ') { tab.click("Play {name}") }

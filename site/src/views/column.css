@@ -4,7 +4,10 @@
   grid-template: 1fr var(--footer) / 100%;
   width: var(--column);
   margin: 0;
+  transition: background-color 0.5s;
 }
+
+.sounding { background-color: #ffffff0b; transition-duration: 0.08s }
 
 .beads { position: relative }
 
@@ -24,8 +27,11 @@
   font-weight: 700;
   letter-spacing: -0.04em;
   white-space: nowrap;
+  transition: background-color 0.2s, color 0.2s, box-shadow 0.3s;
   animation: slide-in var(--glide) linear, settle var(--glide) ease-in-out;
 }
+
+.sounding .bead { background: var(--voice); color: var(--night); box-shadow: 0 0 22px 3px var(--voice) }
 
 @keyframes slide-in { from { left: -50% } }
 @keyframes settle { from { top: var(--from) } }

@@ -1,10 +1,11 @@
 import ../music/step { Step }
 import ../music/voices { Voice, Voicing }
+import ../sound/choir
 import ./shapes { percent_down }
 
 // One chord on the stage, with a bead for each voice. The beads slide in from the notes in `from`.
-pub view Column(step: Step, from: Voicing) {
-  <li class="column">
+pub view Column(at: Int, step: Step, from: Voicing) {
+  <li class="column" class.sounding={choir.sounding == at}>
     <div class="beads">
       for voice in Voice.all {
         note = step.voicing.get(voice)

@@ -31,6 +31,20 @@
   .pad:hover { background-color: oklch(calc(var(--lightness) + 0.06) var(--chroma) var(--hue)) }
 }
 
+.pad.lit {
+  color: oklch(0.2 0.04 var(--hue));
+  background-color: oklch(0.86 0.12 var(--hue));
+  box-shadow: inset 0 1px 0 #ffffff80, 0 0 30px oklch(0.8 0.15 var(--hue) / 0.55);
+  translate: 0 2px;
+  transition-duration: 0.04s;
+}
+
+.letter { position: absolute; right: 11px; bottom: 8px; font-size: 0.68rem; opacity: 0.6 }
+
+@media (hover: none) {
+  .letter { display: none }
+}
+
 .name { font: 1.05rem/1.1 var(--font-heading); white-space: nowrap }
 .name b { font-size: 1.75rem; font-weight: 600 }
 .mood { font-size: 0.76rem; line-height: 1.2; opacity: 0.85 }

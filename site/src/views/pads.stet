@@ -4,6 +4,18 @@ import ../session
 // Each column of pads has a hue of its own.
 const hues = [75, 45, 15, 340, 300, 255, 200]
 
+// The pads lie under the left seven keys of a keyboard's three rows of letters.
+const letters = "QWERTYUASDFGHJZXCVBNM"
+
+// This goes by where a key is, and not by its letter, so the rows line up on any layout.
+pub fn press_by_key(event: KeyEvent) {
+  if event.repeat or event.ctrl or event.meta or event.alt { return }
+  letter = event.code.strip_prefix("Key") else return
+  place = letters.find_bytes(letter) else return
+  event.prevent_default()
+  session.press(place, :keyboard(event.code))
+}
+
 pub view Board() {
   <section class="board" aria-label="Chord pads">
     for place in 0..pad_count {
@@ -19,8 +31,14 @@ view PadButton(pad: Pad) {
     class="plain pad"
     style.--hue={hues[pad.place % columns]}
     aria-label="Play {@name}"
-    on.click={session.press(pad.place)}
+    class.lit={session.sounding_step?.request.pad == pad}
+    on.pointerdown={if event.button == 0 { session.press(pad.place, :pointer(event.id)) }}
+    // With this handler the pad follows the pointer, so a release outside the window is heard.
+    on.pointermove={}
+    // A click with no count comes from a key or a screen reader, and had no pointerdown before it.
+    on.click={if event.click_count == 0 { session.press(pad.place, :tap) }}
   >
+    <span class="letter">"{Char(letters[pad.place])}"</span>
     <span class="name">
       <b>{pad.chord().root.name()}</b>
       <span>{pad.chord().quality.suffix}</span>

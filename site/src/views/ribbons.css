@@ -21,8 +21,17 @@ svg { width: calc(var(--count) * var(--column)); max-width: none; height: 100% }
   stroke-linecap: round;
   stroke-dasharray: 46 74;
   vector-effect: non-scaling-stroke;
-  opacity: 0.55;
+  opacity: 0;
+  transition: opacity 0.6s;
+  animation: flow 1.3s linear infinite paused;
 }
+
+/* Light runs along the ribbons while the voices sing. */
+@media (prefers-reduced-motion: no-preference) {
+  :global(.singing) .thread { opacity: 0.7; animation-play-state: running }
+}
+
+@keyframes flow { to { stroke-dashoffset: -120 } }
 
 .tail {
   position: absolute;

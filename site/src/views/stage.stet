@@ -2,12 +2,13 @@
 import ../music/keys { MusicKey }
 import ../music/pitch { class_of }
 import ../session
+import ../sound/choir
 import ./column { Column }
 import ./ribbons { Ribbons, Tails }
 import ./shapes { percent_down }
 
 pub view Stage() {
-  <section class="stage" aria-label="The four voices">
+  <section class="stage" class.singing={choir.sounding is not none} aria-label="The four voices">
     <Guides music_key={session.song.music_key}/>
     <Score/>
   </section>
@@ -48,7 +49,7 @@ view Score() {
       }
       <ol aria-label="Chords played">
         for at, step in @steps key at {
-          <Column step={step} from={@steps[max(at - 1, 0)].voicing}/>
+          <Column at={at} step={step} from={@steps[max(at - 1, 0)].voicing}/>
         }
       </ol>
       <div id="ahead"></div>
