@@ -2,8 +2,9 @@
 import ./arrange { arrange, can_be_voiced }
 import ./board { Pad, Place }
 import ./keys { MusicKey }
+import ./pitch { Note }
 import ./step { Request, Step }
-import ./voices { Voicing }
+import ./voices { Aim, Pins, Voice, Voicing, no_pins }
 
 // Past this many, each new chord pushes out the oldest, so the pads never stop working.
 pub const max_steps = 128
@@ -14,11 +15,14 @@ pub data Song { music_key: MusicKey = MusicKey {}, steps: List<Step> = [] }
 
 pub fn Song.voicing(self) -> Voicing? { @steps.last()?.voicing }
 
+// The next chord takes over the pins of the latest one.
+pub fn Song.pins(self) -> Pins { @steps.last()?.request.pins else no_pins }
+
 fn Song.request_for(self, place: Place) -> Request {
-  Request { pad: Pad { music_key: @music_key, place } }
+  Request { pad: Pad { music_key: @music_key, place }, pins: @pins() }
 }
 
-// What pressing this pad would add.
+// What pressing this pad would add. If that's nothing, the pad is dimmed.
 pub fn Song.preview(self, place: Place) -> Step? {
   claim (result is not none) == can_be_voiced(@request_for(place))
 
@@ -29,6 +33,12 @@ pub fn Song.press(edit self, place: Place) -> Bool {
   claim result == ((old self).preview(place) is not none)
   claim if result { @steps.last() == (old self).preview(place) } else { identical(self, old self) }
 
+  // No press ever moves a pinned voice, or loses its pin.
+  claim @pins() == (old self).pins()
+  claim every voice: Voice {
+    if (old self).pins().get(voice) is some(note) { @voicing()?.get(voice) == note }
+  }
+
   @add(@preview(place) else return false)
   true
 }
@@ -37,3 +47,36 @@ fn Song.add(edit self, step: Step) {
   if @steps.size >= max_steps { _ = @steps.remove(0) }
   @steps.push(step)
 }
+
+// Pins a voice of the latest chord to a note. If it has to move there, the others make room.
+pub fn Song.pin(edit self, voice: Voice, note: Note) -> Bool {
+  claim if result { @pins().get(voice) == note } else { identical(self, old self) }
+  claim every other: Voice {
+    other == voice or @pins().get(other) == (old self).pins().get(other)
+  }
+
+  latest = @steps.last() else return false
+  at = @steps.size - 1
+  var request = copy latest.request
+  request.pins.set(voice, note)
+  if voice == :soprano and request.melody != note { request.melody = none }
+  @steps[at] = Step.checked(request, latest.voicing)
+    else arrange(request, @voicing_before(at))
+    else return false
+  true
+}
+
+pub fn Song.pin_toward(edit self, voice: Voice, aim: Aim) {
+  for note in voice.notes_toward(aim) {
+    if @pin(voice, note) { return }
+  }
+}
+
+// The voice stays on its note until something else moves it.
+pub fn Song.unpin(edit self, at: Int, voice: Voice) {
+  var request = copy @steps[at].request
+  request.pins.set(voice, none)
+  @steps[at] = Step.checked(request, @steps[at].voicing) else panic("fewer pins allow more")
+}
+
+fn Song.voicing_before(self, at: Int) -> Voicing? { @steps[..at].last()?.voicing }

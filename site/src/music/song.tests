@@ -1,4 +1,5 @@
-import ./helpers { chords_of, press_all, song_of, spelled }
+import ./helpers { chords_of, note, pad_named, press_all, song_of, spelled }
+import ./board { pad_count }
 
 test "each press leads on from the one before" {
   expect song_of("C F").steps.map(step => spelled(step.voicing)) == ["C3 G3 E4 C5", "F2 A3 F4 C5"]
@@ -17,4 +18,42 @@ test "a full song forgets its oldest chord" {
   press_all(edit song, "G")
   expect song.steps.size == 128
   expect chords_of(song).starts_with("Dm C ") and chords_of(song).ends_with(" C G")
+}
+
+fn open_pads(song: Song) -> Text {
+  List
+    .filled_by(pad_count, place => song.preview(place))
+    .filter_map(step => step?.request.pad.chord().name())
+    .join(" ")
+}
+
+test "pinning a voice where it stands moves nobody, and leaves the pads that have its note" {
+  var song = song_of("C")
+  expect song.pin(:alto, note("E4")) and song.voicing() == song_of("C").voicing()
+  expect open_pads(song) == "C Em Am Cmaj7 Em7 Fmaj7 Am7 E7"
+  expect not song.press(pad_named("G").place) and chords_of(song) == "C"
+  song.unpin(0, :alto)
+  expect song == song_of("C")
+}
+
+test "the others make room for a voice that's pinned to a new note" {
+  var song = song_of("C")
+  expect song.pin(:soprano, note("C4"))
+  expect song.voicing().map(spelled) == "C3 E3 G3 C4"
+}
+
+test "a pin goes to the nearest note of the chord that the other pins leave free" {
+  var song = song_of("C")
+  song.pin_toward(:alto, :near(note("F4")))
+  song.pin_toward(:tenor, :near(note("C6")))
+  expect song.pins() == Pins { ..no_pins, alto: note("E4"), tenor: note("C4") }
+  song.pin_toward(:tenor, :above(note("C4")))
+  expect song.pins().tenor == note("C4")
+  song.pin_toward(:tenor, :below(note("C4")))
+  expect song.pins().tenor == note("G3")
+}
+
+test "there's nothing to pin in an empty song" {
+  var song = Song {}
+  expect not song.pin(:bass, note("C3"))
 }

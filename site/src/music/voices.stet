@@ -11,6 +11,21 @@ pub table Voice | label: Str | lowest: Note | highest: Note {
 
 pub fn Voice.reaches(self, note: Note) -> Bool { @lowest <= note <= @highest }
 
+// Where the player would like a voice to go: toward the pointer, or on from its note by an arrow
+// key.
+pub type Aim = near(Int) | above(Note) | below(Note)
+
+// The notes in this voice's range that would satisfy the aim, with the best first.
+pub fn Voice.notes_toward(self, aim: Aim) -> List<Note> {
+  var range = List<Note>()
+  for note in @lowest..=@highest { range.push(note) }
+  match aim {
+    :near(wanted) => range.sorted_by(note => (note - wanted).abs())
+    :above(start) => range.filter(note => note > start)
+    :below(start) => range.filter(note => note < start).reversed()
+  }
+}
+
 // One value for each voice.
 pub data Quartet<T> { bass: T, tenor: T, alto: T, soprano: T }
 
