@@ -1,6 +1,6 @@
 // Ways for a page test to play the page, and to read back what it draws.
 import test_tabs { BrowserTab, css }
-import ./music/helpers { name_of, spelled }
+import ./music/helpers { name_of, note, spelled }
 import ./music/voices { Voice, Voicing }
 import ./sound/speaker { Speaker }
 
@@ -33,4 +33,9 @@ pub fn ribbon(tab: BrowserTab, voice: Voice) -> Text {
       name_of(83 - y / 10)
     })
     .join(" ")
+}
+
+// How many pixels below the top of a lane or a column a note is drawn.
+pub fn depth_of(tab: BrowserTab, name: Str) -> F64 {
+  tab.bounding_box(css(".voice-bass .track")).height * F64(83 - note(name)) / 45.0
 }

@@ -2,6 +2,7 @@
 import ./music/board { Place, pad_count }
 import ./music/keys { MusicKey }
 import ./music/song { Song }
+import ./music/voices { Aim, Voice }
 import ./sound/choir { Holder }
 
 pub var song = Song {}
@@ -18,3 +19,18 @@ pub fn press(place: Place, holder: Holder) {
 }
 
 pub fn sound(at: Int, holder: Holder) { choir.sing(at, @song.steps[at].voicing, holder) }
+
+pub fn toggle_pin(voice: Voice) {
+  voicing = @song.voicing() else return
+  if @song.pins().get(voice) is none {
+    _ = @song.pin(voice, voicing.get(voice))
+  } else {
+    @song.unpin(@song.steps.size - 1, voice)
+  }
+}
+
+pub fn pin_toward(voice: Voice, aim: Aim, holder: Holder) {
+  pins_before = @song.pins()
+  @song.pin_toward(voice, aim)
+  if @song.pins() != pins_before { sound(@song.steps.size - 1, holder) }
+}

@@ -31,6 +31,7 @@
   animation: slide-in var(--glide) linear, settle var(--glide) ease-in-out;
 }
 
+.bead.pinned { border-radius: 5px; background: var(--voice); color: var(--night) }
 .sounding .bead { background: var(--voice); color: var(--night); box-shadow: 0 0 22px 3px var(--voice) }
 
 @keyframes slide-in { from { left: -50% } }

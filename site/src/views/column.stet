@@ -11,6 +11,7 @@ pub view Column(at: Int, step: Step, from: Voicing) {
         note = step.voicing.get(voice)
         <span
           class="bead voice-{voice.name}"
+          class.pinned={step.request.pins.get(voice) is not none}
           style.top="{percent_down(note)}%"
           style.--from="{percent_down(from.get(voice))}%"
         >

@@ -39,6 +39,14 @@
   transition-duration: 0.04s;
 }
 
+.board .pad[aria-disabled="true"] {
+  background: none;
+  box-shadow: inset 0 0 0 1px #ffffff2b;
+  color: var(--cream);
+  opacity: 0.42;
+  cursor: not-allowed;
+}
+
 .letter { position: absolute; right: 11px; bottom: 8px; font-size: 0.68rem; opacity: 0.6 }
 
 @media (hover: none) {

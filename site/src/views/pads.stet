@@ -1,4 +1,6 @@
 import ../music/board { Pad, columns, pad_count }
+import ../music/song { Song }
+import ../music/voices { Voice }
 import ../session
 
 // Each column of pads has a hue of its own.
@@ -26,11 +28,14 @@ pub view Board() {
 
 view PadButton(pad: Pad) {
   live name = pad.chord().name()
+  live is_dimmed = session.previews[pad.place] is none
 
   <button
     class="plain pad"
     style.--hue={hues[pad.place % columns]}
     aria-label="Play {@name}"
+    aria-disabled={@is_dimmed}
+    aria-describedby="mood-{pad.place}"
     class.lit={session.sounding_step?.request.pad == pad}
     on.pointerdown={if event.button == 0 { session.press(pad.place, :pointer(event.id)) }}
     // With this handler the pad follows the pointer, so a release outside the window is heard.
@@ -43,6 +48,15 @@ view PadButton(pad: Pad) {
       <b>{pad.chord().root.name()}</b>
       <span>{pad.chord().quality.suffix}</span>
     </span>
-    <span class="mood">{pad.mood()}</span>
+    <span class="mood" id="mood-{pad.place}">
+      {if @is_dimmed { obstacle(session.song, pad) } else { pad.mood() }}
+    </span>
   </button>
+}
+
+// Says why a pad is dimmed.
+fn obstacle(song: Song, pad: Pad) -> Text {
+  pinned = Voice.all.filter_map(voice => song.pins().get(voice))
+  missing = pinned.first_where(note => not pad.chord().has(note)) else return "no room"
+  "has no {song.steps[song.steps.size - 1].request.pad.spell(missing)}"
 }

@@ -22,13 +22,11 @@ svg { width: calc(var(--count) * var(--column)); max-width: none; height: 100% }
   stroke-dasharray: 46 74;
   vector-effect: non-scaling-stroke;
   opacity: 0;
-  transition: opacity 0.6s;
-  animation: flow 1.3s linear infinite paused;
 }
 
 /* Light runs along the ribbons while the voices sing. */
 @media (prefers-reduced-motion: no-preference) {
-  :global(.singing) .thread { opacity: 0.7; animation-play-state: running }
+  :global(.singing) .thread { opacity: 0.7; animation: flow 1.3s linear 200 }
 }
 
 @keyframes flow { to { stroke-dashoffset: -120 } }
@@ -44,3 +42,5 @@ svg { width: calc(var(--count) * var(--column)); max-width: none; height: 100% }
   transition: top var(--glide) ease-in-out, left var(--glide) linear, opacity 0.3s, height 0.3s;
   pointer-events: none;
 }
+
+.tail.pinned { height: 5px; opacity: 0.9 }

@@ -28,6 +28,7 @@ pub view Tails(latest: Step) {
   for voice in Voice.all {
     <div
       class="tail voice-{voice.name}"
+      class.pinned={latest.request.pins.get(voice) is not none}
       style.top="{percent_down(latest.voicing.get(voice))}%"
     ></div>
   }

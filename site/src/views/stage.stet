@@ -4,6 +4,7 @@ import ../music/pitch { class_of }
 import ../session
 import ../sound/choir
 import ./column { Column }
+import ./lanes { Lanes }
 import ./ribbons { Ribbons, Tails }
 import ./shapes { percent_down }
 
@@ -11,6 +12,7 @@ pub view Stage() {
   <section class="stage" class.singing={choir.sounding is not none} aria-label="The four voices">
     <Guides music_key={session.song.music_key}/>
     <Score/>
+    <Lanes/>
   </section>
 }
 

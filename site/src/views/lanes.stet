@@ -1,0 +1,79 @@
+// Each voice has a lane at the end of the stage, which shows its range and lets the player pin it.
+import icons { Icon }
+import ../music/step { Step }
+import ../music/voices { Voice }
+import ../session
+import ./aiming
+import ./shapes { percent_down }
+
+pub view Lanes() {
+  <div class="lanes">
+    for voice in Voice.all { <Lane voice={voice}/> }
+  </div>
+}
+
+view Lane(voice: Voice) {
+  live latest = session.song.steps.last()
+  live is_pinned = session.song.pins().get(voice) is not none
+  var dragging_pointer: Int? = none
+
+  fn grab(event: PointerEvent) {
+    if event.button != 0 or @latest is none { return }
+    @dragging_pointer = event.id
+    follow(event)
+  }
+
+  fn follow(event: PointerEvent) {
+    if @dragging_pointer != event.id { return }
+    session.pin_toward(voice, :near(aiming.note_under(event)), :pointer(event.id))
+  }
+
+  <div class="lane voice-{voice.name}" class.pinned={@is_pinned}>
+    <div
+      class="track"
+      on.pointerdown={grab(event)}
+      on.pointermove={follow(event)}
+      on.pointerup={@dragging_pointer = none}
+      on.pointercancel={@dragging_pointer = none}
+    >
+      <div
+        class="range"
+        style.top="{percent_down(voice.highest)}%"
+        style.bottom="{100.0 - percent_down(voice.lowest)}%"
+      ></div>
+      if @latest is some(step) { <Knob voice={voice} step={step}/> }
+    </div>
+    <button
+      class="plain"
+      aria-label="Pin the {voice.name}"
+      aria-pressed={@is_pinned}
+      disabled={@latest is none}
+      on.click={session.toggle_pin(voice)}
+    >
+      <Icon name={icons.pin}/>
+      <span class="wide-only">{voice.label}</span>
+    </button>
+  </div>
+}
+
+view Knob(voice: Voice, step: Step) {
+  live note = step.voicing.get(voice)
+
+  <div
+    class="knob"
+    role="slider"
+    tabindex="0"
+    aria-label="{voice.label}'s note"
+    aria-orientation="vertical"
+    aria-valuemin={voice.lowest}
+    aria-valuemax={voice.highest}
+    aria-valuenow={@note}
+    aria-valuetext={step.request.pad.spell_with_octave(@note)}
+    style.top="{percent_down(@note)}%"
+    on.keydown={
+      if aiming.by_arrow(event, @note) is some(aim) { session.pin_toward(voice, aim, :tap) }
+    }
+  >
+    {step.request.pad.spell(@note)}
+  </div>
+}
