@@ -2,6 +2,7 @@
 import ./arrange { arrange, can_be_voiced }
 import ./board { Pad, Place }
 import ./keys { MusicKey }
+import ./melody
 import ./pitch { Note }
 import ./step { Request, Step }
 import ./voices { Aim, Pins, Voice, Voicing, no_pins }
@@ -77,6 +78,63 @@ pub fn Song.unpin(edit self, at: Int, voice: Voice) {
   var request = copy @steps[at].request
   request.pins.set(voice, none)
   @steps[at] = Step.checked(request, @steps[at].voicing) else panic("fewer pins allow more")
+}
+
+// Gives the soprano a note to sing in one chord, or with none, lets it choose again.
+pub fn Song.set_melody(edit self, at: Int, note: Note?) -> Bool {
+  claim if result { @steps[at].request.melody == note } else { identical(self, old self) }
+
+  // Drawing never costs the player a chord, a pin or another note that they drew.
+  claim @steps.size == old @steps.size
+  claim every i, step in old @steps {
+    @steps[i].request.pad == step.request.pad
+      and @steps[i].request.pins == step.request.pins
+      and (i == at or @steps[i].request.melody == step.request.melody)
+  }
+
+  request = Request { ..@steps[at].request, melody: note }
+  @steps[at] = arrange(request, @voicing_before(at)) else return false
+  @lead_on_from(at + 1)
+  true
+}
+
+// Moves one chord's soprano to the note that best meets the aim, among those that suit the chord.
+pub fn Song.bend_melody(edit self, at: Int, aim: Aim) {
+  pad = @steps[at].request.pad
+  for note in Voice.soprano.notes_toward(aim) {
+    if melody.suits(pad, note) and @set_melody(at, note) { return }
+  }
+}
+
+// Adds a note of the key to the melody, with a chord that's chosen to go under it.
+pub fn Song.extend_melody(edit self, aim: Aim) -> Bool {
+  claim @pins() == (old self).pins()
+  claim if result { @steps[..@steps.size - 1] == old @steps } else { identical(self, old self) }
+
+  // Dropping the oldest chord would slide the whole song along under the player's finger.
+  if @steps.size >= max_steps { return false }
+
+  latest = @steps.last() else return false
+  for note in Voice.soprano.notes_toward(aim) {
+    if @music_key.has(note) and melody.harmonize(note, @music_key, latest) is some(step) {
+      @steps.push(step)
+      return true
+    }
+  }
+
+  false
+}
+
+// After a change, the chords from `start` on find new paths, until one ends up where it was.
+fn Song.lead_on_from(edit self, start: Int) {
+  claim @steps.size == old @steps.size
+  claim every i, step in old @steps { @steps[i].request == step.request }
+
+  for at in start..@steps.size {
+    step = arrange(@steps[at].request, @voicing_before(at)) else panic("it was voiced before")
+    if step == @steps[at] { return }
+    @steps[at] = step
+  }
 }
 
 fn Song.voicing_before(self, at: Int) -> Voicing? { @steps[..at].last()?.voicing }

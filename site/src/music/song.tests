@@ -1,4 +1,4 @@
-import ./helpers { chords_of, note, pad_named, press_all, song_of, spelled }
+import ./helpers { chords_of, name_of, note, pad_named, press_all, song_of, spelled }
 import ./board { pad_count }
 
 test "each press leads on from the one before" {
@@ -15,6 +15,7 @@ test "a full song forgets its oldest chord" {
   var song = song_of("Am Dm")
   for _ in 2..128 { press_all(edit song, "C") }
   expect chords_of(song).starts_with("Am Dm C ")
+  expect not song.extend_melody(:near(72))
   press_all(edit song, "G")
   expect song.steps.size == 128
   expect chords_of(song).starts_with("Dm C ") and chords_of(song).ends_with(" C G")
@@ -56,4 +57,40 @@ test "a pin goes to the nearest note of the chord that the other pins leave free
 test "there's nothing to pin in an empty song" {
   var song = Song {}
   expect not song.pin(:bass, note("C3"))
+}
+
+fn tune(song: Song) -> Text {
+  song.steps.map(step => name_of(step.voicing.soprano)).join(" ")
+}
+
+test "a melody note pushes the others out of its way, and the next chord leads on from there" {
+  var song = song_of("C C Am")
+  song.bend_melody(1, :near(note("C4")))
+  expect song.steps[0] == song_of("C").steps[0]
+  expect spelled(song.steps[1].voicing) == "C3 E3 G3 C4"
+  expect song.steps[2].voicing.soprano <= note("E4")
+}
+
+test "a melody steps over a note that would clash, and stops short of a pinned voice" {
+  var song = song_of("C")
+  song.bend_melody(0, :above(note("E5")))
+  expect tune(song) == "G5"
+  expect song.pin(:alto, note("G4"))
+  song.bend_melody(0, :near(note("C4")))
+  expect tune(song) == "A4"
+}
+
+test "a pinned soprano can't be drawn away, but a new pin replaces a drawn note" {
+  var song = song_of("C")
+  song.bend_melody(0, :near(note("D5")))
+  expect song.pin(:soprano, note("D5"))
+  song.bend_melody(0, :near(note("G5")))
+  expect tune(song) == "D5"
+  expect song.pin(:soprano, note("E5")) and song.steps[0].request.melody is none
+}
+
+test "a melody that's drawn on past the end gets plain chords that have its notes" {
+  var song = song_of("C")
+  for name in ["A4", "B4", "C5"] { expect song.extend_melody(:near(note(name))) }
+  expect tune(song) == "C5 A4 B4 C5" and chords_of(song) == "C F G C"
 }
