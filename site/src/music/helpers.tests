@@ -49,3 +49,7 @@ pub fn song_of(chords: Str) -> Song {
 pub fn chords_of(song: Song) -> Text {
   song.steps.map(step => step.request.pad.chord().name()).join(" ")
 }
+
+pub fn tune(song: Song) -> Text {
+  song.steps.map(step => name_of(step.voicing.soprano)).join(" ")
+}

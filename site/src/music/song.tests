@@ -1,4 +1,4 @@
-import ./helpers { chords_of, name_of, note, pad_named, press_all, song_of, spelled }
+import ./helpers { chords_of, note, pad_named, press_all, song_of, spelled, tune }
 import ./board { pad_count }
 
 test "each press leads on from the one before" {
@@ -57,10 +57,6 @@ test "a pin goes to the nearest note of the chord that the other pins leave free
 test "there's nothing to pin in an empty song" {
   var song = Song {}
   expect not song.pin(:bass, note("C3"))
-}
-
-fn tune(song: Song) -> Text {
-  song.steps.map(step => name_of(step.voicing.soprano)).join(" ")
 }
 
 test "a melody note pushes the others out of its way, and the next chord leads on from there" {

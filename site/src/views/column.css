@@ -1,7 +1,7 @@
 .column {
   display: grid;
   flex: none;
-  grid-template: 1fr var(--footer) / 100%;
+  grid-template: var(--field) var(--footer) / 100%;
   width: var(--column);
   margin: 0;
   transition: background-color 0.5s;
@@ -9,7 +9,10 @@
 
 .sounding { background-color: #ffffff0b; transition-duration: 0.08s }
 
-.beads { position: relative }
+.beads { position: relative; cursor: pointer }
+.grip { border-radius: 12px; outline-offset: -4px; cursor: grab; touch-action: none }
+.grip:active { cursor: grabbing }
+.grip:hover ~ .voice-soprano { scale: 1.25 }
 
 .bead {
   position: absolute;
@@ -27,10 +30,12 @@
   font-weight: 700;
   letter-spacing: -0.04em;
   white-space: nowrap;
-  transition: background-color 0.2s, color 0.2s, box-shadow 0.3s;
+  pointer-events: none;
+  transition: scale 0.15s, background-color 0.2s, color 0.2s, box-shadow 0.3s;
   animation: slide-in var(--glide) linear, settle var(--glide) ease-in-out;
 }
 
+.bead.drawn { background: var(--cream); color: var(--night) }
 .bead.pinned { border-radius: 5px; background: var(--voice); color: var(--night) }
 .sounding .bead { background: var(--voice); color: var(--night); box-shadow: 0 0 22px 3px var(--voice) }
 

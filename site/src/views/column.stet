@@ -1,24 +1,49 @@
 import ../music/step { Step }
 import ../music/voices { Voice, Voicing }
+import ../session
 import ../sound/choir
+import ./aiming
 import ./shapes { percent_down }
 
 // One chord on the stage, with a bead for each voice. The beads slide in from the notes in `from`.
-pub view Column(at: Int, step: Step, from: Voicing) {
+// `on.grip` gives the id of a pointer that has come down on the top ribbon, or above it.
+pub view Column(at: Int, step: Step, from: Voicing, on.grip: Int) {
+  live soprano = step.voicing.soprano
+  live grip_height = (percent_down(@soprano) + percent_down(step.voicing.alto)) / 2.0
+
   <li class="column" class.sounding={choir.sounding == at}>
-    <div class="beads">
-      for voice in Voice.all {
-        note = step.voicing.get(voice)
-        <span
-          class="bead voice-{voice.name}"
-          class.pinned={step.request.pins.get(voice) is not none}
-          style.top="{percent_down(note)}%"
-          style.--from="{percent_down(from.get(voice))}%"
-        >
-          {step.request.pad.spell(note)}
-        </span>
-      }
+    <div class="beads" on.click={if event.target_is_self { session.sound(at, :tap) }}>
+      <div
+        class="grip"
+        role="slider"
+        tabindex="0"
+        aria-label="Melody note {at + 1}"
+        aria-orientation="vertical"
+        aria-valuemin={Voice.soprano.lowest}
+        aria-valuemax={Voice.soprano.highest}
+        aria-valuenow={@soprano}
+        aria-valuetext={step.request.pad.spell_with_octave(@soprano)}
+        style.height="{@grip_height}%"
+        on.pointerdown={on.grip(event.id)}
+        on.pointermove={}
+        on.keydown={
+          if aiming.by_arrow(event, @soprano) is some(aim) { session.bend_melody(at, aim) }
+        }
+      ></div>
+      for voice in Voice.all { <Bead voice={voice} step={step} from={from}/> }
     </div>
     <span class="chord">{step.request.pad.chord().name()}</span>
   </li>
+}
+
+view Bead(voice: Voice, step: Step, from: Voicing) {
+  <span
+    class="bead voice-{voice.name}"
+    class.pinned={step.request.pins.get(voice) is not none}
+    class.drawn={voice == :soprano and step.request.melody is not none}
+    style.top="{percent_down(step.voicing.get(voice))}%"
+    style.--from="{percent_down(from.get(voice))}%"
+  >
+    {step.request.pad.spell(step.voicing.get(voice))}
+  </span>
 }

@@ -2,6 +2,7 @@
   --lane: clamp(30px, 4.3vw, 56px);
   position: relative;
   display: flex;
+  margin-left: auto;
   padding-inline: calc(var(--lane) / 10);
   border-left: 1px solid var(--line);
   background: #0000002e;

@@ -2,7 +2,9 @@
   --column: clamp(54px, 8vw, 124px);
   --bead: clamp(19px, 3dvh, 26px);
   --footer: 42px;
+  --field: calc(100cqh - var(--footer));
   --glide: 0.32s;
+  container-type: size;
   position: relative;
   display: flex;
   overflow: hidden;
@@ -16,7 +18,7 @@
   -webkit-user-select: none;
 }
 
-.guides, .field { position: absolute; inset: 0 0 var(--footer) }
+.guides { position: absolute; inset: 0 0 var(--footer) }
 .guides div { position: absolute; inset-inline: 22px 0; border-top: 1px solid #ffffff08 }
 .guides .home { border-color: #ffffff21 }
 
@@ -30,21 +32,6 @@
   text-align: center;
 }
 
-.scroller {
-  position: relative;
-  flex: 1;
-  margin-left: 22px;
-  overflow: auto hidden;
-  scroll-behavior: smooth;
-  /* A scroll bar would take some of the height, and put the ribbons out of line with the guides. */
-  scrollbar-width: none;
-}
-
-.score { position: relative; display: flex; width: max-content; min-width: 100%; height: 100% }
-ol { display: flex; margin: 0; padding: 0; list-style: none }
-#ahead { width: calc(1.5 * var(--column)) }
-
 @media (prefers-reduced-motion: reduce) {
   .stage { --glide: 0s }
-  .scroller { scroll-behavior: auto }
 }

@@ -3,15 +3,14 @@ import ../music/keys { MusicKey }
 import ../music/pitch { class_of }
 import ../session
 import ../sound/choir
-import ./column { Column }
 import ./lanes { Lanes }
-import ./ribbons { Ribbons, Tails }
+import ./score { Score }
 import ./shapes { percent_down }
 
 pub view Stage() {
   <section class="stage" class.singing={choir.sounding is not none} aria-label="The four voices">
     <Guides music_key={session.song.music_key}/>
-    <Score/>
+    if session.song.steps.last() is some(latest) { <Score latest={latest}/> }
     <Lanes/>
   </section>
 }
@@ -28,33 +27,5 @@ view Guides(music_key: MusicKey) {
         <div style.top="{percent_down(note)}%"></div>
       }
     }
-  </div>
-}
-
-view Score() {
-  live steps = session.song.steps
-
-  task follow_the_end {
-    restart on @steps.size
-
-    await next_draw()
-    Window.scroll_into_view("ahead")
-  }
-
-  <div class="scroller">
-    <div class="score" style.--count={@steps.size}>
-      if @steps.last() is some(latest) {
-        <div class="field">
-          <Tails latest={latest}/>
-          <Ribbons steps={@steps}/>
-        </div>
-      }
-      <ol aria-label="Chords played">
-        for at, step in @steps key at {
-          <Column at={at} step={step} from={@steps[max(at - 1, 0)].voicing}/>
-        }
-      </ol>
-      <div id="ahead"></div>
-    </div>
   </div>
 }

@@ -1,0 +1,68 @@
+// Turns a drag across the stage into melody notes.
+import ./song { Song, max_steps }
+import ./step { Step }
+
+// A place on the stage. `time` counts chords, so the first bead is at 0.0 and the second at 1.0.
+// It may be outside the song, and the note may be outside the soprano's range.
+pub data Spot { time: F64, note: Int }
+
+fn Spot.column(self) -> Int { @time.round().to_int_clamped(0, max_steps) }
+
+fn Spot.distance_to_bead(self) -> F64 { (@time - F64(@column())).abs() }
+
+// A bead is left behind once the pointer has drawn this many columns away from it. If it followed
+// to the edge of its column, every peak in a melody would be pulled halfway down again.
+const slack = 0.2
+
+// A press within this many semitones of the ribbon takes hold of it without moving it.
+const ribbon_reach = 2
+
+// The stroke last aimed at `note` in column `at`, and has come within `closest` of that bead.
+pub type Stroke { pub readonly at: Int, note: Int, closest: F64, spot: Spot, added: Step? = none }
+
+pub fn Stroke.start(edit song: Song, spot: Spot) -> Stroke {
+  at = spot.column()
+  var stroke = Stroke { at, note: spot.note, closest: spot.distance_to_bead(), spot }
+  is_on_ribbon =
+    song.steps.get(at) is some(step) and (step.voicing.soprano - spot.note).abs() <= ribbon_reach
+  if not is_on_ribbon { stroke.touch(edit song, at, spot.note) }
+  stroke
+}
+
+pub fn Stroke.move_to(edit self, edit song: Song, to: Spot) {
+  from = replace(edit @spot, to)
+  @fill_between(edit song, from, to)
+
+  distance = to.distance_to_bead()
+  @closest = if to.column() == from.column() { min(@closest, distance) } else { distance }
+  if distance <= @closest + slack and (to.column(), to.note) != (@at, @note) {
+    @touch(edit song, to.column(), to.note)
+  }
+}
+
+// A quick drag can pass several beads between two events, so they're put on a straight line.
+fn Stroke.fill_between(edit self, edit song: Song, from: Spot, to: Spot) {
+  var at = from.column()
+  while at != to.column() {
+    progress = (F64(at) - from.time) / (to.time - from.time)
+    if progress > 0.0 {
+      note = F64(from.note) + F64(to.note - from.note) * progress
+      @touch(edit song, at, note.round().to_int_clamped(0, 127))
+    }
+
+    at += if at < to.column() { 1 } else { -1 }
+  }
+}
+
+fn Stroke.touch(edit self, edit song: Song, at: Int, note: Int) {
+  (@at, @note) = (at, note)
+
+  // The player didn't choose the chord that this stroke has just added, so it's chosen afresh.
+  if at == song.steps.size - 1 and song.steps.last() == @added { _ = song.steps.pop() }
+
+  if at < song.steps.size {
+    song.bend_melody(at, :near(note))
+  } else if song.extend_melody(:near(note)) {
+    @added = song.steps.last()
+  }
+}

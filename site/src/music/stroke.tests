@@ -1,0 +1,39 @@
+import ./helpers { chords_of, note, press_all, song_of, tune }
+
+fn spot(time: F64, name: Str) -> Spot { Spot { time, note: note(name) } }
+
+fn drawn(chords: Str, path: [Spot]) -> Song {
+  var song = song_of(chords)
+  var stroke = Stroke.start(edit song, path[0])
+  for next in path[1..] { stroke.move_to(edit song, next) }
+  song
+}
+
+test "taking hold of the ribbon doesn't move it, but a press well above it does" {
+  expect drawn("C", [spot(0.0, "D5"), spot(0.1, "D5")]) == song_of("C")
+  expect tune(drawn("C", [spot(0.0, "E5")])) == "E5"
+}
+
+test "a peak stays where the pointer passed its bead" {
+  path = [spot(0.0, "C5"), spot(1.0, "G5"), spot(1.4, "E5"), spot(2.0, "C5")]
+  expect tune(drawn("C C C", path)) == "C5 G5 C5"
+}
+
+test "a quick drag fills in the beads that it passes, in either direction" {
+  expect tune(drawn("C G C", [spot(0.0, "C5"), spot(2.0, "E5")])) == "C5 D5 E5"
+  expect tune(drawn("C G C", [spot(2.0, "G5"), spot(0.0, "A4")])) == "A4 D5 G5"
+}
+
+test "a chord that the stroke added follows its note" {
+  song = drawn("C", [spot(1.0, "A4"), spot(1.0, "B4")])
+  expect chords_of(song) == "C G" and tune(song) == "C5 B4"
+}
+
+test "a pad that another finger presses during the stroke is kept" {
+  var song = song_of("C")
+  var stroke = Stroke.start(edit song, spot(1.0, "A4"))
+  press_all(edit song, "Dm7")
+  stroke.move_to(edit song, spot(2.0, "D5"))
+  stroke.move_to(edit song, spot(2.0, "C5"))
+  expect chords_of(song) == "C F Dm7" and tune(song) == "C5 A4 C5"
+}

@@ -1,0 +1,102 @@
+// The part of the stage that scrolls, and on which the melody is drawn.
+import icons { Icon }
+import page
+import ../music/step { Step }
+import ../music/stroke { Spot, Stroke }
+import ../session
+import ../sound/choir
+import ./aiming
+import ./column { Column }
+import ./ribbons { Ribbons, Tails }
+import ./shapes { percent_down }
+
+// `column_width` is in pixels.
+data Drag { pointer: Int, column_width: F64, stroke: Stroke }
+
+fn spot_under(event: PointerEvent, column_width: F64) -> Spot {
+  Spot { time: event.x / column_width - 0.5, note: aiming.note_under(event) }
+}
+
+pub view Score(latest: Step) {
+  live steps = session.song.steps
+  var drag: Drag? = none
+
+  // A grip notes its pointer here, and the press then bubbles up to the sheet, which can measure
+  // it.
+  var gripping_pointer: Int? = none
+
+  fn grab(event: PointerEvent) {
+    if @gripping_pointer.take() != event.id or event.button != 0 { return }
+    column_width = event.width / F64(@steps.size)
+    stroke = session.start_stroke(spot_under(event, column_width), :pointer(event.id))
+    @drag = Drag { pointer: event.id, column_width, stroke }
+  }
+
+  fn follow(event: PointerEvent) {
+    if @drag is some(drag) and drag.pointer == event.id {
+      spot = spot_under(event, drag.column_width)
+      stroke = session.continue_stroke(drag.stroke, spot, :pointer(event.id))
+      @drag = Drag { ..drag, stroke }
+    }
+  }
+
+  fn drop(event: PointerEvent) {
+    if @drag?.pointer == event.id { @drag = none }
+  }
+
+  // Scrolling during a drag would pull the song along under the pointer, and draw on it.
+  task keep_up {
+    run while @drag is none
+    restart on @steps.size, choir.sounding
+
+    await next_draw()
+    if choir.sounding is some(at) { scroll_to(at, @steps.size) }
+  }
+
+  <div id="scroller" on.mount={scroll_to(@steps.size - 1, @steps.size)}>
+    <div class="score" style.--count={@steps.size}>
+      <Tails latest={latest}/>
+      <Ribbons steps={@steps}/>
+      <div
+        id="sheet"
+        class.dragging={@drag is not none}
+        on.pointerdown={grab(event)}
+        on.pointermove={follow(event)}
+        on.pointerup={drop(event)}
+        on.pointercancel={drop(event)}
+      >
+        <ol aria-label="Chords played">
+          for at, step in @steps key at {
+            <Column
+              at={at}
+              step={step}
+              from={@steps[max(at - 1, 0)].voicing}
+              on.grip={@gripping_pointer = value}
+            />
+          }
+        </ol>
+        <button
+          class="plain draw-on voice-soprano"
+          aria-label="Draw more melody"
+          style.top="{percent_down(latest.voicing.soprano)}%"
+          on.pointerdown={@gripping_pointer = event.id}
+          on.pointermove={}
+          on.click={if event.click_count == 0 { session.repeat_melody_note() }}
+        >
+          <Icon name={icons.pencil}/>
+        </button>
+      </div>
+    </div>
+  </div>
+}
+
+// Scrolls just far enough to show one chord, and after the last one, some room for the next.
+fn scroll_to(at: Int, count: Int) {
+  frame = page.rect("#scroller") else return
+  sheet = page.rect("#sheet") else return
+  column = sheet.width / F64(count)
+  start = F64(at) * column
+  end = start + column * (if at == count - 1 { 2.5 } else { 1.0 })
+  left = min(max(frame.x - sheet.x, end - frame.width), start)
+  Window.scroll("scroller", left.to_int() else return, 0)
+}

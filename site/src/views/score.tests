@@ -1,0 +1,81 @@
+import test_tabs { css, open_tab, wait }
+import ../helpers {
+  SilentSpeaker, chords_shown, depth_of, middle_of, play, point_to, rests, ribbon, sung,
+}
+import ../sound/speaker { Speaker }
+
+with test_tabs, Speaker = SilentSpeaker {}
+
+test "dragging the top ribbon draws a melody, the others make room, and each note is heard" {
+  tab = open_tab("/")
+  play(tab, "C G C")
+  point_to(tab, 0, "C5")
+  tab.pointer_down()
+  point_to(tab, 0, "E5")
+  point_to(tab, 1, "A4")
+  point_to(tab, 2, "C4")
+  tab.pointer_up()
+  point_to(tab, 1, "G5")
+  expect ribbon(tab, :soprano) == "E5 A4 C4" and chords_shown(tab) == "C G C"
+  expect tab.texts(css(".bead.drawn")) == ["E", "A", "C"]
+  expect sung()[3..].map(chord => chord[chord.size - 2..]) == ["C5", "E5", "A4", "C4"]
+  expect sung().last() == "C3 E3 G3 C4"
+}
+
+test "dragging the pencil carries the melody on, with chords chosen for it" {
+  tab = open_tab("/")
+  play(tab, "C")
+  tab.hover("Draw more melody")
+  tab.pointer_down()
+  for at, name in ["A4", "B4", "C5"] { point_to(tab, at + 1, name) }
+  tab.pointer_up()
+  expect ribbon(tab, :soprano) == "C5 A4 B4 C5" and chords_shown(tab) == "C F G C"
+}
+
+test "a pinned soprano stays put under a drag" {
+  tab = open_tab("/")
+  play(tab, "C F")
+  tab.click("Pin the soprano")
+  point_to(tab, 0, "G5")
+  tab.pointer_down()
+  point_to(tab, 1, "F5")
+  expect ribbon(tab, :soprano) == "G5 C5"
+}
+
+test "a click below the top ribbon only sounds that chord" {
+  tab = open_tab("/")
+  play(tab, "C F")
+  point_to(tab, 0, "E4")
+  tab.pointer_down()
+  tab.pointer_up()
+  expect sung() == ["C3 G3 E4 C5", "F2 A3 F4 C5", "C3 G3 E4 C5"]
+  expect tab.count(css(".drawn")) == 0
+}
+
+test "a touch that's interrupted keeps what it drew, and lets the chord go" {
+  tab = open_tab("/")
+  play(tab, "C G")
+  tab.finger_down(css("#scroller"), middle_of(tab, 0), depth_of(tab, "C5"))
+  tab.finger_move(css("#scroller"), middle_of(tab, 1), depth_of(tab, "D5"))
+  tab.cancel_touch()
+  wait(1s)
+  expect ribbon(tab, :soprano) == "C5 D5" and rests() == 1 and tab.count(css(".dragging")) == 0
+}
+
+test "the melody can be written with the keyboard" {
+  tab = open_tab("/")
+  play(tab, "C")
+  tab.press_in("Melody note 1", "up")
+  tab.press_in("Draw more melody", "enter")
+  expect ribbon(tab, :soprano) == "D5 D5"
+}
+
+test "the stage scrolls to keep the latest chord in view" {
+  tab = open_tab("/")
+  tab.set_reduced_motion(true)
+  for _ in 0..20 { tab.press("q") }
+  wait(100ms)
+  frame = tab.bounding_box(css("#scroller"))
+  expect frame.overlaps(tab.bounding_box("Draw more melody"))
+  expect not frame.overlaps(tab.bounding_box(css(".column:first-child")))
+}
