@@ -1,8 +1,10 @@
+import widgets/tooltips
 import ./sound/choir
 import ./sound/speaker { BrowserSpeaker, Speaker }
 import ./views/key_picker { KeyPicker }
 import ./views/pads { Board }
 import ./views/stage { Stage }
+import ./views/toolbar { Toolbar }
 
 with Speaker = BrowserSpeaker {}
 
@@ -14,9 +16,13 @@ view Page() {
     on.pointerup={choir.let_go(:pointer(event.id))}
     on.pointercancel={choir.let_go(:pointer(event.id))}
   >
-    <header><h1>"One Finger " <em>"Chord Pads"</em></h1></header>
+    <header>
+      <h1>"One Finger " <em>"Chord Pads"</em></h1>
+      <Toolbar/>
+    </header>
     <Stage/>
     <KeyPicker/>
     <Board/>
+    <tooltips.Tooltips/>
   </main>
 }

@@ -1,4 +1,5 @@
 // The song that's open, and everything that the player can do to it.
+import extra/undo
 import ./music/board { Place, pad_count }
 import ./music/keys { MusicKey }
 import ./music/song { Song }
@@ -7,56 +8,110 @@ import ./music/voices { Aim, Voice }
 import ./sound/choir { Holder }
 
 pub var song = Song {}
+pub var history = undo.History<Song>.new(max_steps: 200)
+
+// The drag whose first change is the newest step in the history. The rest of its changes join that
+// step, so that one Undo takes back the whole drag.
+var recorded_drag: Holder? = none
 
 // What each pad would add if it were pressed now.
 pub live previews = List.filled_by(pad_count, place => @song.preview(place))
 
 pub live sounding_step = if choir.sounding is some(at) { @song.steps.get(at) } else { none }
 
-pub fn choose_key(music_key: MusicKey) { @song.music_key = music_key }
+// Every edit goes through here. `holder` is the drag that it's part of, if there is one.
+fn change<R>(make_change: fn(edit Song) -> R, holder: Holder = :tap) -> R {
+  var changed = copy @song
+  outcome = make_change(edit changed)
+  if changed == @song { return outcome }
 
-pub fn press(place: Place, holder: Holder) {
-  if @song.press(place) { sound(@song.steps.size - 1, holder) }
+  if holder == :tap or holder != @recorded_drag { @history.record(@song) }
+  @recorded_drag = holder
+  @song = changed
+  outcome
+}
+
+pub fn begin_drag() { @recorded_drag = none }
+
+pub fn go_back() {
+  if @history.undo(edit @song) { interrupt() }
+}
+
+pub fn go_forward() {
+  if @history.redo(edit @song) { interrupt() }
+}
+
+// The chord that was sounding or being dragged may have gone.
+fn interrupt() {
+  @recorded_drag = none
+  choir.hush()
 }
 
 pub fn sound(at: Int, holder: Holder) {
   if @song.steps.get(at) is some(step) { choir.sing(at, step.voicing, holder) }
 }
 
+fn sound_latest(holder: Holder) { sound(@song.steps.size - 1, holder) }
+
+pub fn choose_key(music_key: MusicKey) {
+  change(it => { it.music_key = music_key })
+}
+
+pub fn press(place: Place, holder: Holder) {
+  if change(it => it.press(place)) { sound_latest(holder) }
+}
+
+pub fn remove(at: Int) {
+  change(it => it.remove(at))
+  interrupt()
+}
+
+pub fn clear() {
+  change(it => it.steps.clear())
+  interrupt()
+}
+
 pub fn toggle_pin(voice: Voice) {
   voicing = @song.voicing() else return
   if @song.pins().get(voice) is none {
-    _ = @song.pin(voice, voicing.get(voice))
+    _ = change(it => it.pin(voice, voicing.get(voice)))
   } else {
-    @song.unpin(@song.steps.size - 1, voice)
+    unpin(@song.steps.size - 1, voice)
   }
 }
 
+pub fn unpin(at: Int, voice: Voice) { change(it => it.unpin(at, voice)) }
+
 pub fn pin_toward(voice: Voice, aim: Aim, holder: Holder) {
   pins_before = @song.pins()
-  @song.pin_toward(voice, aim)
-  if @song.pins() != pins_before { sound(@song.steps.size - 1, holder) }
+  change(it => it.pin_toward(voice, aim), holder)
+  if @song.pins() != pins_before { sound_latest(holder) }
 }
 
 pub fn bend_melody(at: Int, aim: Aim) {
-  @song.bend_melody(at, aim)
+  change(it => it.bend_melody(at, aim))
   sound(at, :tap)
+}
+
+pub fn erase_melody(at: Int) {
+  if change(it => it.set_melody(at, none)) { sound(at, :tap) }
 }
 
 pub fn repeat_melody_note() {
   voicing = @song.voicing() else return
-  if @song.extend_melody(:near(voicing.soprano)) { sound(@song.steps.size - 1, :tap) }
+  if change(it => it.extend_melody(:near(voicing.soprano))) { sound_latest(:tap) }
 }
 
 pub fn start_stroke(spot: Spot, holder: Holder) -> Stroke {
-  stroke = Stroke.start(edit @song, spot)
+  begin_drag()
+  stroke = change(it => Stroke.start(edit it, spot), holder)
   sound(stroke.at, holder)
   stroke
 }
 
 pub fn continue_stroke(take stroke: Stroke, spot: Spot, holder: Holder) -> Stroke {
   before = (stroke.at, @song.steps.get(stroke.at)?.voicing)
-  stroke.move_to(edit @song, spot)
+  change(it => stroke.move_to(edit it, spot), holder)
   if (stroke.at, @song.steps.get(stroke.at)?.voicing) != before { sound(stroke.at, holder) }
   stroke
 }

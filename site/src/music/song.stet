@@ -49,6 +49,11 @@ fn Song.add(edit self, step: Step) {
   @steps.push(step)
 }
 
+pub fn Song.remove(edit self, at: Int) {
+  _ = @steps.remove(at)
+  @lead_on_from(at)
+}
+
 // Pins a voice of the latest chord to a note. If it has to move there, the others make room.
 pub fn Song.pin(edit self, voice: Voice, note: Note) -> Bool {
   claim if result { @pins().get(voice) == note } else { identical(self, old self) }

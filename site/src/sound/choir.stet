@@ -31,8 +31,13 @@ action fade() {
   restart if running
 
   await sleep(afterglow)
-  Speaker.rest()
+  hush()
+}
+
+pub fn hush() {
+  if @sounding is not none { Speaker.rest() }
   @sounding = none
+  @latest_holder = none
 }
 
 // A key or a button that's released in another window is never reported.

@@ -42,4 +42,4 @@
 @keyframes slide-in { from { left: -50% } }
 @keyframes settle { from { top: var(--from) } }
 
-.chord { place-self: center; font: 600 1.05rem var(--font-heading) }
+.chord { place-self: start center; padding-inline: 8px; color: var(--cream); font: 600 1.05rem var(--font-heading) }

@@ -1,4 +1,5 @@
-import ../music/step { Step }
+import widgets/menus
+import ../music/step { Request, Step }
 import ../music/voices { Voice, Voicing }
 import ../session
 import ../sound/choir
@@ -32,7 +33,7 @@ pub view Column(at: Int, step: Step, from: Voicing, on.grip: Int) {
       ></div>
       for voice in Voice.all { <Bead voice={voice} step={step} from={from}/> }
     </div>
-    <span class="chord">{step.request.pad.chord().name()}</span>
+    <ChordMenu at={at} request={step.request}/>
   </li>
 }
 
@@ -46,4 +47,23 @@ view Bead(voice: Voice, step: Step, from: Voicing) {
   >
     {step.request.pad.spell(step.voicing.get(voice))}
   </span>
+}
+
+view ChordMenu(at: Int, request: Request) {
+  live name = request.pad.chord().name()
+
+  <menus.Menu class="ghost small chord" aria-label="Chord {at + 1}: {@name}">
+    view label() { {@name} }
+    for voice in Voice.all {
+      if request.pins.get(voice) is not none {
+        <menus.MenuItem on.click={session.unpin(at, voice)}>
+          "Unpin the {voice.name} here"
+        </menus.MenuItem>
+      }
+    }
+    if request.melody is not none and request.pins.soprano is none {
+      <menus.MenuItem on.click={session.erase_melody(at)}>"Erase the melody note"</menus.MenuItem>
+    }
+    <menus.MenuItem on.click={session.remove(at)}>"Remove this chord"</menus.MenuItem>
+  </menus.Menu>
 }

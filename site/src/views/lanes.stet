@@ -20,6 +20,7 @@ view Lane(voice: Voice) {
   fn grab(event: PointerEvent) {
     if event.button != 0 or @latest is none { return }
     @dragging_pointer = event.id
+    session.begin_drag()
     follow(event)
   }
 

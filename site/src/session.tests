@@ -1,0 +1,72 @@
+import test_tabs { css, open_tab, role }
+import ./helpers { SilentSpeaker, chords_shown, depth_of, play, point_to, rests, ribbon }
+import ./sound/speaker { Speaker }
+
+with test_tabs, Speaker = SilentSpeaker {}
+
+test "Clear silences and empties the song, pins and all, and Undo brings it back" {
+  tab = open_tab("/")
+  expect tab.is_disabled("Undo") and tab.is_disabled("Redo") and tab.is_disabled("Clear")
+  play(tab, "C F")
+  tab.click("Pin the bass")
+  tab.click("Clear")
+  expect tab.count(css(".column, .pad[aria-disabled=true]")) == 0 and rests() == 1
+  tab.click("Undo")
+  expect chords_shown(tab) == "C F" and tab.texts(css(".bead.pinned")) == ["F"]
+  tab.click("Undo")
+  tab.click("Undo")
+  expect chords_shown(tab) == "C"
+  tab.click("Redo")
+  expect chords_shown(tab) == "C F"
+}
+
+test "one Undo takes back one whole stroke of melody" {
+  tab = open_tab("/")
+  play(tab, "C G")
+  for (first, second) in [("E5", "D5"), ("G5", "A5")] {
+    point_to(tab, 0, first)
+    tab.pointer_down()
+    point_to(tab, 1, second)
+    tab.pointer_up()
+  }
+
+  expect ribbon(tab, :soprano) == "G5 A5"
+  tab.click("Undo")
+  expect ribbon(tab, :soprano) == "E5 D5"
+  tab.click("Undo")
+  expect ribbon(tab, :soprano) == "C5 B4"
+}
+
+test "one Undo takes back one whole drag of a pin" {
+  tab = open_tab("/")
+  play(tab, "C")
+  track = css(".voice-soprano .track")
+  for (from, to) in [("E5", "G5"), ("G4", "E4")] {
+    tab.point_at(track, 20.0, depth_of(tab, from))
+    tab.pointer_down()
+    tab.point_at(track, 20.0, depth_of(tab, to))
+    tab.pointer_up()
+  }
+
+  tab.click("Undo")
+  expect ribbon(tab, :soprano) == "G5"
+}
+
+test "a chord's menu unpins it, erases its melody note, and removes it" {
+  tab = open_tab("/")
+  play(tab, "C")
+  tab.click("Pin the bass")
+  play(tab, "F Am")
+  tab.press_in("Melody note 1", "up")
+
+  tab.click("Chord 1: C")
+  tab.click("Unpin the bass here")
+  expect tab.count(css(".bead.pinned")) == 2
+  tab.click("Chord 1: C")
+  tab.click("Erase the melody note")
+  expect ribbon(tab, :soprano).starts_with("C5")
+  tab.click("Chord 1: C")
+  expect tab.texts(role(:menuitem)) == ["Remove this chord"]
+  tab.click("Remove this chord")
+  expect chords_shown(tab) == "F Am" and ribbon(tab, :bass) == "C3 C3"
+}

@@ -1,0 +1,28 @@
+import icons { Icon }
+import ../session
+
+pub view Toolbar() {
+  live is_empty = session.song.steps.is_empty()
+
+  <div class="toolbar">
+    <button
+      class="ghost icon"
+      aria-label="Undo"
+      data-tip="Undo"
+      disabled={not session.history.can_undo()}
+      on.click={session.go_back()}
+    >
+      <Icon name={icons.undo_2}/>
+    </button>
+    <button
+      class="ghost icon"
+      aria-label="Redo"
+      data-tip="Redo"
+      disabled={not session.history.can_redo()}
+      on.click={session.go_forward()}
+    >
+      <Icon name={icons.redo_2}/>
+    </button>
+    <button class="ghost" disabled={@is_empty} on.click={session.clear()}>"Clear"</button>
+  </div>
+}
