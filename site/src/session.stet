@@ -5,6 +5,7 @@ import ./music/keys { MusicKey }
 import ./music/song { Song }
 import ./music/stroke { Spot, Stroke }
 import ./music/voices { Aim, Voice }
+import ./playback
 import ./sound/choir { Holder }
 
 pub var song = Song {}
@@ -44,11 +45,13 @@ pub fn go_forward() {
 // The chord that was sounding or being dragged may have gone.
 fn interrupt() {
   @recorded_drag = none
-  choir.hush()
+  playback.stop()
 }
 
 pub fn sound(at: Int, holder: Holder) {
-  if @song.steps.get(at) is some(step) { choir.sing(at, step.voicing, holder) }
+  step = @song.steps.get(at) else return
+  playback.give_way()
+  choir.sing(at, step.voicing, holder)
 }
 
 fn sound_latest(holder: Holder) { sound(@song.steps.size - 1, holder) }

@@ -10,11 +10,21 @@ import ./voices { Aim, Pins, Voice, Voicing, no_pins }
 // Past this many, each new chord pushes out the oldest, so the pads never stop working.
 pub const max_steps = 128
 
+// A tempo is in beats a minute.
+pub const slowest = 30
+pub const fastest = 160
+pub type Tempo = Int where slowest <= it <= fastest
+
 // The key decides only what the board offers next. Each step remembers the key that it was played
 // in, so a song can move from one to another.
 pub data Song { music_key: MusicKey = MusicKey {}, steps: List<Step> = [] }
 
 pub fn Song.voicing(self) -> Voicing? { @steps.last()?.voicing }
+
+// The last chord is held for an extra beat, so that the song breathes before it starts again.
+pub fn Song.beats(self, at: Int) -> Int {
+  if at == @steps.size - 1 { 2 } else { 1 }
+}
 
 // The next chord takes over the pins of the latest one.
 pub fn Song.pins(self) -> Pins { @steps.last()?.request.pins else no_pins }

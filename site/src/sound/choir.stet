@@ -5,7 +5,7 @@ import ./speaker { Speaker }
 const afterglow = 900ms
 
 // What's keeping a chord sounding. A `tap` is over as soon as it begins.
-pub type Holder = pointer(id: Int) | keyboard(code: Text) | tap
+pub type Holder = pointer(id: Int) | keyboard(code: Text) | playback | tap
 
 // Where in the song the chord that's sounding is.
 pub var sounding: Int? = none
@@ -44,6 +44,6 @@ pub fn hush() {
 task let_go_on_leaving {
   loop {
     await Window.wait_for(["blur"])
-    if @latest_holder is some(holder) { let_go(holder) }
+    if @latest_holder is some(holder) and holder != :playback { let_go(holder) }
   }
 }

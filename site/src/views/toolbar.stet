@@ -1,10 +1,29 @@
 import icons { Icon }
+import ../music/song { fastest, slowest }
+import ../playback
 import ../session
 
 pub view Toolbar() {
   live is_empty = session.song.steps.is_empty()
 
   <div class="toolbar">
+    <button class="primary play" disabled={@is_empty} on.click={playback.toggle()}>
+      if playback.is_playing {
+        <Icon name={icons.square}/>"Stop"
+      } else {
+        <Icon name={icons.play}/>"Play"
+      }
+    </button>
+    <label class="speed">
+      "Speed"
+      <input
+        type="range"
+        min={slowest}
+        max={fastest}
+        value={playback.tempo}
+        on.input={playback.set_tempo(value)}
+      />
+    </label>
     <button
       class="ghost icon"
       aria-label="Undo"

@@ -1,0 +1,33 @@
+// Plays the song round and round, until it's stopped or the player makes a sound of their own.
+import ./music/song { Tempo }
+import ./session
+import ./sound/choir
+
+pub var tempo: Tempo = 60
+pub live is_playing = start.running
+
+pub fn set_tempo(value: Tempo) { @tempo = value }
+
+pub action start() {
+  restart if running
+
+  var at = 0
+  while session.song.steps.get(at) is some(step) {
+    choir.sing(at, step.voicing, :playback)
+    length = 1m * session.song.beats(at) / @tempo
+    at = (at + 1) % session.song.steps.size
+    await sleep(length)
+  }
+}
+
+// This leaves the voices singing, for whatever takes over from it.
+pub fn give_way() { start.stop() }
+
+pub fn stop() {
+  give_way()
+  choir.hush()
+}
+
+pub fn toggle() {
+  if @is_playing { stop() } else { start() }
+}
