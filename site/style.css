@@ -22,6 +22,7 @@ html, body { background: var(--night) }
   --popover: #2a2137;
   --muted: #2a2137;
   --muted-foreground: #b5a8c2;
+  --secondary: #2a2137;
   --accent: #382d48;
   --border: #3a3048;
 }
@@ -42,6 +43,20 @@ main {
 }
 
 main > header { display: flex; flex-wrap: wrap; align-items: center; justify-content: space-between; gap: 6px 16px }
+
+.between { display: flex; align-items: center; justify-content: space-between; gap: 4px 20px }
+
+/* Its height is fixed, so that a longer hint never moves the ribbons or the pads under a finger. */
+.hint {
+  display: grid;
+  align-content: center;
+  height: 2.4em;
+  margin: 0;
+  color: var(--muted-foreground);
+  font-size: 0.9rem;
+  line-height: 1.2;
+  text-align: right;
+}
 
 h1 { margin: 0; font-size: 1.55rem; font-weight: 500; white-space: nowrap }
 h1 em { color: #ffcb6b }

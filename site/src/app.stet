@@ -1,6 +1,7 @@
 import widgets/tooltips
 import ./sound/choir
 import ./sound/speaker { BrowserSpeaker, Speaker }
+import ./views/hint { Hint }
 import ./views/key_picker { KeyPicker }
 import ./views/pads { Board }
 import ./views/stage { Stage }
@@ -21,7 +22,10 @@ view Page() {
       <Toolbar/>
     </header>
     <Stage/>
-    <KeyPicker/>
+    <div class="between">
+      <KeyPicker/>
+      <Hint/>
+    </div>
     <Board/>
     <tooltips.Tooltips/>
   </main>

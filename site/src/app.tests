@@ -31,3 +31,22 @@ test "a bead spells its note as its own chord does" {
   expect tab.texts(css(".column:nth-child(1) .bead")).has("G♯")
   expect tab.texts(css(".column:nth-child(2) .bead")).has("A♭")
 }
+
+test "an example plays at once, in the chosen key" {
+  tab = open_tab("/")
+  tab.click("Key of D major")
+  tab.click("A pinned bass")
+  expect chords_shown(tab) == "D G Gm Dmaj7 Em7 B♭ Asus4 D" and tab.is_visible("Stop")
+  expect tab.texts(css(".voice-bass.bead.pinned")).join("") == "DDDDDDDD"
+}
+
+test "the hint moves on as the player does, and counts the pads that fit the pins" {
+  tab = open_tab("/")
+  expect tab.has_text(css(".hint"), "top row")
+  play(tab, "C F G7 C")
+  expect tab.has_text(css(".hint"), "Drag the gold ribbon")
+  tab.click("Pin the alto")
+  tab.click("Pin the tenor")
+  expect tab.texts(css(".hint"))
+    == ["Pinned: tenor on G, alto on E. 5 pads fit. Unpin to get the rest back."]
+}

@@ -1,6 +1,7 @@
 // The song that's open, and everything that the player can do to it.
 import extra/undo
 import ./music/board { Place, pad_count }
+import ./music/examples { Example }
 import ./music/keys { MusicKey }
 import ./music/song { Song }
 import ./music/stroke { Spot, Stroke }
@@ -62,6 +63,11 @@ pub fn choose_key(music_key: MusicKey) {
 
 pub fn press(place: Place, holder: Holder) {
   if change(it => it.press(place)) { sound_latest(holder) }
+}
+
+pub fn play_example(example: Example) {
+  change(it => { it = example.song(it.music_key) })
+  playback.start()
 }
 
 pub fn remove(at: Int) {

@@ -6,11 +6,12 @@ import ../sound/choir
 import ./lanes { Lanes }
 import ./score { Score }
 import ./shapes { percent_down }
+import ./welcome { Welcome }
 
 pub view Stage() {
   <section class="stage" class.singing={choir.sounding is not none} aria-label="The four voices">
     <Guides music_key={session.song.music_key}/>
-    if session.song.steps.last() is some(latest) { <Score latest={latest}/> }
+    if session.song.steps.last() is some(latest) { <Score latest={latest}/> } else { <Welcome/> }
     <Lanes/>
   </section>
 }

@@ -1,0 +1,43 @@
+import ../music/song { Song, max_steps }
+import ../music/voices { Voice }
+import ../session
+
+pub view Hint() {
+  live open_pads = session.previews.count(preview => preview is not none)
+
+  <p class="hint" role="status">{hint(session.song, @open_pads)}</p>
+}
+
+// Explains whatever is holding the player back, or else suggests the next thing to try.
+fn hint(song: Song, open_pads: Int) -> Text {
+  if pins_held(song) is some(pins) {
+    return "{pins} {open_pads.with_noun("pad fits", "pads fit")}. Unpin to get the rest back."
+  }
+
+  if song.steps.size >= max_steps {
+    return "The song is full, so each new chord pushes out the oldest."
+  }
+
+  if song.steps.is_empty() {
+    return "The top row is a good place to start. Hold a pad to let it ring."
+  }
+
+  if song.steps.size < 3 {
+    return "Press another, and watch how little each voice has to move."
+  }
+
+  if song.steps.all(step => step.request.melody is none) {
+    return "Drag the gold ribbon into a melody, or pull the pencil to draw more."
+  }
+
+  "Pin a voice on the right, and the others will move around it."
+}
+
+fn pins_held(song: Song) -> Text? {
+  request = try song.steps.last()?.request
+  held = Voice.all.filter_map(voice => {
+    request.pins.get(voice).map(note => "{voice.name} on {request.pad.spell(note)}")
+  })
+
+  if held.is_empty() { none } else { "Pinned: {held.join(", ")}." }
+}

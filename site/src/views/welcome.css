@@ -1,0 +1,47 @@
+.welcome {
+  position: relative;
+  display: flex;
+  flex: 1;
+  flex-direction: column;
+  justify-content: space-between;
+  margin-left: 22px;
+  container-type: inline-size;
+}
+
+.backdrop {
+  --column: 12.5cqw;
+  --glide: 0s;
+  position: absolute;
+  inset: 0 0 var(--footer);
+  opacity: 0.8;
+}
+
+@media (prefers-reduced-motion: no-preference) {
+  .backdrop { animation: unroll 1.6s ease-out }
+}
+
+@keyframes unroll { from { clip-path: inset(0 100% 0 0) } to { clip-path: inset(0) } }
+
+.words { position: relative; padding: 7cqh 4cqw 0 0; text-align: right }
+h2 { margin: 0; font-size: clamp(1.6rem, min(5cqw, 12cqh), 3.4rem); font-weight: 500; line-height: 1.15 }
+p { margin: 4px 0 0; color: var(--muted-foreground); font-size: clamp(0.85rem, 1.7cqw, 1.1rem) }
+
+.examples {
+  position: relative;
+  display: flex;
+  flex-wrap: wrap;
+  align-items: center;
+  justify-content: center;
+  gap: 5px 8px;
+  padding: 0 8px 8px 0;
+  color: var(--muted-foreground);
+  font-size: 0.85rem;
+}
+
+button { border-color: var(--border); border-radius: 99px; background: var(--accent); color: var(--cream) }
+button:hover { background: #4a3c5e }
+
+/* Here the words have to lie over the ribbons. */
+@container (width < 520px) {
+  .backdrop { opacity: 0.35 }
+}
