@@ -1,5 +1,5 @@
 import test_tabs { css, open_tab }
-import ./helpers { chords_shown, play, ribbon }
+import ./helpers { chords_shown, notes_along, play, ribbon }
 
 with test_tabs
 
@@ -49,4 +49,18 @@ test "the hint moves on as the player does, and counts the pads that fit the pin
   tab.click("Pin the tenor")
   expect tab.texts(css(".hint"))
     == ["Pinned: tenor on G, alto on E. 5 pads fit. Unpin to get the rest back."]
+}
+
+test "a pad shows where it would send the voices, and so does the stage while it's hovered" {
+  tab = open_tab("/")
+  play(tab, "C")
+  tab.hover("Play F")
+  expect notes_along(tab, ".sketch .voice-tenor") == "G3 A3"
+  expect notes_along(tab, ".sketch .voice-bass") == "C3 F2"
+
+  // The soprano stays level, and the tenor rises by two semitones.
+  expect tab.attribute(css("[aria-label='Play F'] .voice-soprano"), "d") == "M2,6 C24,6 24,6 46,6"
+  expect tab.attribute(css("[aria-label='Play F'] .voice-tenor"), "d") == "M2,24 C24,24 24,20 46,20"
+  tab.hover("Clear")
+  expect tab.count(css(".sketch")) == 0
 }

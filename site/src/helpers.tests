@@ -22,10 +22,13 @@ pub fn play(tab: BrowserTab, chords: Str) {
 
 pub fn chords_shown(tab: BrowserTab) -> Text { tab.texts(css(".column .chord")).join(" ") }
 
-// Reads a voice's notes off the curve of its ribbon. Each piece of that ends at a chord, apart from
-// the lead-in and the lead-out.
 pub fn ribbon(tab: BrowserTab, voice: Voice) -> Text {
-  path = tab.attribute(css(".score .voice-{voice.name} .thread"), "d") else panic("no ribbon")
+  notes_along(tab, ".score .voice-{voice.name} .thread")
+}
+
+// Reads the notes off a curve. Each piece ends at a chord, apart from the last, which leads out.
+pub fn notes_along(tab: BrowserTab, selector: Str) -> Text {
+  path = tab.attribute(css(selector), "d") else panic("that isn't a curve")
   pieces = path.split('C').list()
   pieces[1..pieces.size - 1]
     .map(piece => {

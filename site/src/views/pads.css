@@ -47,6 +47,10 @@
   cursor: not-allowed;
 }
 
+.moves { position: absolute; top: 8px; right: 10px; width: 40px; pointer-events: none }
+.moves path { fill: none; stroke: var(--voice); stroke-width: 2.4; stroke-linecap: round }
+.lit .moves path { stroke: currentColor; opacity: 0.4 }
+
 .letter { position: absolute; right: 11px; bottom: 8px; font-size: 0.68rem; opacity: 0.6 }
 
 @media (hover: none) {

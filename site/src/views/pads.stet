@@ -1,13 +1,18 @@
-import ../music/board { Pad, columns, pad_count }
+import ../music/board { Pad, Place, columns, pad_count }
 import ../music/song { Song }
-import ../music/voices { Voice }
+import ../music/voices { Voice, Voicing }
 import ../session
+import ./shapes
 
 // Each column of pads has a hue of its own.
 const hues = [75, 45, 15, 340, 300, 255, 200]
 
 // The pads lie under the left seven keys of a keyboard's three rows of letters.
 const letters = "QWERTYUASDFGHJZXCVBNM"
+
+// The pad that the pointer is resting on, whose chord the stage sketches in ahead of the ribbons.
+var hovered: Place? = none
+pub live hovered_step = if @hovered is some(place) { session.previews[place] } else { none }
 
 // This goes by where a key is, and not by its letter, so the rows line up on any layout.
 pub fn press_by_key(event: KeyEvent) {
@@ -37,12 +42,17 @@ view PadButton(pad: Pad) {
     aria-disabled={@is_dimmed}
     aria-describedby="mood-{pad.place}"
     class.lit={session.sounding_step?.request.pad == pad}
+    on.pointerenter={if not event.touch { @hovered = pad.place }}
+    on.pointerleave={@hovered = none}
     on.pointerdown={if event.button == 0 { session.press(pad.place, :pointer(event.id)) }}
     // With this handler the pad follows the pointer, so a release outside the window is heard.
     on.pointermove={}
     // A click with no count comes from a key or a screen reader, and had no pointerdown before it.
     on.click={if event.click_count == 0 { session.press(pad.place, :tap) }}
   >
+    if session.song.voicing() is some(from) and session.previews[pad.place] is some(next) {
+      <Moves from={from} to={next.voicing}/>
+    }
     <span class="letter">"{Char(letters[pad.place])}"</span>
     <span class="name">
       <b>{pad.chord().root.name()}</b>
@@ -59,4 +69,13 @@ fn obstacle(song: Song, pad: Pad) -> Text {
   pinned = Voice.all.filter_map(voice => song.pins().get(voice))
   missing = pinned.first_where(note => not pad.chord().has(note)) else return "no room"
   "has no {song.steps[song.steps.size - 1].request.pad.spell(missing)}"
+}
+
+// A small picture of which way each voice would go.
+view Moves(from: Voicing, to: Voicing) {
+  <svg class="moves" viewBox="0 0 48 36" aria-hidden="true">
+    for row, voice in Voice.all.reversed() key voice {
+      <path class="voice-{voice.name}" d={shapes.small_move(row, to.get(voice) - from.get(voice))}/>
+    }
+  </svg>
 }

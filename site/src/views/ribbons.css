@@ -44,3 +44,19 @@ svg { width: calc(var(--count) * var(--column)); max-width: none; height: 100% }
 }
 
 .tail.pinned { height: 5px; opacity: 0.9 }
+
+.sketch {
+  position: absolute;
+  left: calc((var(--count) - 0.5) * var(--column));
+  width: calc(1.5 * var(--column));
+  pointer-events: none;
+}
+
+.sketch path {
+  fill: none;
+  stroke: var(--voice);
+  stroke-width: 4;
+  stroke-linecap: round;
+  stroke-dasharray: 0 8;
+  vector-effect: non-scaling-stroke;
+}

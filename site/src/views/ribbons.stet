@@ -1,5 +1,5 @@
 import ../music/step { Step }
-import ../music/voices { Voice }
+import ../music/voices { Voice, Voicing }
 import ./shapes { band, center_line, percent_down }
 
 // The path of each voice through at least one chord.
@@ -32,4 +32,18 @@ pub view Tails(latest: Step) {
       style.top="{percent_down(latest.voicing.get(voice))}%"
     ></div>
   }
+}
+
+// Dotted paths from the latest chord to one that might come next.
+pub view Sketch(from: Voicing, to: Voicing) {
+  <svg
+    class="sketch"
+    viewBox="{shapes.column_width / 2} 0 {shapes.column_width * 3 / 2} {shapes.height}"
+    preserveAspectRatio="none"
+    aria-hidden="true"
+  >
+    for voice in Voice.all {
+      <path class="voice-{voice.name}" d={center_line([from.get(voice), to.get(voice)])}/>
+    }
+  </svg>
 }

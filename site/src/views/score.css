@@ -37,7 +37,7 @@ ol { display: flex; margin: 0; padding: 0; list-style: none }
   transition: top var(--glide) ease-in-out, opacity 0.2s;
 }
 
-.dragging .draw-on { opacity: 0 }
+.dragging .draw-on, .sketching .draw-on { opacity: 0 }
 
 @media (prefers-reduced-motion: reduce) {
   #scroller { scroll-behavior: auto }

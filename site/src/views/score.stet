@@ -7,7 +7,8 @@ import ../session
 import ../sound/choir
 import ./aiming
 import ./column { Column }
-import ./ribbons { Ribbons, Tails }
+import ./pads
+import ./ribbons { Ribbons, Sketch, Tails }
 import ./shapes { percent_down }
 
 // `column_width` is in pixels.
@@ -54,8 +55,9 @@ pub view Score(latest: Step) {
   }
 
   <div id="scroller" on.mount={scroll_to(@steps.size - 1, @steps.size)}>
-    <div class="score" style.--count={@steps.size}>
+    <div class="score" class.sketching={pads.hovered_step is not none} style.--count={@steps.size}>
       <Tails latest={latest}/>
+      if pads.hovered_step is some(next) { <Sketch from={latest.voicing} to={next.voicing}/> }
       <Ribbons steps={@steps}/>
       <div
         id="sheet"

@@ -59,6 +59,13 @@ fn lean(at: Int, sway: Int) -> Int {
   if at % 2 == 0 { sway } else { -sway }
 }
 
+// One of the four lines on a pad. They're 8 apart and bend by at most 3, so they never touch.
+pub fn small_move(row: Int, rise: Int) -> Text {
+  y = 6 + 8 * row
+  bend = rise.clamp(-3, 3)
+  "M{curve([(2, y + bend), (46, y - bend)])}"
+}
+
 expect center_line([60, 62])
   == "M0,230 C25,230 25,230 50,230 C100,230 100,210 150,210 C175,210 175,210 200,210"
 

@@ -23,7 +23,7 @@
 @keyframes unroll { from { clip-path: inset(0 100% 0 0) } to { clip-path: inset(0) } }
 
 .words { position: relative; padding: 7cqh 4cqw 0 0; text-align: right }
-h2 { margin: 0; font-size: clamp(1.6rem, min(5cqw, 12cqh), 3.4rem); font-weight: 500; line-height: 1.15 }
+h2 { margin: 0; font: 500 clamp(1.6rem, min(5cqw, 12cqh), 3.4rem) / 1.15 var(--font-heading) }
 p { margin: 4px 0 0; color: var(--muted-foreground); font-size: clamp(0.85rem, 1.7cqw, 1.1rem) }
 
 .examples {

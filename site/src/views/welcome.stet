@@ -4,7 +4,7 @@ import ../music/keys { MusicKey }
 import ../session
 import ./ribbons { Ribbons }
 
-const backdrop = Example.canon.song(MusicKey { tonic: 10 }).steps
+const backdrop = Example.canon.song(MusicKey { tonic: 7 }).steps
 
 // What the stage shows until there's a chord on it.
 pub view Welcome() {
