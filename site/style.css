@@ -60,3 +60,6 @@ main > header { display: flex; flex-wrap: wrap; align-items: center; justify-con
 
 h1 { margin: 0; font-size: 1.55rem; font-weight: 500; white-space: nowrap }
 h1 em { color: #ffcb6b }
+
+/* The usual corner would cover some of the pads. */
+.toasts { --toasts-inset: 64px auto auto 28px }

@@ -1,3 +1,4 @@
+import widgets/toasts
 import widgets/tooltips
 import ./sound/choir
 import ./sound/speaker { BrowserSpeaker, Speaker }
@@ -27,6 +28,7 @@ view Page() {
       <Hint/>
     </div>
     <Board/>
+    <toasts.ToastList/>
     <tooltips.Tooltips/>
   </main>
 }

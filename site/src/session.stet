@@ -7,9 +7,10 @@ import ./music/song { Song }
 import ./music/stroke { Spot, Stroke }
 import ./music/voices { Aim, Voice }
 import ./playback
+import ./saving
 import ./sound/choir { Holder }
 
-pub var song = Song {}
+pub var song = saving.saved_song()
 pub var history = undo.History<Song>.new(max_steps: 200)
 
 // The drag whose first change is the newest step in the history. The rest of its changes join that
@@ -30,17 +31,27 @@ fn change<R>(make_change: fn(edit Song) -> R, holder: Holder = :tap) -> R {
   if holder == :tap or holder != @recorded_drag { @history.record(@song) }
   @recorded_drag = holder
   @song = changed
+  saving.keep(@song)
   outcome
 }
 
 pub fn begin_drag() { @recorded_drag = none }
 
 pub fn go_back() {
-  if @history.undo(edit @song) { interrupt() }
+  if not @history.undo(edit @song) { return }
+  saving.keep(@song)
+  interrupt()
 }
 
 pub fn go_forward() {
-  if @history.redo(edit @song) { interrupt() }
+  if not @history.redo(edit @song) { return }
+  saving.keep(@song)
+  interrupt()
+}
+
+pub fn open(shared: Song) {
+  @history.record(replace(edit @song, shared))
+  interrupt()
 }
 
 // The chord that was sounding or being dragged may have gone.

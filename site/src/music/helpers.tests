@@ -1,8 +1,9 @@
 // These let a test name its pads and notes as a musician would.
-import ./board { Pad, pad_count }
+import ./board { Pad, Place, pad_count }
 import ./keys { MusicKey }
 import ./pitch { Note }
 import ./song { Song }
+import ./stroke { Spot, Stroke }
 import ./voices { Voice, Voicing }
 
 const class_names: List<Text> = ["C", "C#", "D", "Eb", "E", "F", "F#", "G", "G#", "A", "Bb", "B"]
@@ -52,4 +53,33 @@ pub fn chords_of(song: Song) -> Text {
 
 pub fn tune(song: Song) -> Text {
   song.steps.map(step => name_of(step.voicing.soprano)).join(" ")
+}
+
+// Everything that a player can do to a song, for tests that generate their own.
+pub type Move =
+  | press(Place)
+  | choose(MusicKey)
+  | pin(Voice, Note)
+  | unpin(Voice)
+  | drag(from: u8, to: u8, note: Note)
+  | remove(at: u8)
+
+pub fn played(moves: [Move]) -> Song {
+  var song = song_of("C G")
+  for move in moves {
+    size = song.steps.size
+    match move {
+      :press(place) => _ = song.press(place)
+      :choose(music_key) => song.music_key = music_key
+      :pin(voice, wanted) => song.pin_toward(voice, :near(wanted))
+      :unpin(voice) => if size > 0 { song.unpin(size - 1, voice) }
+      :remove(at) => if size > 0 { song.remove(Int(at) % size) }
+      :drag(from, to, wanted) => {
+        var stroke = Stroke.start(edit song, Spot { time: F64(from) / 20.0 - 1.0, note: 72 })
+        stroke.move_to(edit song, Spot { time: F64(to) / 20.0 - 1.0, note: wanted })
+      }
+    }
+  }
+
+  song
 }

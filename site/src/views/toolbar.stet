@@ -1,6 +1,8 @@
 import icons { Icon }
+import widgets/menus
 import ../music/song { fastest, slowest }
 import ../playback
+import ../saving
 import ../session
 
 pub view Toolbar() {
@@ -43,5 +45,11 @@ pub view Toolbar() {
       <Icon name={icons.redo_2}/>
     </button>
     <button class="ghost" disabled={@is_empty} on.click={session.clear()}>"Clear"</button>
+    <menus.Menu class="ghost" disabled={@is_empty}>
+      view label() { "Share" }
+      <menus.MenuItem on.click={saving.copy_link()}>
+        <Icon name={icons.link}/>"Copy a link"
+      </menus.MenuItem>
+    </menus.Menu>
   </div>
 }

@@ -1,0 +1,27 @@
+import ./helpers { Move, played, song_of }
+
+test "any song that can be played reads back the same" (moves: List<Move>) {
+  song = played(moves)
+  expect decode(encode(song)) == song
+}
+
+// Links that people have shared have to go on working.
+expect encode(song_of("C")) == "AAAAMDdASA"
+
+fn is_read(bytes: [u8]) -> Bool { decode(codec.base64_url(bytes)) is not none }
+
+test "a code that's damaged, or that breaks a rule, is refused" {
+  expect is_read([0, 0, 0, 48, 55, 64, 72])
+  expect decode("") is none and decode("not a song!") is none
+  expect not is_read([0, 0, 0, 48, 55, 64])
+  expect not is_read([24, 0, 0, 48, 55, 64, 72]) and not is_read([0, 0, 21, 48, 55, 64, 72])
+  expect not is_read([0, 0, 0, 48, 64, 55, 72])
+}
+
+test "a code can hold a full song and no more" {
+  step = song_of("C").steps[0]
+  expect decode(encode(Song { steps: List.filled(128, step) })) is not none
+  expect decode(encode(Song { steps: List.filled(129, step) })) is none
+}
+
+test "no bytes make the reader panic" (bytes: List<u8>) { _ = is_read(bytes) }

@@ -1,0 +1,44 @@
+// Keeps the song in this browser, and passes songs between people as links.
+import browser
+import router
+import storage
+import widgets/toasts
+import ./music/song { Song }
+import ./music/song_code
+import ./session
+
+live saved = storage.slot("song", "")
+
+pub fn keep(song: Song) {
+  @saved.set(song_code.encode(song))
+
+  // The song is no longer the one in the link, which a reload would otherwise bring back.
+  if not router.fragment().is_empty() { router.replace("/") }
+}
+
+// A song from a link isn't saved until it's changed, so listening to one never costs the player
+// their own.
+task open_link {
+  restart on router.fragment()
+
+  if router.fragment().is_empty() { return }
+  if song_code.decode(router.fragment()) is some(shared) {
+    session.open(shared)
+    toasts.show("Someone has shared a song with you. Press Play to hear it.")
+  } else {
+    toasts.show("That link doesn't hold a song. It may have been cut short.", kind: :error)
+  }
+}
+
+pub fn saved_song() -> Song { song_code.decode(@saved.value) else Song {} }
+
+pub action copy_link() {
+  skip if running
+
+  link = "{window.location.origin}{window.location.pathname}#{song_code.encode(session.song)}"
+  if await Clipboard.write(link) {
+    toasts.show("The link to your song is copied.", kind: :success)
+  } else {
+    toasts.show("This browser wouldn't copy the link.", kind: :error)
+  }
+}

@@ -1,0 +1,60 @@
+import test_tabs { css, open_tab }
+import ./helpers { SilentSpeaker, chords_shown, play, ribbon }
+import ./sound/speaker { Speaker }
+
+with test_tabs, Speaker = SilentSpeaker {}
+
+// Plays these chords in someone else's browser, and gives the address that they'd share.
+fn link_to(chords: Str) -> Text {
+  friend = open_tab("/", browser: "friend")
+  play(friend, chords)
+  friend.click("Share")
+  friend.click("Copy a link")
+  link = friend.copied() else panic("nothing was copied")
+  "/#{link.cut('#').1 else panic("the link has no song")}"
+}
+
+test "a reload keeps the chords, the melody, the pins and the key, but not what was undone" {
+  tab = open_tab("/")
+  play(tab, "C F")
+  tab.click("Pin the soprano")
+  tab.press_in("Melody note 1", "up")
+  tab.click("minor")
+  play(tab, "Fm")
+  tab.click("Undo")
+  tab.reload()
+  expect chords_shown(tab) == "C F" and ribbon(tab, :soprano) == "D5 C5"
+  expect tab.texts(css(".bead.pinned")) == ["C"] and tab.is_visible("Play Cm")
+}
+
+test "listening to a shared song doesn't replace your own" {
+  link = link_to("Am E7")
+  tab = open_tab("/")
+  play(tab, "C F")
+  tab.visit(link)
+  expect chords_shown(tab) == "Am E7" and chords_shown(open_tab("/")) == "C F"
+  tab.click("Undo")
+  expect chords_shown(tab) == "C F"
+}
+
+test "a shared song becomes yours once you add to it" {
+  tab = open_tab(link_to("Am E7"))
+  play(tab, "F")
+  tab.reload()
+  expect chords_shown(tab) == "Am E7 F" and tab.address() == "/"
+}
+
+test "a broken link says so, and the pads still work" {
+  tab = open_tab("/#AAAAMD")
+  expect tab.has_text(css(".toast"), "That link doesn't hold a song.")
+  play(tab, "G")
+  expect chords_shown(tab) == "G"
+}
+
+test "the pads still work when the browser can't save" {
+  tab = open_tab("/")
+  tab.set_storage_full(true)
+  tab.press("q")
+  tab.press("t")
+  expect chords_shown(tab) == "C G"
+}
