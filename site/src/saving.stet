@@ -1,10 +1,12 @@
-// Keeps the song in this browser, and passes songs between people as links.
+// Keeps the song in this browser, and passes songs on as links or files.
 import browser
 import router
 import storage
 import widgets/toasts
+import ./music/midi
 import ./music/song { Song }
 import ./music/song_code
+import ./playback
 import ./session
 
 live saved = storage.slot("song", "")
@@ -41,4 +43,9 @@ pub action copy_link() {
   } else {
     toasts.show("This browser wouldn't copy the link.", kind: :error)
   }
+}
+
+pub fn download_midi() {
+  bytes = midi.file_of(session.song, playback.tempo)
+  Files.download(File([Uint8Array(bytes)], "chord-pads.mid"))
 }

@@ -1,5 +1,6 @@
 import test_tabs { css, open_tab }
 import ./helpers { SilentSpeaker, chords_shown, play, ribbon }
+import ./music/helpers as music_helpers
 import ./sound/speaker { Speaker }
 
 with test_tabs, Speaker = SilentSpeaker {}
@@ -57,4 +58,15 @@ test "the pads still work when the browser can't save" {
   tab.press("q")
   tab.press("t")
   expect chords_shown(tab) == "C G"
+}
+
+test "the MIDI file has the song, at the chosen speed" {
+  tab = open_tab("/")
+  play(tab, "C F")
+  tab.type("Speed", "120")
+  tab.click("Share")
+  tab.click("Download as MIDI")
+  [file] = tab.downloads() else panic("there should be one download")
+  expect file.name == "chord-pads.mid"
+    and file.body == midi.file_of(music_helpers.song_of("C F"), 120)
 }

@@ -50,6 +50,7 @@ pub view Toolbar() {
       <menus.MenuItem on.click={saving.copy_link()}>
         <Icon name={icons.link}/>"Copy a link"
       </menus.MenuItem>
+      <menus.MenuItem on.click={saving.download_midi()}><Icon name={icons.download}/>"Download as MIDI"</menus.MenuItem>
     </menus.Menu>
   </div>
 }

@@ -1,0 +1,59 @@
+// Writes a song as a standard MIDI file, with a track for the tempo and one for each voice.
+import ./song { Song, Tempo }
+import ./voices { Voice }
+
+// Two beats come to under 128 ticks, so every wait fits in the format's shortest form, one byte.
+const ticks_per_beat = 48
+const choir_sound = 52
+const loudness = 80
+
+pub fn file_of(song: Song, tempo: Tempo) -> List<u8> {
+  // Format 1 has tracks that play together.
+  var file = chunk("MThd", [0, 1, 0, 5, 0, ticks_per_beat])
+  file.extend(track(tempo_events(tempo)))
+  for voice in Voice.all.reversed() { file.extend(track(voice_events(song, voice))) }
+  file
+}
+
+fn chunk(name: Str, body: [u8]) -> List<u8> {
+  var bytes = List<u8>()
+  bytes.extend(name)
+  bytes.put_be32(u32(body.size))
+  bytes.extend(body)
+  bytes
+}
+
+fn track(events: [u8]) -> List<u8> {
+  chunk("MTrk", concat([events, meta_event(:end_of_track, [])]))
+}
+
+table Meta     | code: u8 {
+  track_name   | 0x03
+  end_of_track | 0x2F
+  tempo        | 0x51
+}
+
+// Like every event, this begins with the wait before it.
+fn meta_event(kind: Meta, body: [u8]) -> List<u8> {
+  concat([[0, 0xFF, kind.code, u8(body.size)], body])
+}
+
+fn tempo_events(tempo: Tempo) -> List<u8> {
+  var microseconds = List<u8>()
+  microseconds.put_be32(u32(60_000_000 / tempo))
+  meta_event(:tempo, microseconds[1..])
+}
+
+fn voice_events(song: Song, voice: Voice) -> List<u8> {
+  channel = u8(Int(voice))
+  (note_off, note_on, choose_sound) = (0x80 | channel, 0x90 | channel, 0xC0 | channel)
+  var events = meta_event(:track_name, voice.label)
+  events.extend([0, choose_sound, choir_sound])
+  for at, step in song.steps {
+    note = u8(step.voicing.get(voice))
+    events.extend([0, note_on, note, loudness])
+    events.extend([u8(song.beats(at) * ticks_per_beat), note_off, note, 0])
+  }
+
+  events
+}
