@@ -1,7 +1,9 @@
 import widgets/toasts
 import widgets/tooltips
+import ./commands
 import ./sound/choir
 import ./sound/speaker { BrowserSpeaker, Speaker }
+import ./views/help { Help }
 import ./views/hint { Hint }
 import ./views/key_picker { KeyPicker }
 import ./views/pads { Board }
@@ -13,7 +15,7 @@ with Speaker = BrowserSpeaker {}
 view Page() {
   <main
     class="dark"
-    on.keydown={pads.press_by_key(event)}
+    on.keydown={if not pads.press_by_key(event) { commands.press(event) }}
     on.keyup={choir.let_go(:keyboard(event.code))}
     on.pointerup={choir.let_go(:pointer(event.id))}
     on.pointercancel={choir.let_go(:pointer(event.id))}
@@ -28,6 +30,7 @@ view Page() {
       <Hint/>
     </div>
     <Board/>
+    <Help/>
     <toasts.ToastList/>
     <tooltips.Tooltips/>
   </main>

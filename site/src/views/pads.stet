@@ -15,12 +15,14 @@ var hovered: Place? = none
 pub live hovered_step = if @hovered is some(place) { session.previews[place] } else { none }
 
 // This goes by where a key is, and not by its letter, so the rows line up on any layout.
-pub fn press_by_key(event: KeyEvent) {
-  if event.repeat or event.ctrl or event.meta or event.alt { return }
-  letter = event.code.strip_prefix("Key") else return
-  place = letters.find_bytes(letter) else return
+// It returns false if the key isn't a pad's.
+pub fn press_by_key(event: KeyEvent) -> Bool {
+  if event.ctrl or event.meta or event.alt or event.shift { return false }
+  letter = event.code.strip_prefix("Key") else return false
+  place = letters.find_bytes(letter) else return false
   event.prevent_default()
-  session.press(place, :keyboard(event.code))
+  if not event.repeat { session.press(place, :keyboard(event.code)) }
+  true
 }
 
 pub view Board() {

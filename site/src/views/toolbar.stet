@@ -4,6 +4,7 @@ import ../music/song { fastest, slowest }
 import ../playback
 import ../saving
 import ../session
+import ./help
 
 pub view Toolbar() {
   live is_empty = session.song.steps.is_empty()
@@ -52,5 +53,8 @@ pub view Toolbar() {
       </menus.MenuItem>
       <menus.MenuItem on.click={saving.download_midi()}><Icon name={icons.download}/>"Download as MIDI"</menus.MenuItem>
     </menus.Menu>
+    <button class="ghost icon" aria-label="Help" data-tip="How to play" on.click={help.open()}>
+      <Icon name={icons.circle_question_mark}/>
+    </button>
   </div>
 }

@@ -1,0 +1,33 @@
+import widgets/dialog
+import widgets/shortcuts
+import ../commands
+
+var is_open = false
+
+pub fn open() { @is_open = true }
+
+pub view Help() {
+  if @is_open {
+    <dialog.Dialog aria-label="How to play" on.close={@is_open = false}>
+      <h2 tabindex="-1" autofocus>"How to play"</h2>
+      <p>
+        <b>"Press pads, "</b>
+        "in any order. The top row has the key's plain chords, the middle row has richer ones, "
+        "and the bottom row has surprises. The lines on a pad show which way each voice would go."
+      </p>
+      <p>
+        <b>"Draw a melody "</b>
+        "by dragging the gold ribbon. It lands on notes that suit each chord. Pull the pencil at "
+        "its end to go further, and chords are chosen for you."
+      </p>
+      <p>
+        <b>"Pin a voice "</b>
+        "with its button on the right, or slide its knob to another note. It holds that note until "
+        "you unpin it, and the pads that can't be sung around it go dim."
+      </p>
+      <p><b>"Click a chord's name "</b>"to remove it, or to release its pins or its melody note."</p>
+      <shortcuts.Sheet class="wide-only" commands={commands.all}/>
+      <button class="primary" on.click={@is_open = false}>"Close"</button>
+    </dialog.Dialog>
+  }
+}
