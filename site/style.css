@@ -63,3 +63,22 @@ h1 em { color: #ffcb6b }
 
 /* The usual corner would cover some of the pads. */
 .toasts { --toasts-inset: 64px auto auto 28px }
+
+@media (width < 640px), (width < 980px) and (height >= 560px) {
+  .between { flex-direction: column-reverse; align-items: stretch }
+  .hint { text-align: center }
+  h1 { font-size: 1.2rem }
+}
+
+@media (width < 640px) {
+  main { gap: 6px; padding: 8px 8px 12px }
+  .hint { font-size: 0.8rem }
+  .toasts { --toasts-inset: 88px auto auto 16px }
+}
+
+/* This is for a phone on its side. */
+@media (height < 560px) and (width >= 640px) {
+  main { grid-template-rows: auto minmax(165px, 1fr) auto 116px; gap: 4px; padding: 2px 10px 6px }
+  h1 { font-size: 1.1rem }
+  .hint { overflow: hidden; font-size: 0.7rem }
+}

@@ -1,4 +1,4 @@
-import test_tabs { css, open_tab }
+import test_tabs { css, open_blank_tab, open_tab }
 import ./helpers { chords_shown, notes_along, play, ribbon }
 
 with test_tabs
@@ -63,4 +63,23 @@ test "a pad shows where it would send the voices, and so does the stage while it
   expect tab.attribute(css("[aria-label='Play F'] .voice-tenor"), "d") == "M2,24 C24,24 24,20 46,20"
   tab.hover("Clear")
   expect tab.count(css(".sketch")) == 0
+}
+
+test "the stage and every pad fit on a phone, either way up" {
+  (width, height) = each((360, 700), (844, 390))
+  tab = open_blank_tab()
+  tab.add_touch_screen()
+  tab.resize(width, height)
+  tab.visit("/")
+  tab.tap("Play Bm7♭5")
+  corner = tab.bounding_box("Play B♭")
+  expect chords_shown(tab) == "Bm7♭5" and not tab.overflows_horizontally(css("html"))
+  expect corner.x + corner.width <= F64(width) and corner.y + corner.height <= F64(height)
+}
+
+test "a narrow window chooses its key from a list" {
+  tab = open_tab("/")
+  tab.resize(390, 760)
+  tab.type("Home note", "E♭")
+  expect tab.is_visible("Play B♭sus4")
 }

@@ -43,3 +43,7 @@
 @keyframes settle { from { top: var(--from) } }
 
 .chord { place-self: start center; padding-inline: 8px; color: var(--cream); font: 600 1.05rem var(--font-heading) }
+
+@media (width < 800px) {
+  .chord { padding-inline: 2px; font-size: 0.85rem }
+}

@@ -26,7 +26,7 @@ pub view Help() {
         "you unpin it, and the pads that can't be sung around it go dim."
       </p>
       <p><b>"Click a chord's name "</b>"to remove it, or to release its pins or its melody note."</p>
-      <shortcuts.Sheet class="wide-only" commands={commands.all}/>
+      <shortcuts.Sheet class="keys" commands={commands.all}/>
       <button class="primary" on.click={@is_open = false}>"Close"</button>
     </dialog.Dialog>
   }

@@ -60,3 +60,12 @@ button:enabled:hover { background: #ffffff24 }
 button:disabled { opacity: 0.55 }
 .lane.pinned button { background: var(--voice); color: var(--night) }
 .pinned button :global(svg) { rotate: 0deg }
+
+@media (width < 1100px) {
+  button span { display: none }
+}
+
+/* On a phone, the welcome needs the whole stage. */
+@media (width < 640px) {
+  .lanes:not(:has(.knob)) { display: none }
+}

@@ -52,7 +52,7 @@ view Lane(voice: Voice) {
       on.click={session.toggle_pin(voice)}
     >
       <Icon name={icons.pin}/>
-      <span class="wide-only">{voice.label}</span>
+      <span>{voice.label}</span>
     </button>
   </div>
 }

@@ -60,3 +60,33 @@
 .name { font: 1.05rem/1.1 var(--font-heading); white-space: nowrap }
 .name b { font-size: 1.75rem; font-weight: 600 }
 .mood { font-size: 0.76rem; line-height: 1.2; opacity: 0.85 }
+
+@media (height < 760px) {
+  .pad { padding-block: 6px }
+  .name b { font-size: 1.5rem }
+  .moves { top: 5px; width: 30px }
+}
+
+@media (width < 1020px) {
+  .moves { top: 5px; right: 6px; width: 26px }
+  .letter { display: none }
+}
+
+@media (width < 640px) {
+  .board { gap: 4px }
+  .pad { align-items: center; justify-content: center; min-width: 0; padding: 2px 0; border-radius: 10px }
+  .name { display: grid; font-size: 0.8rem; text-align: center }
+  .name b { font-size: 1.4rem }
+  .name span { height: 1.1em }
+  .mood { font-size: 0.58rem; white-space: nowrap }
+  .moves { display: none }
+}
+
+@media (height < 560px) and (width >= 640px) {
+  .board { gap: 4px }
+  .pad { flex-direction: row; align-items: center; justify-content: space-between; min-height: 0; padding: 0 6px; border-radius: 8px }
+  .name { font-size: 0.8rem }
+  .name b { font-size: 1.15rem }
+  .mood { font-size: 0.58rem }
+  .moves, .letter { display: none }
+}

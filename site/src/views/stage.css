@@ -35,3 +35,7 @@
 @media (prefers-reduced-motion: reduce) {
   .stage { --glide: 0s }
 }
+
+@media (height < 560px) {
+  .stage { --bead: 15px; --footer: 36px }
+}

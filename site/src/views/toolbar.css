@@ -11,3 +11,11 @@
 }
 
 .speed input { width: 100px; min-width: 0 }
+
+@media (width < 640px) {
+  .toolbar { flex: 1 0 100%; gap: 0 }
+  .toolbar :global(button.ghost) { min-width: 0; width: auto; padding-inline: 7px }
+  .play { min-width: 4.4rem; padding-inline: 6px }
+  .speed { flex: 1; flex-direction: column; gap: 0; min-width: 0; margin-inline: 8px; font-size: 0.68rem }
+  .speed input { width: 100%; height: 20px; min-height: 0 }
+}

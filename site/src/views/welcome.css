@@ -38,10 +38,18 @@ p { margin: 4px 0 0; color: var(--muted-foreground); font-size: clamp(0.85rem, 1
   font-size: 0.85rem;
 }
 
-button { border-color: var(--border); border-radius: 99px; background: var(--accent); color: var(--cream) }
+button { min-height: 30px; border-color: var(--border); border-radius: 99px; background: var(--accent); color: var(--cream) }
 button:hover { background: #4a3c5e }
 
-/* Here the words have to lie over the ribbons. */
 @container (width < 520px) {
-  .backdrop { opacity: 0.35 }
+  .words { padding-top: 4cqh }
+  p { font-size: 0.75rem }
+  .examples { gap: 4px }
+  .examples span { display: none }
+  button { gap: 4px; padding-inline: 8px; font-size: 0.8rem }
+}
+
+@media (height < 560px) {
+  .words { padding-top: 2px }
+  p { margin: 0; font-size: 0.75rem }
 }
