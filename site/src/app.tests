@@ -83,3 +83,9 @@ test "a narrow window chooses its key from a list" {
   tab.type("Home note", "E♭")
   expect tab.is_visible("Play B♭sus4")
 }
+
+test "nothing that's pressed at random breaks the page" {
+  set_time_limit(120s)
+  tab = open_tab("/")
+  tab.run_random_steps(60)
+}

@@ -17,6 +17,9 @@ pub var history = undo.History<Song>.new(max_steps: 200)
 // step, so that one Undo takes back the whole drag.
 var recorded_drag: Holder? = none
 
+// This counts the times that the song has been pulled from under the player, as by Undo.
+pub var interruptions = 0
+
 // What each pad would add if it were pressed now.
 pub live previews = List.filled_by(pad_count, place => @song.preview(place))
 
@@ -57,6 +60,7 @@ pub fn open(shared: Song) {
 // The chord that was sounding or being dragged may have gone.
 fn interrupt() {
   @recorded_drag = none
+  @interruptions += 1
   playback.stop()
 }
 

@@ -56,3 +56,12 @@ test "a chord isn't left droning when the player goes to another tab" {
   wait(1s)
   expect rests() == 1
 }
+
+test "a key that's let go while the help is open still ends its chord" {
+  tab = open_tab("/")
+  tab.key_down("q")
+  tab.click("Help")
+  tab.key_up("q")
+  wait(1s)
+  expect rests() == 1
+}

@@ -13,7 +13,11 @@ pub view Column(at: Int, step: Step, from: Voicing, on.grip: Int) {
   live grip_height = (percent_down(@soprano) + percent_down(step.voicing.alto)) / 2.0
 
   <li class="column" class.sounding={choir.sounding == at}>
-    <div class="beads" on.click={if event.target_is_self { session.sound(at, :tap) }}>
+    <div
+      class="beads"
+      role="presentation"
+      on.click={if event.target_is_self { session.sound(at, :tap) }}
+    >
       <div
         class="grip"
         role="slider"

@@ -25,7 +25,9 @@ pub view Help() {
         "with its button on the right, or slide its knob to another note. It holds that note until "
         "you unpin it, and the pads that can't be sung around it go dim."
       </p>
-      <p><b>"Click a chord's name "</b>"to remove it, or to release its pins or its melody note."</p>
+      <p>
+        <b>"Click a chord's name "</b>"to remove it, or to release its pins or its melody note."
+      </p>
       <shortcuts.Sheet class="keys" commands={commands.all}/>
       <button class="primary" on.click={@is_open = false}>"Close"</button>
     </dialog.Dialog>

@@ -7,7 +7,11 @@ pub view KeyPicker() {
   <div class="key-picker">
     <span class="caption">"Key"</span>
     // A phone has no room for twelve buttons, so it gets this in their place.
-    <select aria-label="Home note" value={@chosen.tonic} on.change={session.choose_key(MusicKey { ..@chosen, tonic: value })}>
+    <select
+      aria-label="Home note"
+      value={@chosen.tonic}
+      on.change={session.choose_key(MusicKey { ..@chosen, tonic: value })}
+    >
       for tonic in 0..12 {
         <option value="{tonic}">{MusicKey { ..@chosen, tonic }.home().name()}</option>
       }

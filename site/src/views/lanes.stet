@@ -1,10 +1,14 @@
 // Each voice has a lane at the end of the stage, which shows its range and lets the player pin it.
 import icons { Icon }
+import ../music/pitch { Note }
 import ../music/step { Step }
 import ../music/voices { Voice }
 import ../session
 import ./aiming
 import ./shapes { percent_down }
+
+// This is in pixels.
+const knob_radius = 16.0
 
 pub view Lanes() {
   <div class="lanes">
@@ -17,16 +21,22 @@ view Lane(voice: Voice) {
   live is_pinned = session.song.pins().get(voice) is not none
   var dragging_pointer: Int? = none
 
+  // A knob that's held by its edge keeps this distance from the pointer, so that it doesn't jump.
+  var offset = 0.0
+
   fn grab(event: PointerEvent) {
-    if event.button != 0 or @latest is none { return }
+    if event.button != 0 { return }
+    step = @latest else return
     @dragging_pointer = event.id
+    @offset = offset_from_knob(event, step.voicing.get(voice))
     session.begin_drag()
     follow(event)
   }
 
   fn follow(event: PointerEvent) {
     if @dragging_pointer != event.id { return }
-    session.pin_toward(voice, :near(aiming.note_under(event)), :pointer(event.id))
+    note = aiming.note_under(PointerEvent { ..event, y: event.y - @offset })
+    session.pin_toward(voice, :near(note), :pointer(event.id))
   }
 
   <div class="lane voice-{voice.name}" class.pinned={@is_pinned}>
@@ -55,6 +65,11 @@ view Lane(voice: Voice) {
       <span>{voice.label}</span>
     </button>
   </div>
+}
+
+fn offset_from_knob(event: PointerEvent, note: Note) -> F64 {
+  offset = event.y - percent_down(note) / 100.0 * event.height
+  if offset.abs() <= knob_radius { offset } else { 0.0 }
 }
 
 view Knob(voice: Voice, step: Step) {

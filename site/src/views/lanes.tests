@@ -90,3 +90,13 @@ test "the arrow keys move a voice through the chord's notes, and stop at the end
   tab.press("down")
   expect ribbon(tab, :bass) == "E2"
 }
+
+test "a press on the edge of a knob pins its voice where it stands" {
+  tab = open_tab("/")
+  tab.resize(844, 390)
+  play(tab, "C")
+  tab.point_at("Alto's note", 16.0, 3.0)
+  tab.pointer_down()
+  tab.pointer_up()
+  expect tab.texts(css(".bead.pinned")) == ["E"]
+}

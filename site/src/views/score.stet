@@ -45,6 +45,12 @@ pub view Score(latest: Step) {
     if @drag?.pointer == event.id { @drag = none }
   }
 
+  task drop_when_interrupted {
+    restart on session.interruptions
+
+    @drag = none
+  }
+
   // Scrolling during a drag would pull the song along under the pointer, and draw on it.
   task keep_up {
     run while @drag is none

@@ -79,3 +79,15 @@ test "the stage scrolls to keep the latest chord in view" {
   expect frame.overlaps(tab.bounding_box("Draw more melody"))
   expect not frame.overlaps(tab.bounding_box(css(".column:first-child")))
 }
+
+test "Undo in the middle of a drag ends it, even if it takes away the chord that was held" {
+  tab = open_tab("/")
+  play(tab, "C G")
+  point_to(tab, 1, "B4")
+  tab.pointer_down()
+  tab.press("ctrl+z")
+  tab.hover("Help")
+  tab.pointer_up()
+  point_to(tab, 0, "G5")
+  expect ribbon(tab, :soprano) == "C5"
+}

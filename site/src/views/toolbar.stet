@@ -51,7 +51,9 @@ pub view Toolbar() {
       <menus.MenuItem on.click={saving.copy_link()}>
         <Icon name={icons.link}/>"Copy a link"
       </menus.MenuItem>
-      <menus.MenuItem on.click={saving.download_midi()}><Icon name={icons.download}/>"Download as MIDI"</menus.MenuItem>
+      <menus.MenuItem on.click={saving.download_midi()}>
+        <Icon name={icons.download}/>"Download as MIDI"
+      </menus.MenuItem>
     </menus.Menu>
     <button class="ghost icon" aria-label="Help" data-tip="How to play" on.click={help.open()}>
       <Icon name={icons.circle_question_mark}/>
