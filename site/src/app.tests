@@ -1,5 +1,7 @@
 import test_tabs { css, open_blank_tab, open_tab }
 import ./helpers { chords_shown, notes_along, play, ribbon }
+import ./music/helpers as music_helpers
+import ./music/song_code
 
 with test_tabs
 
@@ -88,4 +90,21 @@ test "nothing that's pressed at random breaks the page" {
   set_time_limit(120s)
   tab = open_tab("/")
   tab.run_random_steps(60)
+}
+
+test "a full song says so, and can still be drawn on and added to" {
+  set_time_limit(120s)
+  full = music_helpers.song_of("C Am Dm7 G7 ".repeat(32).trim())
+  tab = open_blank_tab()
+  tab.set_reduced_motion(true)
+  tab.visit("/#{song_code.encode(full)}")
+  expect tab.has_text(css(".hint"), "The song is full")
+  tab.press_in(css(".column:nth-child(127) .grip"), "up")
+  expect tab.count(css(".column:nth-child(127) .drawn")) == 1
+  tab.press("r")
+  expect tab.count(css(".column:nth-child(126) .drawn")) == 1
+
+  // A column that's far out of view shows no text, so the oldest is read by its label.
+  expect tab.attribute(css(".column:first-child .chord"), "aria-label") == "Chord 1: Am"
+  expect tab.count(css(".column")) == 128 and chords_shown(tab).ends_with("C Am Dm7 G7 F")
 }

@@ -1,3 +1,4 @@
+import random
 import ./helpers { chords_of, note, pad_named, press_all, song_of, spelled, tune }
 import ./board { pad_count }
 
@@ -89,4 +90,14 @@ test "a melody that's drawn on past the end gets plain chords that have its note
   var song = song_of("C")
   for name in ["A4", "B4", "C5"] { expect song.extend_melody(:near(note(name))) }
   expect tune(song) == "C5 A4 B4 C5" and chords_of(song) == "C F G C"
+}
+
+test "over a long run of plain chords, every press moves someone, and no upper voice leaps far" {
+  var song = song_of("C"), dice = random.new(7)
+  for _ in 0..1000 {
+    from = song.voicing() else panic("the song has a chord")
+    expect song.press(dice.below(7))
+    to = song.voicing() else panic("the song has a chord")
+    expect to != from and Voice.all[1..].all(voice => (to.get(voice) - from.get(voice)).abs() <= 7)
+  }
 }

@@ -3,9 +3,14 @@
   flex: none;
   grid-template: var(--field) var(--footer) / 100%;
   width: var(--column);
+  height: calc(var(--field) + var(--footer));
   margin: 0;
   transition: background-color 0.5s;
 }
+
+/* The browser can skip the older columns while they're out of view. That would clip a bead that's
+   sliding in, so the newest are left alone. */
+.column:nth-last-child(n + 9) { content-visibility: auto; overflow-clip-margin: 24px }
 
 .sounding { background-color: #ffffff0b; transition-duration: 0.08s }
 
