@@ -19,6 +19,10 @@ pub table Quality  | suffix: Str | third: Interval? | fifth: Interval | color: I
 pub data Chord { root: Tone, third: Tone?, fifth: Tone, color: Tone?, quality: Quality }
 
 pub fn Chord.new(root: Tone, quality: Quality) -> Chord {
+  // The rules ask for the third only when there is one, so a chord mustn't be able to lose it.
+  claim result.root == root and (result.third is none) == (quality is :sus2 | :sus4)
+  claim if result.third is some(third) { (third.class - root.class + 12) % 12 is 3 | 4 }
+
   Chord {
     root,
     third: quality.third.map(interval => root.up(interval)),

@@ -35,7 +35,8 @@ fn Song.request_for(self, place: Place) -> Request {
 
 // What pressing this pad would add. If that's nothing, the pad is dimmed.
 pub fn Song.preview(self, place: Place) -> Step? {
-  claim (result is not none) == can_be_voiced(@request_for(place))
+  claim (result is not none)
+    == can_be_voiced(Request { pad: Pad { music_key: @music_key, place }, pins: @pins() })
 
   arrange(@request_for(place), @voicing())
 }
@@ -60,6 +61,11 @@ fn Song.add(edit self, step: Step) {
 }
 
 pub fn Song.remove(edit self, at: Int) {
+  claim @steps.size == old @steps.size - 1
+  claim every i, step in @steps {
+    step.request == (old @steps)[if i < at { i } else { i + 1 }].request
+  }
+
   _ = @steps.remove(at)
   @lead_on_from(at)
 }
