@@ -40,3 +40,12 @@ test "a pad, Undo or Clear stops the playback" {
   wait(5s)
   expect sung().size == heard and rests() == 1 and tab.is_visible("Play")
 }
+
+test "the playback goes on without gaps while the player is in another tab" {
+  tab = open_tab("/")
+  play(tab, "C")
+  tab.click("Play")
+  tab.hide()
+  wait(3s)
+  expect sung().size == 3 and rests() == 0
+}

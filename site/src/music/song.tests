@@ -101,3 +101,9 @@ test "over a long run of plain chords, every press moves someone, and no upper v
     expect to != from and Voice.all[1..].all(voice => (to.get(voice) - from.get(voice)).abs() <= 7)
   }
 }
+
+test "when a chord is removed, the later ones go as if it had never been played" {
+  var song = song_of("C Dm F G")
+  song.remove(1)
+  expect song == song_of("C F G")
+}

@@ -65,3 +65,9 @@ test "a key that's let go while the help is open still ends its chord" {
   wait(1s)
   expect rests() == 1
 }
+
+test "the speaker is woken when a finger lifts, since a phone allows no sound before that" {
+  tab = open_tab("/")
+  tab.tap("Play C")
+  expect Speaker.wake.calls.size == 1 and chords_shown(tab) == "C"
+}
