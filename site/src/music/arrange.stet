@@ -9,13 +9,7 @@ import ./voices { Voice, Voicing }
 pub fn arrange(request: Request, from: Voicing?) -> Step? {
   // It gives up only if no four notes at all would do.
   claim (result is none) == not can_be_voiced(request)
-  claim if result is some(step) {
-    step.request == request and every other: Voicing {
-      if request.allows(request.pad.chord(), other) {
-        cost(request.pad.chord(), from, step.voicing) <= cost(request.pad.chord(), from, other)
-      }
-    }
-  }
+  claim if result is some(step) { step.request == request and is_best(step, from) }
 
   chord = request.pad.chord()
   best = try allowed_voicings(request, chord).min_by(voicing => cost(chord, from, voicing))
@@ -24,6 +18,15 @@ pub fn arrange(request: Request, from: Voicing?) -> Step? {
 
 pub spec fn can_be_voiced(request: Request) -> Bool {
   any voicing: Voicing { request.allows(request.pad.chord(), voicing) }
+}
+
+pub spec fn is_best(step: Step, from: Voicing?) -> Bool {
+  chord = step.request.pad.chord()
+  every other: Voicing {
+    if step.request.allows(chord, other) {
+      cost(chord, from, step.voicing) <= cost(chord, from, other)
+    }
+  }
 }
 
 fn allowed_voicings(request: Request, chord: Chord) -> List<Voicing> {

@@ -1,5 +1,5 @@
 // The chords that have been played, and the ways in which the player can change them.
-import ./arrange { arrange, can_be_voiced }
+import ./arrange { arrange, can_be_voiced, is_best }
 import ./board { Pad, Place }
 import ./keys { MusicKey }
 import ./melody
@@ -35,8 +35,11 @@ fn Song.request_for(self, place: Place) -> Request {
 
 // What pressing this pad would add. If that's nothing, the pad is dimmed.
 pub fn Song.preview(self, place: Place) -> Step? {
-  claim (result is not none)
-    == can_be_voiced(Request { pad: Pad { music_key: @music_key, place }, pins: @pins() })
+  spec request = Request { pad: Pad { music_key: @music_key, place }, pins: @pins() }
+  claim (result is not none) == can_be_voiced(request)
+  claim if result is some(step) {
+    step.request == request and is_best(step, @steps.last()?.voicing)
+  }
 
   arrange(@request_for(place), @voicing())
 }
@@ -51,6 +54,11 @@ pub fn Song.press(edit self, place: Place) -> Bool {
     if (old self).pins().get(voice) is some(note) { @voicing()?.get(voice) == note }
   }
 
+  // The earlier chords stay just as they were, except that a full song loses its oldest.
+  spec dropped = if old @steps.size < 128 { 0 } else { 1 }
+  claim if result { @steps[..@steps.size - 1] == (old @steps)[dropped..] }
+  claim @music_key == old @music_key
+
   @add(@preview(place) else return false)
   true
 }
@@ -61,7 +69,8 @@ fn Song.add(edit self, step: Step) {
 }
 
 pub fn Song.remove(edit self, at: Int) {
-  claim @steps.size == old @steps.size - 1
+  claim @music_key == old @music_key and @steps.size == old @steps.size - 1
+  claim @steps[..at] == (old @steps)[..at]
   claim every i, step in @steps {
     step.request == (old @steps)[if i < at { i } else { i + 1 }].request
   }
@@ -148,8 +157,9 @@ pub fn Song.extend_melody(edit self, aim: Aim) -> Bool {
 
 // After a change, the chords from `start` on find new paths, until one ends up where it was.
 fn Song.lead_on_from(edit self, start: Int) {
-  claim @steps.size == old @steps.size
+  claim @music_key == old @music_key and @steps.size == old @steps.size
   claim every i, step in old @steps { @steps[i].request == step.request }
+  claim every i, step in old @steps { i >= start or @steps[i] == step }
 
   for at in start..@steps.size {
     step = arrange(@steps[at].request, @voicing_before(at)) else panic("it was voiced before")
