@@ -86,25 +86,81 @@ pub fn Song.pin(edit self, voice: Voice, note: Note) -> Bool {
     other == voice or @pins().get(other) == (old self).pins().get(other)
   }
 
+  claim result == (old self).can_pin(voice, note)
+  claim only_repins(old self, self, voice)
+
+  // Pinning a voice where it stands always works, and moves nobody.
+  claim if (old self).voicing()?.get(voice) == note {
+    result and @voicing() == (old self).voicing()
+  }
+
   latest = @steps.last() else return false
   at = @steps.size - 1
-  var request = copy latest.request
-  request.pins.set(voice, note)
-  if voice == :soprano and request.melody != note { request.melody = none }
+  request = latest.request.with_pin(voice, note)
   @steps[at] = Step.checked(request, latest.voicing)
     else arrange(request, @voicing_before(at))
     else return false
   true
 }
 
+spec fn Song.can_pin(self, voice: Voice, note: Note) -> Bool {
+  claim if result { voice.reaches(note) }
+
+  @steps.last() is some(latest) and can_be_voiced(latest.request.with_pin(voice, note))
+}
+
+// All that may differ is the latest chord's arrangement, and this voice's pin in it. A melody note
+// goes only if the soprano itself has been pinned to another note.
+spec fn only_repins(before: Song, after: Song, voice: Voice) -> Bool {
+  if after.music_key != before.music_key or after.steps.size != before.steps.size { return false }
+  if before.steps.is_empty() { return true }
+
+  at = before.steps.size - 1
+  (was, now) = (before.steps[at].request, after.steps[at].request)
+  is_pinned_away =
+    voice == :soprano and now.pins.soprano is not none and now.pins.soprano != was.melody
+  after.steps[..at] == before.steps[..at]
+    and now.pad == was.pad
+    and now.melody == (if is_pinned_away { none } else { was.melody })
+    and every other: Voice { other == voice or now.pins.get(other) == was.pins.get(other) }
+}
+
 pub fn Song.pin_toward(edit self, voice: Voice, aim: Aim) {
-  for note in voice.notes_toward(aim) {
+  claim only_repins(old self, self, voice)
+
+  // The pin goes the way that it's aimed, and nothing happens only if no note that way will do.
+  claim aim.accepts(@pins().get(voice)) or identical(self, old self)
+  claim every note: Note {
+    if aim.accepts(note) and (old self).can_pin(voice, note) { aim.accepts(@pins().get(voice)) }
+  }
+
+  notes = voice.notes_toward(aim)
+  for tried, note in notes {
+    invariant identical(self, old self)
+    invariant every other: Note {
+      if notes[..tried].has(other) { not (old self).can_pin(voice, other) }
+    }
+
     if @pin(voice, note) { return }
   }
 }
 
 // The voice stays on its note until something else moves it.
 pub fn Song.unpin(edit self, at: Int, voice: Voice) {
+  require 0 <= at < @steps.size
+  claim never panics
+
+  // That one pin goes, and nothing else in the song changes.
+  claim @music_key == old @music_key and @steps.size == old @steps.size
+  claim every i, step in old @steps { i == at or @steps[i] == step }
+  spec was = (old @steps)[at]
+  claim @steps[at].voicing == was.voicing
+  claim @steps[at].request == Request { ..was.request, pins: @steps[at].request.pins }
+  claim every other: Voice {
+    @steps[at].request.pins.get(other)
+      == if other == voice { none } else { was.request.pins.get(other) }
+  }
+
   var request = copy @steps[at].request
   request.pins.set(voice, none)
   @steps[at] = Step.checked(request, @steps[at].voicing) else panic("fewer pins allow more")

@@ -55,6 +55,18 @@ test "a pin goes to the nearest note of the chord that the other pins leave free
   expect song.pins().tenor == note("G3")
 }
 
+test "pinning and unpinning a lower voice keeps the melody, the other pin and the chord before" {
+  var song = song_of("G C")
+  song.bend_melody(1, :near(note("D5")))
+  song.pin_toward(:alto, :near(note("E4")))
+  song.pin_toward(:bass, :near(note("G2")))
+  expect song.pins() == Pins { ..no_pins, bass: note("G2"), alto: note("E4") }
+  song.unpin(1, :bass)
+  expect song.steps[0] == song_of("G").steps[0] and song.voicing().map(spelled) == "G2 C4 E4 D5"
+  pins = Pins { ..no_pins, alto: note("E4") }
+  expect song.steps[1].request == Request { pad: pad_named("C"), pins, melody: note("D5") }
+}
+
 test "there's nothing to pin in an empty song" {
   var song = Song {}
   expect not song.pin(:bass, note("C3"))

@@ -9,6 +9,14 @@ import ./voices { Pins, Voice, Voicing, includes, no_pins }
 // note, which the soprano sings, may lie outside it.
 pub data Request { pad: Pad, pins: Pins = no_pins, melody: Note? = none }
 
+// Pinning the soprano to a new note takes the place of its melody note.
+pub fn Request.with_pin(self, voice: Voice, note: Note) -> Request {
+  var request = self
+  request.pins.set(voice, note)
+  if voice == :soprano and request.melody != note { request.melody = none }
+  request
+}
+
 // One chord of a song. The page draws and sings only Steps, so these claims hold for all of it.
 pub type Step { pub readonly request: Request, pub readonly voicing: Voicing }
   claim @request.allows(@request.pad.chord(), @voicing)

@@ -15,10 +15,22 @@ pub fn Voice.reaches(self, note: Note) -> Bool { @lowest <= note <= @highest }
 // key.
 pub type Aim = near(Int) | above(Note) | below(Note)
 
+pub spec fn Aim.accepts(self, found: Note?) -> Bool {
+  note = found else return false
+  match self {
+    :near(_) => true
+    :above(start) => note > start
+    :below(start) => note < start
+  }
+}
+
 // The notes in this voice's range that would satisfy the aim, with the best first.
 pub fn Voice.notes_toward(self, aim: Aim) -> List<Note> {
+  claim every note: Note { result.has(note) == (@reaches(note) and aim.accepts(note)) }
+
   var range = List<Note>()
   for note in @lowest..=@highest { range.push(note) }
+  prove every note: Note { range.has(note) == @reaches(note) }
   match aim {
     :near(wanted) => range.sorted_by(note => (note - wanted).abs())
     :above(start) => range.filter(note => note > start)
