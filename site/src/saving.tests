@@ -52,6 +52,17 @@ test "a broken link says so, and the pads still work" {
   expect chords_shown(tab) == "G"
 }
 
+test "a link whose melody clashes is refused, and your own song stays" {
+  tab = open_tab("/")
+  play(tab, "G")
+
+  // Each link has one C chord. The first has C♯5 as its melody, and the second has D5.
+  tab.visit("/#AACAMDdASQ")
+  expect chords_shown(tab) == "G" and tab.has_text(css(".toast"), "That link doesn't hold a song.")
+  tab.visit("/#AACAMDdASg")
+  expect chords_shown(tab) == "C" and ribbon(tab, :soprano) == "D5"
+}
+
 test "the pads still work when the browser can't save" {
   tab = open_tab("/")
   tab.set_storage_full(true)

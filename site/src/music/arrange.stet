@@ -17,7 +17,8 @@ pub fn arrange(request: Request, from: Voicing?) -> Step? {
 }
 
 pub spec fn can_be_voiced(request: Request) -> Bool {
-  any voicing: Voicing { request.allows(request.pad.chord(), voicing) }
+  request.has_fitting_melody()
+    and any voicing: Voicing { request.allows(request.pad.chord(), voicing) }
 }
 
 pub spec fn is_best(step: Step, from: Voicing?) -> Bool {

@@ -1,20 +1,10 @@
-// Which melody notes go well over a chord, and which chord goes well under a melody note.
+// Which chord goes well under a melody note.
 import ./arrange { arrange }
 import ./board { Pad, columns, pad_count }
 import ./keys { MusicKey }
-import ./pitch { Note, class_of }
+import ./pitch { Note }
 import ./step { Request, Step }
 import ./taste
-
-// A note of the key can lie outside the chord, as D does over C. But it mustn't grind a semitone
-// above one of the chord's notes, or contradict one, as G would the G♯ of E7.
-pub fn suits(pad: Pad, note: Note) -> Bool {
-  chord = pad.chord()
-  if chord.has(note) { return true }
-
-  added = pad.music_key.scale().first_where(tone => tone.class == class_of(note)) else return false
-  chord.tones().all(tone => added.class != (tone.class + 1) % 12 and added.letter != tone.letter)
-}
 
 // Chooses a chord that has this melody note, to follow `previous`.
 pub fn harmonize(note: Note, music_key: MusicKey, previous: Step) -> Step? {

@@ -4,7 +4,7 @@ import ./board { Pad, Place }
 import ./keys { MusicKey }
 import ./melody
 import ./pitch { Note }
-import ./step { Request, Step }
+import ./step { Request, Step, suits }
 import ./voices { Aim, Pins, Voice, Voicing, no_pins }
 
 // Past this many, each new chord pushes out the oldest, so the pads never stop working.
@@ -188,7 +188,7 @@ pub fn Song.set_melody(edit self, at: Int, note: Note?) -> Bool {
 pub fn Song.bend_melody(edit self, at: Int, aim: Aim) {
   pad = @steps[at].request.pad
   for note in Voice.soprano.notes_toward(aim) {
-    if melody.suits(pad, note) and @set_melody(at, note) { return }
+    if suits(pad, note) and @set_melody(at, note) { return }
   }
 }
 

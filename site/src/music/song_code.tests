@@ -18,6 +18,15 @@ test "a code that's damaged, or that breaks a rule, is refused" {
   expect not is_read([0, 0, 0, 48, 64, 55, 72])
 }
 
+test "a code's melody note may lie outside its chord, but not outside the key or in a clash" {
+  // These are D5, C♯5, F♯5 and F5, over a C chord in C major. Pinning the note doesn't excuse it.
+  pin: u8 = each(0, 128)
+  expect is_read([0, 0, 128, 48, 55, 64, 74 + pin])
+  expect not is_read([0, 0, 128, 48, 55, 64, 73 + pin])
+  expect not is_read([0, 0, 128, 48, 55, 64, 78 + pin])
+  expect not is_read([0, 0, 128, 48, 55, 64, 77 + pin])
+}
+
 test "a code can hold a full song and no more" {
   step = song_of("C").steps[0]
   expect decode(encode(Song { steps: List.filled(128, step) })) is not none

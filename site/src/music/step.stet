@@ -2,11 +2,12 @@
 // for taste.stet.
 import ./board { Pad }
 import ./chord { Chord }
-import ./pitch { Note }
+import ./keys { MusicKey }
+import ./pitch { Note, class_of }
 import ./voices { Pins, Voice, Voicing, includes, no_pins }
 
 // What the player has asked of one chord. A pinned note has to belong to the chord, but a melody
-// note, which the soprano sings, may lie outside it.
+// note, which the soprano sings, may lie outside it if it suits it.
 pub data Request { pad: Pad, pins: Pins = no_pins, melody: Note? = none }
 
 // Pinning the soprano to a new note takes the place of its melody note.
@@ -19,8 +20,8 @@ pub fn Request.with_pin(self, voice: Voice, note: Note) -> Request {
 
 // One chord of a song. The page draws and sings only Steps, so these claims hold for all of it.
 pub type Step { pub readonly request: Request, pub readonly voicing: Voicing }
-  claim @request.allows(@request.pad.chord(), @voicing)
-  // The rest say what the player is promised, without relying on `allows` or the table of ranges.
+  claim @request.has_fitting_melody() and @request.allows(@request.pad.chord(), @voicing)
+  // The rest say what the player is promised, without relying on those or on the tables they use.
   claim 40 <= @voicing.bass <= 60 and 48 <= @voicing.tenor <= 67
   claim 55 <= @voicing.alto <= 74 and 60 <= @voicing.soprano <= 81
   claim @voicing.bass < @voicing.tenor < @voicing.alto < @voicing.soprano
@@ -30,14 +31,58 @@ pub type Step { pub readonly request: Request, pub readonly voicing: Voicing }
     if @request.pins.get(voice) is some(pinned) { @voicing.get(voice) == pinned }
   }
   claim if @request.melody is some(melody) { @voicing.soprano == melody }
+  claim if @request.melody is some(melody) and not @request.pad.chord().has(melody) {
+    is_in_key(@request.pad.music_key, melody) and not clashes(@request.pad, melody)
+  }
 
 spec fn is_sung(voicing: Voicing, class: Int) -> Bool {
   any voice: Voice { voicing.get(voice) % 12 == class }
 }
 
+spec fn is_in_key(music_key: MusicKey, note: Note) -> Bool {
+  degree_of(music_key, note) is not none
+}
+
+// How many notes up the scale this one is, if it's in the scale.
+spec fn degree_of(music_key: MusicKey, note: Note) -> Int? {
+  match ((note + 12 - music_key.tonic) % 12, music_key.mode) {
+    (0, _) => 0
+    (2, _) => 1
+    (3, :minor) | (4, :major) => 2
+    (5, _) => 3
+    (7, _) => 4
+    (8, :minor) | (9, :major) => 5
+    (10, :minor) | (11, :major) => 6
+    else => none
+  }
+}
+
+// A note clashes if it's a semitone above one of the chord's, or is written with the same letter.
+spec fn clashes(pad: Pad, note: Note) -> Bool {
+  degree = degree_of(pad.music_key, note) else return true
+  letter = (Int(pad.music_key.home().letter) + degree) % 7
+  chord = pad.chord()
+  any part in [some(chord.root), chord.third, some(chord.fifth), chord.color] {
+    part is some(tone) and (note % 12 == (tone.class + 1) % 12 or Int(tone.letter) == letter)
+  }
+}
+
 pub fn Step.checked(request: Request, voicing: Voicing) -> Step? {
+  if not request.has_fitting_melody() { return none }
   if not request.allows(request.pad.chord(), voicing) { return none }
   Step { request, voicing }
+}
+
+pub fn Request.has_fitting_melody(self) -> Bool { suits(@pad, @melody else return true) }
+
+// A note of the key can lie outside the chord, as D does over C. But it mustn't grind a semitone
+// above one of the chord's notes, or contradict one, as G would the G♯ of E7.
+pub fn suits(pad: Pad, note: Note) -> Bool {
+  chord = pad.chord()
+  if chord.has(note) { return true }
+
+  added = pad.music_key.scale().first_where(tone => tone.class == class_of(note)) else return false
+  chord.tones().all(tone => added.class != (tone.class + 1) % 12 and added.letter != tone.letter)
 }
 
 // `chord` is the pad's. The caller works it out, since a search asks this thousands of times.

@@ -34,3 +34,18 @@ test "only a melody note may lie outside the chord" {
   expect not is_allowed("C", "C3 G3 E4 D5", pins: Pins { ..no_pins, soprano: note("D5") })
   expect not is_allowed("C", "C3 D4 E4 D5", melody: note("D5"))
 }
+
+fn notes_over(chord: Str) -> Text {
+  pad = pad_named(chord)
+  var names = List<Text>()
+  for note in 60..72 {
+    if suits(pad, note) { names.push(pad.spell(note)) }
+  }
+
+  names.join(" ")
+}
+
+expect notes_over("C") == "C D E G A B"
+expect notes_over("G7") == "D E F G A B"
+expect notes_over("E7") == "D E G♯ B"
+expect notes_over("Fm") == "C D E F G A♭ B"
