@@ -5,14 +5,14 @@ import ./keys { MusicKey }
 import ./pitch { Note }
 import ./step { Request, Step }
 import ./taste
+import ./voices { Pins }
 
 // Chooses a chord that has this melody note, to follow `previous`.
-pub fn harmonize(note: Note, music_key: MusicKey, previous: Step) -> Step? {
+pub fn harmonize(note: Note, music_key: MusicKey, pins: Pins, previous: Step) -> Step? {
   claim if result is some(step) {
-    step.request.melody == note and step.request.pins == previous.request.pins
+    step.request.melody == note and step.request.pins == pins
   }
 
-  pins = previous.request.pins
   var options = List<Step>()
   for place in 0..pad_count {
     pad = Pad { music_key, place }

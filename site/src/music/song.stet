@@ -201,14 +201,25 @@ pub fn Song.extend_melody(edit self, aim: Aim) -> Bool {
   if @steps.size >= max_steps { return false }
 
   latest = @steps.last() else return false
+  @steps.push(@harmonize_toward(aim, latest) else return false)
+  true
+}
+
+// Chooses again for a note that `extend_melody` added. If no chord fits, the old one stays.
+pub fn Song.reharmonize_latest(edit self, aim: Aim) {
+  if @steps.size < 2 { return }
+
+  at = @steps.size - 1
+  @steps[at] = @harmonize_toward(aim, @steps[at - 1]) else return
+}
+
+fn Song.harmonize_toward(self, aim: Aim, previous: Step) -> Step? {
   for note in Voice.soprano.notes_toward(aim) {
-    if @music_key.has(note) and melody.harmonize(note, @music_key, latest) is some(step) {
-      @steps.push(step)
-      return true
-    }
+    if not @music_key.has(note) { continue }
+    if melody.harmonize(note, @music_key, @pins(), previous) is some(step) { return step }
   }
 
-  false
+  none
 }
 
 // After a change, the chords from `start` on find new paths, until one ends up where it was.

@@ -17,8 +17,11 @@ const slack = 0.2
 // A press within this many semitones of the ribbon takes hold of it without moving it.
 const ribbon_reach = 2
 
+// A chord that a stroke has added, and its place in the song.
+data Added { at: Int, step: Step }
+
 // The stroke last aimed at `note` in column `at`, and has come within `closest` of that bead.
-pub type Stroke { pub readonly at: Int, note: Int, closest: F64, spot: Spot, added: Step? = none }
+pub type Stroke { pub readonly at: Int, note: Int, closest: F64, spot: Spot, added: Added? = none }
 
 pub fn Stroke.start(edit song: Song, spot: Spot) -> Stroke {
   at = spot.column()
@@ -57,12 +60,19 @@ fn Stroke.fill_between(edit self, edit song: Song, from: Spot, to: Spot) {
 fn Stroke.touch(edit self, edit song: Song, at: Int, note: Int) {
   (@at, @note) = (at, note)
 
-  // The player didn't choose the chord that this stroke has just added, so it's chosen afresh.
-  if at == song.steps.size - 1 and song.steps.last() == @added { _ = song.steps.pop() }
-
-  if at < song.steps.size {
+  if at >= song.steps.size {
+    if song.extend_melody(:near(note)) { @added = latest_of(song) }
+  } else if @added?.at == at and @added == latest_of(song) {
+    // The player didn't choose the chord that this stroke has just added, so it's chosen afresh.
+    song.reharmonize_latest(:near(note))
+    @added = latest_of(song)
+  } else {
+    // Once it's bent, a chord that was pressed since could be mistaken for the one that was added.
+    if at == song.steps.size - 1 { @added = none }
     song.bend_melody(at, :near(note))
-  } else if song.extend_melody(:near(note)) {
-    @added = song.steps.last()
   }
+}
+
+fn latest_of(song: Song) -> Added? {
+  Added { at: song.steps.size - 1, step: try song.steps.last() }
 }

@@ -1,4 +1,6 @@
 import ./helpers { chords_of, note, press_all, song_of, tune }
+import ./keys { MusicKey }
+import ./voices { Voice }
 
 fn spot(time: F64, name: Str) -> Spot { Spot { time, note: note(name) } }
 
@@ -36,4 +38,44 @@ test "a pad that another finger presses during the stroke is kept" {
   stroke.move_to(edit song, spot(2.0, "D5"))
   stroke.move_to(edit song, spot(2.0, "C5"))
   expect chords_of(song) == "C F Dm7" and tune(song) == "C5 A4 C5"
+}
+
+test "a pressed chord is kept even if it's drawn to match the one that the stroke added" {
+  var song = song_of("C ".repeat(each(1, 127)).trim())
+  end = F64(song.steps.size)
+  expect song.pin(:bass, note("C3"))
+  var stroke = Stroke.start(edit song, spot(end, "A4"))
+  added = song.steps[song.steps.size - 1]
+  press_all(edit song, "C {added.request.pad.chord().name()}")
+  chords = chords_of(song)
+
+  latest = F64(song.steps.size - 1)
+  stroke.move_to(edit song, spot(latest, "C5"))
+  stroke.move_to(edit song, spot(latest, "A4"))
+  expect song.steps.last() == added
+  stroke.move_to(edit song, spot(latest, "G4"))
+  expect chords_of(song) == chords
+}
+
+test "if no chord can take the place of the one that the stroke added, none is lost" {
+  var song = song_of("C")
+  for voice in Voice.all { expect song.pin(voice, song.steps[0].voicing.get(voice)) }
+  expect song.extend_melody(:near(note("C5")))
+  var stroke = Stroke.start(edit song, spot(2.0, "C5"))
+
+  // No pad of this key fits the pins.
+  song.music_key = MusicKey { tonic: 6 }
+  before = song
+  stroke.move_to(edit song, spot(2.0, "D5"))
+  stroke.move_to(edit song, spot(1.0, "D5"))
+  expect chords_of(song) == "C C C" and song == before
+}
+
+test "a chord that's chosen afresh keeps its own pins" {
+  var song = song_of("C")
+  expect song.pin(:bass, note("C3"))
+  var stroke = Stroke.start(edit song, spot(1.0, "A4"))
+  song.unpin(0, :bass)
+  stroke.move_to(edit song, spot(1.0, "G4"))
+  expect tune(song) == "C5 G4" and song.pins().bass == note("C3")
 }
