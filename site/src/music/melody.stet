@@ -9,8 +9,9 @@ import ./voices { Pins }
 
 // Chooses a chord that has this melody note, to follow `previous`.
 pub fn harmonize(note: Note, music_key: MusicKey, pins: Pins, previous: Step) -> Step? {
+  claim if result is some(step) { step.request.melody == note and step.request.pins == pins }
   claim if result is some(step) {
-    step.request.melody == note and step.request.pins == pins
+    step.request.pad.music_key == music_key and step.request.pad.chord().has(note)
   }
 
   var options = List<Step>()

@@ -169,9 +169,10 @@ pub fn Song.unpin(edit self, at: Int, voice: Voice) {
 // Gives the soprano a note to sing in one chord, or with none, lets it choose again.
 pub fn Song.set_melody(edit self, at: Int, note: Note?) -> Bool {
   claim if result { @steps[at].request.melody == note } else { identical(self, old self) }
+  claim result == can_be_voiced(Request { ..(old @steps)[at].request, melody: note })
 
   // Drawing never costs the player a chord, a pin or another note that they drew.
-  claim @steps.size == old @steps.size
+  claim @music_key == old @music_key and @steps.size == old @steps.size
   claim every i, step in old @steps {
     @steps[i].request.pad == step.request.pad
       and @steps[i].request.pins == step.request.pins
@@ -184,8 +185,30 @@ pub fn Song.set_melody(edit self, at: Int, note: Note?) -> Bool {
   true
 }
 
+// The key and every pin are as they were, no chord has gone, and the first `count` have their pads.
+pub spec fn keeps_chords(before: Song, after: Song, count: Int) -> Bool {
+  after.music_key == before.music_key
+    and after.pins() == before.pins()
+    and after.steps.size >= before.steps.size
+    and every i, step in before.steps {
+      after.steps[i].request.pins == step.request.pins
+        and (i >= count or after.steps[i].request.pad == step.request.pad)
+    }
+}
+
+// No melody note is erased, and only the chords from `first` to `last` may get a new one.
+pub spec fn draws_within(before: Song, after: Song, first: Int, last: Int) -> Bool {
+  after.steps.size >= before.steps.size and every i, step in before.steps {
+    after.steps[i].request.melody == step.request.melody
+      or (first <= i <= last and after.steps[i].request.melody is not none)
+  }
+}
+
 // Moves one chord's soprano to the note that best meets the aim, among those that suit the chord.
 pub fn Song.bend_melody(edit self, at: Int, aim: Aim) {
+  claim @steps.size == old @steps.size and keeps_chords(old self, self, @steps.size)
+  claim draws_within(old self, self, at, at)
+
   pad = @steps[at].request.pad
   for note in Voice.soprano.notes_toward(aim) {
     if suits(pad, note) and @set_melody(at, note) { return }
@@ -194,7 +217,7 @@ pub fn Song.bend_melody(edit self, at: Int, aim: Aim) {
 
 // Adds a note of the key to the melody, with a chord that's chosen to go under it.
 pub fn Song.extend_melody(edit self, aim: Aim) -> Bool {
-  claim @pins() == (old self).pins()
+  claim @music_key == old @music_key and @pins() == (old self).pins()
   claim if result { @steps[..@steps.size - 1] == old @steps } else { identical(self, old self) }
 
   // Dropping the oldest chord would slide the whole song along under the player's finger.
@@ -207,6 +230,9 @@ pub fn Song.extend_melody(edit self, aim: Aim) -> Bool {
 
 // Chooses again for a note that `extend_melody` added. If no chord fits, the old one stays.
 pub fn Song.reharmonize_latest(edit self, aim: Aim) {
+  claim @steps.size == old @steps.size and keeps_chords(old self, self, @steps.size - 1)
+  claim draws_within(old self, self, @steps.size - 1, @steps.size - 1)
+
   if @steps.size < 2 { return }
 
   at = @steps.size - 1
@@ -214,6 +240,10 @@ pub fn Song.reharmonize_latest(edit self, aim: Aim) {
 }
 
 fn Song.harmonize_toward(self, aim: Aim, previous: Step) -> Step? {
+  claim if result is some(step) {
+    step.request.pins == @pins() and step.request.melody is not none
+  }
+
   for note in Voice.soprano.notes_toward(aim) {
     if not @music_key.has(note) { continue }
     if melody.harmonize(note, @music_key, @pins(), previous) is some(step) { return step }

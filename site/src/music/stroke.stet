@@ -1,5 +1,5 @@
 // Turns a drag across the stage into melody notes.
-import ./song { Song, max_steps }
+import ./song { Song, draws_within, keeps_chords, max_steps }
 import ./step { Step }
 
 // A place on the stage. `time` counts chords, so the first bead is at 0.0 and the second at 1.0.
@@ -23,7 +23,24 @@ data Added { at: Int, step: Step }
 // The stroke last aimed at `note` in column `at`, and has come within `closest` of that bead.
 pub type Stroke { pub readonly at: Int, note: Int, closest: F64, spot: Spot, added: Added? = none }
 
+// How many of the song's chords are safe from this stroke. That's all of them, unless the latest is
+// one that it added itself.
+spec fn Stroke.settled(self, song: Song) -> Int {
+  is_own = @added is some(added)
+    and added.at == song.steps.size - 1
+    and song.steps.last()?.request == added.step.request
+  if is_own { song.steps.size - 1 } else { song.steps.size }
+}
+
+spec fn draws_between(before: Song, after: Song, from: Spot, to: Spot) -> Bool {
+  draws_within(before, after, min(from.column(), to.column()), max(from.column(), to.column()))
+}
+
 pub fn Stroke.start(edit song: Song, spot: Spot) -> Stroke {
+  claim result.settled(song) >= old song.steps.size
+  claim keeps_chords(old song, song, old song.steps.size)
+  claim result.spot.column() == spot.column() and draws_between(old song, song, spot, spot)
+
   at = spot.column()
   var stroke = Stroke { at, note: spot.note, closest: spot.distance_to_bead(), spot }
   is_on_ribbon =
@@ -33,6 +50,11 @@ pub fn Stroke.start(edit song: Song, spot: Spot) -> Stroke {
 }
 
 pub fn Stroke.move_to(edit self, edit song: Song, to: Spot) {
+  // A chord that's settled stays so. These hold whatever was done to the song since the last move.
+  claim @settled(song) >= old @settled(song)
+  claim keeps_chords(old song, song, old @settled(song))
+  claim @spot.column() == to.column() and draws_between(old song, song, old @spot, to)
+
   from = replace(edit @spot, to)
   @fill_between(edit song, from, to)
 
@@ -45,8 +67,14 @@ pub fn Stroke.move_to(edit self, edit song: Song, to: Spot) {
 
 // A quick drag can pass several beads between two events, so they're put on a straight line.
 fn Stroke.fill_between(edit self, edit song: Song, from: Spot, to: Spot) {
+  claim @settled(song) >= old @settled(song)
+  claim keeps_chords(old song, song, old @settled(song))
+  claim identical(@spot, old @spot) and draws_between(old song, song, from, to)
+
   var at = from.column()
   while at != to.column() {
+    invariant min(from.column(), to.column()) <= at <= max(from.column(), to.column())
+
     progress = (F64(at) - from.time) / (to.time - from.time)
     if progress > 0.0 {
       note = F64(from.note) + F64(to.note - from.note) * progress
@@ -58,6 +86,10 @@ fn Stroke.fill_between(edit self, edit song: Song, from: Spot, to: Spot) {
 }
 
 fn Stroke.touch(edit self, edit song: Song, at: Int, note: Int) {
+  claim @settled(song) >= old @settled(song)
+  claim keeps_chords(old song, song, old @settled(song))
+  claim identical(@spot, old @spot) and draws_within(old song, song, at, at)
+
   (@at, @note) = (at, note)
 
   if at >= song.steps.size {
@@ -75,4 +107,13 @@ fn Stroke.touch(edit self, edit song: Song, at: Int, note: Int) {
 
 fn latest_of(song: Song) -> Added? {
   Added { at: song.steps.size - 1, step: try song.steps.last() }
+}
+
+// A whole drag. The page makes these calls an event at a time, so this is here for its claim: no
+// path, however long, costs the song a chord or a pin that it began with.
+pub fn drag(edit song: Song, first: Spot, rest: [Spot]) {
+  claim keeps_chords(old song, song, old song.steps.size)
+
+  var stroke = Stroke.start(edit song, first)
+  for spot in rest { stroke.move_to(edit song, spot) }
 }

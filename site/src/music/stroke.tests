@@ -6,8 +6,7 @@ fn spot(time: F64, name: Str) -> Spot { Spot { time, note: note(name) } }
 
 fn drawn(chords: Str, path: [Spot]) -> Song {
   var song = song_of(chords)
-  var stroke = Stroke.start(edit song, path[0])
-  for next in path[1..] { stroke.move_to(edit song, next) }
+  drag(edit song, path[0], path[1..])
   song
 }
 
