@@ -36,6 +36,7 @@ fn Song.request_for(self, place: Place) -> Request {
 // What pressing this pad would add. If that's nothing, the pad is dimmed.
 pub fn Song.preview(self, place: Place) -> Step? {
   spec request = Request { pad: Pad { music_key: @music_key, place }, pins: @pins() }
+  claim never panics
   claim (result is not none) == can_be_voiced(request)
   claim if result is some(step) {
     step.request == request and is_best(step, @steps.last()?.voicing)
@@ -254,6 +255,8 @@ fn Song.harmonize_toward(self, aim: Aim, previous: Step) -> Step? {
 
 // After a change, the chords from `start` on find new paths, until one ends up where it was.
 fn Song.lead_on_from(edit self, start: Int) {
+  require start >= 0
+  claim never panics
   claim @music_key == old @music_key and @steps.size == old @steps.size
   claim every i, step in old @steps { @steps[i].request == step.request }
   claim every i, step in old @steps { i >= start or @steps[i] == step }

@@ -67,7 +67,36 @@ spec fn clashes(pad: Pad, note: Note) -> Bool {
   }
 }
 
+spec fn keeps_the_rules(request: Request, voicing: Voicing) -> Bool {
+  chord = request.pad.chord()
+  Voicing { bass, tenor, alto, soprano } = voicing
+  has_flat_fifth = chord.quality is :diminished | :half_diminished7 | :diminished7
+  may_pass = is_in_key(request.pad.music_key, soprano) and not clashes(request.pad, soprano)
+  (40 <= bass <= 60 and 48 <= tenor <= 67 and 55 <= alto <= 74 and 60 <= soprano <= 81)
+    and bass < tenor < alto < soprano
+    and is_sung(voicing, chord.root.class)
+    and (if chord.third is some(third) { is_sung(voicing, third.class) } else { true })
+    and (if chord.color is some(color) { is_sung(voicing, color.class) } else { true })
+    and (not has_flat_fifth or is_sung(voicing, chord.fifth.class))
+    and (is_in_chord(chord, bass) and is_in_chord(chord, tenor) and is_in_chord(chord, alto))
+    and (is_in_chord(chord, soprano) or (request.melody is not none and may_pass))
+    and (request.melody is none or request.melody == soprano)
+    and every voice: Voice {
+      request.pins.get(voice) is none or request.pins.get(voice) == voicing.get(voice)
+    }
+}
+
+spec fn is_in_chord(chord: Chord, note: Note) -> Bool {
+  any part in [some(chord.root), chord.third, some(chord.fifth), chord.color] {
+    part?.class == note % 12
+  }
+}
+
 pub fn Step.checked(request: Request, voicing: Voicing) -> Step? {
+  // A pad is dimmed if nothing passes here, so this mustn't ask for more than the README does.
+  claim (result is not none) == keeps_the_rules(request, voicing)
+  claim if result is some(step) { step.request == request and step.voicing == voicing }
+
   if not request.has_fitting_melody() { return none }
   if not request.allows(request.pad.chord(), voicing) { return none }
   Step { request, voicing }
@@ -78,6 +107,10 @@ pub fn Request.has_fitting_melody(self) -> Bool { suits(@pad, @melody else retur
 // A note of the key can lie outside the chord, as D does over C. But it mustn't grind a semitone
 // above one of the chord's notes, or contradict one, as G would the G♯ of E7.
 pub fn suits(pad: Pad, note: Note) -> Bool {
+  claim result
+    == (is_in_chord(pad.chord(), note)
+      or (is_in_key(pad.music_key, note) and not clashes(pad, note)))
+
   chord = pad.chord()
   if chord.has(note) { return true }
 

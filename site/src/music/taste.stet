@@ -9,6 +9,8 @@ const comfortable = Voicing { bass: 46, tenor: 57, alto: 64, soprano: 72 }
 
 // `from` is the arrangement before this one, which a song's first chord doesn't have.
 pub fn cost(chord: Chord, from: Voicing?, to: Voicing) -> Int {
+  claim never panics
+
   sound = inversion_cost(chord, to) + doubling_cost(chord, to) + spacing_cost(to) + strain(to)
   before = from else return sound
 
