@@ -32,7 +32,7 @@ task open_link {
   }
 }
 
-pub fn saved_song() -> Song { song_code.decode(@saved.value) else Song {} }
+pub fn saved_song() -> Song { song_code.decode(@saved.value) else Song() }
 
 pub action copy_link() {
   skip if running

@@ -91,7 +91,7 @@ pub fn remove(at: Int) {
 }
 
 pub fn clear() {
-  change(it => it.steps.clear())
+  change(it => it.clear())
   interrupt()
 }
 

@@ -21,7 +21,7 @@ const major_tune = [4, 2, 0, -1, -3, -5, -3, -1]
 const minor_tune = [3, 2, 0, -2, -4, -5, -4, -2]
 
 pub fn Example.song(self, music_key: MusicKey) -> Song {
-  var song = Song { music_key }
+  var song = Song(music_key)
   for at, place in places(self) {
     if not song.press(place) { panic("an example's pads are never dimmed") }
     match self {

@@ -42,7 +42,7 @@ pub fn press_all(edit song: Song, chords: Str) {
 }
 
 pub fn song_of(chords: Str) -> Song {
-  var song = Song {}
+  var song = Song()
   press_all(edit song, chords)
   song
 }

@@ -16,8 +16,17 @@ pub const fastest = 160
 pub type Tempo = Int where slowest <= it <= fastest
 
 // The key decides only what the board offers next. Each step remembers the key that it was played
-// in, so a song can move from one to another.
-pub data Song { music_key: MusicKey = MusicKey {}, steps: List<Step> = [] }
+// in, so a song can move from one to another. Only the moves in this file can change the steps.
+pub type Song { pub music_key: MusicKey, pub readonly steps: List<Step> }
+  // A longer song would be saved, and then refused when it's read back.
+  claim @steps.size <= 128
+
+pub fn Song.new(music_key: MusicKey = MusicKey {}) -> Song { Song { music_key, steps: [] } }
+
+pub fn Song.checked(music_key: MusicKey, take steps: List<Step>) -> Song? {
+  if steps.size > max_steps { return none }
+  Song { music_key, steps }
+}
 
 pub fn Song.voicing(self) -> Voicing? { @steps.last()?.voicing }
 
@@ -68,6 +77,8 @@ fn Song.add(edit self, step: Step) {
   if @steps.size >= max_steps { _ = @steps.remove(0) }
   @steps.push(step)
 }
+
+pub fn Song.clear(edit self) { @steps.clear() }
 
 pub fn Song.remove(edit self, at: Int) {
   claim @music_key == old @music_key and @steps.size == old @steps.size - 1

@@ -68,7 +68,7 @@ test "pinning and unpinning a lower voice keeps the melody, the other pin and th
 }
 
 test "there's nothing to pin in an empty song" {
-  var song = Song {}
+  var song = Song()
   expect not song.pin(:bass, note("C3"))
 }
 

@@ -32,9 +32,9 @@ pub fn decode(code: Str) -> Song? {
   bytes = try codec.from_base64_exact(code, codec.base64_url_safe)
   if bytes.size % step_size != 1 or bytes.size / step_size > max_steps { return none }
 
-  var song = Song { music_key: try read_key(bytes[0]) }
-  for chunk in bytes[1..].chunks(step_size) { song.steps.push(try read_step(chunk)) }
-  song
+  var steps = List<Step>()
+  for chunk in bytes[1..].chunks(step_size) { steps.push(try read_step(chunk)) }
+  Song.checked(try read_key(bytes[0]), steps)
 }
 
 fn read_step(bytes: [u8]) -> Step? {

@@ -28,9 +28,11 @@ test "a code's melody note may lie outside its chord, but not outside the key or
 }
 
 test "a code can hold a full song and no more" {
-  step = song_of("C").steps[0]
-  expect decode(encode(Song { steps: List.filled(128, step) })) is not none
-  expect decode(encode(Song { steps: List.filled(129, step) })) is none
+  var bytes: List<u8> = [0]
+  for count in 1..=129 {
+    bytes.extend([0, 0, 48, 55, 64, 72])
+    expect is_read(bytes) == (count <= 128)
+  }
 }
 
 test "no bytes make the reader panic" (bytes: List<u8>) { _ = is_read(bytes) }
