@@ -13,31 +13,80 @@ import ./voices { Voice, Voicing, no_pins }
 const step_size = 6
 const mark = 128
 
-pub fn encode(song: Song) -> Text {
-  var bytes: List<u8> = [key_byte(song.music_key)]
-  for step in song.steps {
-    request = step.request
-    bytes.push(key_byte(request.pad.music_key))
-    bytes.push(marked(request.pad.place, request.melody is not none))
-    for voice in Voice.all {
-      bytes.push(marked(step.voicing.get(voice), request.pins.get(voice) is not none))
-    }
-  }
+// Whatever the player has made, a reload or a link brings it all back.
+pub proof fn reads_back(song: Song) {
+  claim decode(encode(song)) == song
 
-  codec.base64_url(bytes)
+  codec.base64_round_trip(song_bytes(song), codec.base64_url_safe)
 }
+
+pub fn encode(song: Song) -> Text { codec.base64_url(song_bytes(song)) }
 
 // Anyone can write a link, so this gives none unless every chord keeps the rules.
 pub fn decode(code: Str) -> Song? {
-  bytes = try codec.from_base64_exact(code, codec.base64_url_safe)
+  claim never panics
+
+  read_song(try codec.from_base64_exact(code, codec.base64_url_safe))
+}
+
+spec fn holds(bytes: [u8], song: Song) -> Bool {
+  bytes.size == 1 + song.steps.size * step_size
+    and read_key(bytes[0]) == song.music_key
+    and every at, step in song.steps { read_step(chunk_at(bytes, at)) == step }
+}
+
+fn song_bytes(song: Song) -> List<u8> {
+  claim holds(result, song)
+
+  var bytes: List<u8> = [key_byte(song.music_key)]
+  for done, step in song.steps {
+    invariant bytes.size == 1 + done * step_size and bytes[0] == key_byte(song.music_key)
+    invariant every at in 0..done { read_step(chunk_at(bytes, at)) == song.steps[at] }
+
+    bytes.extend(step_bytes(step))
+  }
+
+  bytes
+}
+
+fn read_song(bytes: [u8]) -> Song? {
+  claim every song: Song {
+    if holds(bytes, song) { result == song }
+  }
+
   if bytes.size % step_size != 1 or bytes.size / step_size > max_steps { return none }
 
   var steps = List<Step>()
-  for chunk in bytes[1..].chunks(step_size) { steps.push(try read_step(chunk)) }
+  for at in 0..bytes.size / step_size {
+    invariant steps.size == at
+    invariant every i, step in steps { read_step(chunk_at(bytes, i)) == step }
+
+    steps.push(try read_step(chunk_at(bytes, at)))
+  }
+
   Song.checked(try read_key(bytes[0]), steps)
 }
 
+fn chunk_at(bytes: [u8], at: Int) -> [u8] { bytes[1 + at * step_size..1 + (at + 1) * step_size] }
+
+fn step_bytes(step: Step) -> [u8; step_size] {
+  claim read_step(result) == step
+
+  Request { pad, pins, melody } = step.request
+  [
+    key_byte(pad.music_key),
+    marked(pad.place, melody is not none),
+    marked(step.voicing.bass, pins.bass is not none),
+    marked(step.voicing.tenor, pins.tenor is not none),
+    marked(step.voicing.alto, pins.alto is not none),
+    marked(step.voicing.soprano, pins.soprano is not none),
+  ]
+}
+
 fn read_step(bytes: [u8]) -> Step? {
+  require bytes.size == step_size
+  claim never panics
+
   pad = Pad { music_key: try read_key(bytes[0]), place: try Place.of(bytes[1] % mark) }
   var voicing = Voicing { bass: 0, tenor: 0, alto: 0, soprano: 0 }
   var pins = no_pins

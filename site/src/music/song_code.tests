@@ -8,6 +8,13 @@ test "any song that can be played reads back the same" (moves: List<Move>) {
 // Links that people have shared have to go on working.
 expect encode(song_of("C")) == "AAAAMDdASA"
 
+test "a code has its keys, pad, melody and pins where the format says" {
+  var song = Song(MusicKey { tonic: 9, mode: :minor })
+  expect song.press(2) and song.pin(:tenor, 55) and song.set_melody(0, 74)
+  song.music_key = MusicKey { tonic: 7 }
+  expect encode(song) == codec.base64_url([7, 21, 128 + 2, 48, 128 + 55, 64, 74])
+}
+
 fn is_read(bytes: [u8]) -> Bool { decode(codec.base64_url(bytes)) is not none }
 
 test "a code that's damaged, or that breaks a rule, is refused" {
