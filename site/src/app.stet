@@ -1,6 +1,7 @@
 import widgets/toasts
 import widgets/tooltips
 import ./commands
+import ./music/voices { Voice }
 import ./sound/choir
 import ./sound/speaker { BrowserSpeaker, Speaker }
 import ./views/help { Help }
@@ -11,6 +12,12 @@ import ./views/stage { Stage }
 import ./views/toolbar { Toolbar }
 
 with Speaker = BrowserSpeaker {}
+
+// Whichever handler makes a sound, the voices are given notes in their ranges, and in order.
+claim before Speaker.sing(voicing) {
+  voicing.bass < voicing.tenor < voicing.alto < voicing.soprano
+    and every voice: Voice { voice.reaches(voicing.get(voice)) }
+}
 
 view Page() {
   <main

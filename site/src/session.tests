@@ -1,5 +1,7 @@
-import test_tabs { css, open_tab, role }
-import ./helpers { SilentSpeaker, chords_shown, depth_of, play, point_to, rests, ribbon }
+import test_tabs { css, open_tab, role, wait }
+import ./helpers { SilentSpeaker, chords_shown, depth_of, play, point_to, rests, ribbon, sung }
+import ./music/helpers as music_helpers
+import ./music/song_code
 import ./sound/speaker { Speaker }
 
 with test_tabs, Speaker = SilentSpeaker {}
@@ -69,4 +71,40 @@ test "a chord's menu unpins it, erases its melody note, and removes it" {
   expect tab.texts(role(:menuitem)) == ["Remove this chord"]
   tab.click("Remove this chord")
   expect chords_shown(tab) == "F Am" and ribbon(tab, :bass) == "C3 C3"
+}
+
+test "pads that are typed in the middle of a drag are kept, and can be drawn on" {
+  tab = open_tab("/")
+  play(tab, "C")
+  tab.hover("Draw more melody")
+  tab.pointer_down()
+  point_to(tab, 1, "A4")
+  tab.press("q")
+  tab.press("r")
+  for name in ["A4", "G4"] { point_to(tab, 3, name) }
+  expect chords_shown(tab) == "C F C F" and ribbon(tab, :soprano) == "C5 A4 A4 G4"
+}
+
+test "the page draws, dims and plays back just what a song with pins and a melody holds" {
+  voice = each(Voice.bass, Voice.tenor, Voice.alto, Voice.soprano)
+  shared = music_helpers.played([
+    :drag(from: 20, to: 80, note: 81),
+    :choose(MusicKey { tonic: 3, mode: :minor }),
+    :press(20),
+    :pin(voice, 0),
+  ])
+  tab = open_tab("/#{song_code.encode(shared)}")
+  for part in Voice.all {
+    notes = shared.steps.map(step => music_helpers.name_of(step.voicing.get(part)))
+    expect ribbon(tab, part) == notes.join(" ")
+  }
+
+  for place in 0..pad_count {
+    expect tab.attribute(css(".pad:nth-child({place + 1})"), "aria-disabled")
+      == "{shared.preview(place) is none}"
+  }
+
+  tab.click("Play")
+  wait(1s * shared.steps.size)
+  expect sung() == shared.steps.map(step => music_helpers.spelled(step.voicing))
 }

@@ -50,3 +50,32 @@ test "in every key the pads all differ, and the first row stays in the scale" {
   expect Set.of(board.map(chord => chord.name())).size == pad_count
   expect board[..columns].flat_map(chord => chord.tones()).all(tone => music_key.scale().has(tone))
 }
+
+// The semitones from a chord's root up to each of its notes.
+table semitones_in(suffix: Str) -> Str {
+  ""     => "0 4 7"
+  "m"    => "0 3 7"
+  "dim"  => "0 3 6"
+  "sus2" => "0 2 7"
+  "sus4" => "0 5 7"
+  "7"    => "0 4 7 10"
+  "maj7" => "0 4 7 11"
+  "m7"   => "0 3 7 10"
+  "m7♭5" => "0 3 6 10"
+  "dim7" => "0 3 6 9"
+  else   => "no such chord"
+}
+
+// The claims take a chord's root and third from its pad, so they rely on this.
+test "every pad of every key has the notes that its name says" {
+  for chord in chords(MusicKey { tonic: each(0..12), mode: each(Mode.major, Mode.minor) }) {
+    name = chord.name()
+    natural = "C D EF G A B".find(name[0]) else panic("a name starts with a letter")
+    shift = if name[1..].starts_with("♯") { 1 } else if name[1..].starts_with("♭") { -1 } else { 0 }
+    suffix = name[1..].strip_prefix("♯") else name[1..].strip_prefix("♭") else name[1..]
+    root = 60 + natural + shift
+    found = List.filled_by(12, rise => rise).filter(rise => chord.has(root + rise))
+    expect chord.root.class == root % 12
+    expect found.map(rise => "{rise}").join(" ") == semitones_in(suffix)
+  }
+}
