@@ -38,6 +38,30 @@ test "listening to a shared song doesn't replace your own" {
   expect chords_shown(tab) == "C F"
 }
 
+test "coming back to a shared song by Undo or Redo doesn't replace your own either" {
+  tab = open_tab("/")
+  play(tab, "C F")
+  for chords in ["Am E7", "Dm G"] {
+    tab.visit("/#{song_code.encode(music_helpers.song_of(chords))}")
+  }
+
+  for button in each("Undo", "Undo Undo Redo").split(' ') { tab.click(button) }
+  expect chords_shown(tab) == "Am E7"
+  tab.reload()
+  expect chords_shown(tab) == "C F"
+}
+
+test "once a shared song has been changed, each Undo and Redo is saved" {
+  tab = open_tab("/#{song_code.encode(music_helpers.song_of("Am E7"))}")
+  play(tab, "F G")
+  for button in ["Undo", "Undo", "Redo", "Redo"] {
+    tab.click(button)
+    other = open_tab("/")
+    expect chords_shown(other) == chords_shown(tab)
+    other.close()
+  }
+}
+
 test "a shared song becomes yours once you add to it" {
   tab = open_tab(link_to("Am E7"))
   play(tab, "F")

@@ -10,8 +10,13 @@ import ./playback
 import ./saving
 import ./sound/choir { Holder }
 
+pub data Version { song: Song, is_borrowed: Bool }
+
 pub var song = saving.saved_song()
-pub var history = undo.History<Song>.new(max_steps: 200)
+pub var history = undo.History<Version>.new(max_steps: 200)
+
+// A song from a link is only borrowed until the player changes it, and isn't saved over their own.
+var is_borrowed = false
 
 // The drag whose first change is the newest step in the history. The rest of its changes join that
 // step, so that one Undo takes back the whole drag.
@@ -31,7 +36,8 @@ fn change<R>(make_change: fn(edit Song) -> R, holder: Holder = :tap) -> R {
   outcome = make_change(edit changed)
   if changed == @song { return outcome }
 
-  if holder == :tap or holder != @recorded_drag { @history.record(@song) }
+  @is_borrowed = false
+  if holder == :tap or holder != @recorded_drag { @history.record(current_version()) }
   @recorded_drag = holder
   @song = changed
   saving.keep(@song)
@@ -41,19 +47,26 @@ fn change<R>(make_change: fn(edit Song) -> R, holder: Holder = :tap) -> R {
 pub fn begin_drag() { @recorded_drag = none }
 
 pub fn go_back() {
-  if not @history.undo(edit @song) { return }
-  saving.keep(@song)
-  interrupt()
+  var version = current_version()
+  if @history.undo(edit version) { return_to(version) }
 }
 
 pub fn go_forward() {
-  if not @history.redo(edit @song) { return }
-  saving.keep(@song)
+  var version = current_version()
+  if @history.redo(edit version) { return_to(version) }
+}
+
+fn current_version() -> Version { Version { song: @song, is_borrowed: @is_borrowed } }
+
+fn return_to(version: Version) {
+  (@song, @is_borrowed) = (version.song, version.is_borrowed)
+  if @is_borrowed { saving.leave_link() } else { saving.keep(@song) }
   interrupt()
 }
 
 pub fn open(shared: Song) {
-  @history.record(replace(edit @song, shared))
+  @history.record(current_version())
+  (@song, @is_borrowed) = (shared, true)
   interrupt()
 }
 
