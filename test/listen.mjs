@@ -1,84 +1,56 @@
 #!/usr/bin/env node
 // The page tests use a fake speaker. This checks the real one, by having Chromium render the built
-// page's sound, and then measuring it.
+// page's sound, and then measuring it. Notes are numbered as in MIDI, from the bass up.
 import assert from "node:assert";
-import { spawn } from "node:child_process";
-import { once } from "node:events";
-import { existsSync, mkdtempSync, readFileSync, rmSync } from "node:fs";
-import { createServer } from "node:http";
-import { tmpdir } from "node:os";
-import { join } from "node:path";
-import { arrayBuffer } from "node:stream/consumers";
+import { test } from "node:test";
+import { between, peak, pitch, strength } from "./listen/measure.mjs";
+import { rate, record } from "./listen/record.mjs";
 
-const rate = 22050;
+const voiceNames = ["bass", "tenor", "alto", "soprano"];
 
-function serve() {
-  const probe = readFileSync(new URL("listen/in_page.js", import.meta.url), "utf8");
-  const server = createServer(async (request, response) => {
-    const file = join(process.env.SITE, request.url);
-    if (request.url === "/heard") {
-      server.emit("heard", new Float32Array(await arrayBuffer(request)));
-    } else if (request.url === "/") {
-      const page = readFileSync(join(file, "index.html"), "utf8");
-      response.setHeader("content-type", "text/html; charset=utf-8");
-      response.write(page.replace("<head>", `<head><script>{${probe}}</script>`));
-    } else if (file.endsWith(".js") && existsSync(file)) {
-      response.setHeader("content-type", "text/javascript");
-      response.write(readFileSync(file));
-    }
-    response.end();
-  });
-  return server.listen(0, "127.0.0.1");
-}
+// The vibrato and the detuned tones each stray by up to 0.07 of a semitone.
+const inTune = 0.2;
+const frame = 0.04;
 
-async function record() {
-  const server = serve();
-  await once(server, "listening");
-  const profile = mkdtempSync(join(tmpdir(), "listen-"));
-  const address = `http://127.0.0.1:${server.address().port}/`;
-  const flags = ["--headless", "--no-sandbox", "--disable-background-networking"];
-  const chromium = spawn(
-    process.env.CHROME_PATH ?? "chromium",
-    [...flags, `--user-data-dir=${profile}`, address],
-    { stdio: "ignore", detached: true },
-  );
-  try {
-    const [samples] = await once(server, "heard", { signal: AbortSignal.timeout(55_000) });
-    return samples;
-  } finally {
-    process.kill(-chromium.pid, "SIGKILL");
-    await once(chromium, "exit");
-    server.close();
-    rmSync(profile, { recursive: true, force: true, maxRetries: 10 });
+// One voice is heard, and is on its note, in every frame of this stretch.
+function expectHeld(sound, voice, note, from, to) {
+  assert(from + frame <= to, "the stretch is too short to measure");
+  for (let at = from; at + frame <= to; at += frame / 2) {
+    const part = between(sound.voices[voice], at, at + frame);
+    const where = `the ${voiceNames[voice]} at ${at.toFixed(2)} s`;
+    const heard = pitch(part);
+    assert(peak(part) > 0.01, `${where} should be heard`);
+    assert(Math.abs(heard - note) < inTune, `${where} should sing ${note}, and not ${heard}`);
   }
 }
 
-const samples = await record();
-const between = (from, to) => samples.subarray(from * rate, to * rate);
-const peak = part => part.reduce((most, sample) => Math.max(most, Math.abs(sample)), 0);
-
-// How strongly one note sounds: a single term of a Fourier transform, under a Hann window.
-function strength(part, note) {
-  const turn = (2 * Math.PI * 440 * 2 ** ((note - 69) / 12)) / rate;
-  let real = 0, imaginary = 0;
-  part.forEach((sample, at) => {
-    const weighted = sample * Math.sin((Math.PI * at) / part.length) ** 2;
-    real += weighted * Math.cos(turn * at);
-    imaginary += weighted * Math.sin(turn * at);
-  });
-  return (4 * Math.hypot(real, imaginary)) / part.length;
+function expectVoices(sound, notes, from, to) {
+  notes.forEach((note, voice) => expectHeld(sound, voice, note, from, to));
 }
 
-function expectNotes(part, notes) {
+// Each voice is on its note, and that note stands out in what reaches the speakers.
+function expectChord(sound, notes, from, to) {
+  expectVoices(sound, notes, from, to);
+  const [left, right] = sound.speakers.map(side => between(side, from, to));
+  const part = left.map((sample, at) => (sample + right[at]) / 2);
   for (const note of notes) {
     const beside = Math.max(strength(part, note - 1), strength(part, note + 1));
     assert(strength(part, note) > Math.max(0.02, 5 * beside), `note ${note} should stand out`);
   }
 }
 
-// The first chord is C3 G3 E4 C5, and the second is F2 A3 F4 C5.
-expectNotes(between(0.5, 2), [48, 55, 64, 72]);
-expectNotes(between(2.5, 4), [41, 57, 65, 72]);
-assert(peak(samples) < 0.95, "it shouldn't clip");
-assert(peak(between(8, 9)) < 0.001, "it should fade to silence");
-console.log(`Both chords are in tune, and the loudest sample is ${peak(samples).toFixed(2)}.`);
+// Lets go at `end`. Whatever is played, neither speaker may clip, and both have to fall silent.
+async function perform(end, events) {
+  const sound = await record(end + 5, [...events, [end, "release"]]);
+  for (const side of sound.speakers) {
+    assert(peak(side) < 0.95, "it shouldn't clip");
+    assert(peak(side.subarray(-rate)) < 0.001, "it should fade to silence");
+  }
+  return sound;
+}
+
+test("two chords are in tune", async () => {
+  const sound = await perform(4, [[0, "press", "Q"], [2, "press", "R"]]);
+  expectChord(sound, [48, 55, 64, 72], 0.5, 2);
+  expectChord(sound, [41, 57, 65, 72], 2.5, 4);
+});
