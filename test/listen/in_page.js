@@ -23,6 +23,7 @@ window.StereoPannerNode = class extends StereoPannerNode {
 };
 
 const find = selector => document.querySelector(selector);
+const notesShown = () => [...document.querySelectorAll(".knob")].map(it => it.ariaValueNow).join();
 const sleep = ms => new Promise(done => setTimeout(done, ms));
 
 async function until(condition) {
@@ -53,7 +54,6 @@ const moves = {
     button.click();
   },
   open(code) {
-    const notesShown = () => [...document.querySelectorAll(".knob")].map(it => it.ariaValueNow).join();
     const before = notesShown();
     location.hash = code;
     return until(() => notesShown() !== before);

@@ -45,8 +45,8 @@ export async function record(seconds, events) {
   try {
     const [samples] = await once(server, "heard", { signal: AbortSignal.timeout(55_000) });
     const size = samples.length / channels;
-    const parts = Array.from({ length: channels }, (_, at) => samples.subarray(at * size, (at + 1) * size));
-    return { speakers: parts.slice(0, 2), voices: parts.slice(2) };
+    const channel = at => samples.subarray(at * size, (at + 1) * size);
+    return { speakers: [0, 1].map(channel), voices: [2, 3, 4, 5].map(channel) };
   } finally {
     process.kill(-chromium.pid, "SIGKILL");
     await once(chromium, "exit");
