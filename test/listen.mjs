@@ -24,6 +24,16 @@ function expectHeld(sound, voice, note, from, to) {
   }
 }
 
+// A voice doesn't dip just after this moment, as it would if it were struck afresh.
+function expectUnbroken(sound, voice, moment) {
+  const longestWave = 0.013;
+  const level = at => peak(between(sound.voices[voice], at, at + longestWave));
+  const before = level(moment - longestWave);
+  for (let at = moment; at < moment + 0.1; at += longestWave / 4) {
+    assert(level(at) > 0.8 * before, `the ${voiceNames[voice]} shouldn't dip at ${moment} s`);
+  }
+}
+
 function expectVoices(sound, notes, from, to) {
   notes.forEach((note, voice) => expectHeld(sound, voice, note, from, to));
 }
@@ -74,6 +84,7 @@ for (const { voice, keys, chords } of pinnedRuns) {
       [2, "press", keys[1]],
     ]);
     expectHeld(sound, voice, [48, 55, 64, 72][voice], 0.1, 3);
+    for (const press of [1, 2]) expectUnbroken(sound, voice, press);
     expectVoices(sound, chords[0], 1.2, 2);
     expectVoices(sound, chords[1], 2.2, 3);
   });
