@@ -12,6 +12,12 @@ pub data Request { pad: Pad, pins: Pins = no_pins, melody: Note? = none }
 
 // Pinning the soprano to a new note takes the place of its melody note.
 pub fn Request.with_pin(self, voice: Voice, note: Note) -> Request {
+  claim result.pad == @pad
+  claim result.melody == if voice != :soprano or @melody == note { @melody } else { none }
+  claim every other: Voice {
+    result.pins.get(other) == if other == voice { some(note) } else { @pins.get(other) }
+  }
+
   var request = self
   request.pins.set(voice, note)
   if voice == :soprano and request.melody != note { request.melody = none }
