@@ -20,7 +20,7 @@ It's written in Stet, whose pages are experimental. It has been tried only in Ch
 Each is followed by what the page does now.
 
 - *May two voices share a note?* No. Each is strictly above the one below it, so none is hidden.
-- *May a pinned note lie outside the chord?* No, that dims the pad. A drawn melody note may, if it's in the key and doesn't clash.
+- *May a pinned note lie outside the chord?* No, that dims the pad. A drawn melody note may, if it's in the key and doesn't clash. The soprano can be pinned on such a note, and the next chord then has to have it.
 - *Does a new key transpose the song?* No, since that would move pinned notes. It changes only the board.
 
 ## The rules
@@ -31,22 +31,32 @@ These are **proved** of every chord in a song, whether it came from a pad, a dra
 - They never cross.
 - The chord includes its root, and its third unless it's a suspended chord, which has none.
 - A pinned voice is on exactly its pinned note, and the soprano is on its melody note.
+- A melody note outside the chord is in the key that the chord was played in, and doesn't clash. It clashes if it's a semitone above one of the chord's notes, or has the same letter as one, as G has in E7.
 
 These are **proved** of the moves, for any call that returns:
 
-- A pad is refused exactly when no four notes are allowed around the pins, and a refused press changes nothing. Besides the rules above, "allowed" means that every note but a melody note is in the chord, and that only a plain fifth is left out. That this definition isn't too strict is only tested.
-- No press moves a pinned voice or loses its pin.
-- The search finds the allowed arrangement with the lowest cost.
-- Setting a melody note changes no chord, no pin and no other melody note.
+- **A pad is refused** exactly when no four notes are allowed around the pins, and a refused press changes nothing. "Allowed" means the rules above and just two more: every note but a melody note is in the chord, and only a plain fifth is left out.
+- **A press** adds the pad's chord, in the allowed arrangement with the lowest cost from the latest one. It moves no pinned voice and loses no pin. The earlier chords stay just as they were, except that a song of 128 loses its oldest.
+- **Pinning** keeps the earlier chords, the latest chord's pad and the other pins. It keeps the melody note too, unless the soprano is pinned to another. It's refused only if there's no chord yet or nothing is allowed around the new pin, and pinning a voice where it stands moves nobody.
+- **Sliding a knob** keeps the same things. An arrow key never sends the pin the wrong way, and moves it if any note that way will do.
+- **Unpinning** removes that one pin, and changes nothing else.
+- **A drag,** however long, removes no chord, changes no pin and erases no melody note. The only chord that it may swap for another is the latest, while that's the one that it added, in the same place. Each move of the pointer redraws only the melody notes in the columns that it spans.
+- **Setting or erasing one melody note** changes no chord, no pin and no other melody note.
+- **Removing a chord** leaves those before it as they were. The later ones keep their pads, pins and melody notes.
+- **A song's code,** which is what's saved or put in a link, reads back as the same song. No song has over 128 chords.
 
-These are **only tested**:
+It's also proved that reading a code, previewing a pad, and unpinning a chord that's in the song never panic. So is that the page only gives the speaker notes that are in range and in order, which relies on Stet's experimental model of a page.
 
-- Each pad has the notes that its name says, and none is dimmed while there are no pins.
+A chord from a link or storage keeps the rules because it's **checked as it's read**, and one bad chord refuses the whole song.
+
+The proofs stop at the song's own values, so these are **only tested**:
+
+- Each pad has the notes that its name says, and none is dimmed while there are no pins. Both are tried for every pad of every key.
 - A low cost means small steps and no parallel fifths or octaves. These are preferences, which a pin or a melody can override. A pad that's pressed twice gets a new arrangement, if the pins leave one.
-- Which notes a drag lands on, and which chords are chosen for the pencil.
-- The page dims the pads that would be refused, and draws and sings the song's own notes.
-- Holding, dragging, Undo, playback, saving, links, MIDI and the phone layout.
-- The sound. test/listen.mjs renders two chords from the built page, and checks that they're in tune, don't clip, and fade. Nobody has judged it by ear yet.
+- That a drag draws at all, which notes it or a knob lands on, and which chords are chosen for the pencil.
+- Each control makes the right move. The page dims the pads that would be refused, and draws and sings the song's own notes.
+- Holding, Undo, playback, when a song is saved or a link is opened, MIDI and the phone layout.
+- The sound. test/listen.mjs renders the built page, and follows each voice's pitch. It tries each voice pinned through changes of chord, both ends of every range, quick presses, and presses during and after a fade. Nothing may clip, and everything has to fade. Nobody has judged it by ear yet.
 
 To check it all, run `stet prove --thorough` and `stet test --thorough --scripts`, which needs Chromium.
 
