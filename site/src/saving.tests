@@ -62,6 +62,31 @@ test "once a shared song has been changed, each Undo and Redo is saved" {
   }
 }
 
+test "a pad that's tried on a shared song and then undone leaves your own song saved" {
+  play(open_tab("/"), "C F")
+  tab = open_tab(link_to("Am E7"))
+  play(tab, "G")
+  tab.click("Undo")
+  expect chords_shown(tab) == "Am E7"
+  tab.reload()
+  expect chords_shown(tab) == "C F"
+}
+
+test "looking at another key's pads doesn't put a shared song in place of your own" {
+  play(open_tab("/"), "C F")
+  tab = open_tab(link_to("Am E7"))
+  tab.click("minor")
+  expect tab.is_visible("Play Cm") and chords_shown(open_tab("/")) == "C F"
+}
+
+test "you're told when a shared song replaces your own, if you had one" {
+  has_own = each(true, false)
+  if has_own { play(open_tab("/"), "C F") }
+  tab = open_tab(link_to("Am E7"))
+  play(tab, "G")
+  expect tab.has_text(css(".toast"), "has replaced your own") == has_own
+}
+
 test "a shared song becomes yours once you add to it" {
   tab = open_tab(link_to("Am E7"))
   play(tab, "F")
