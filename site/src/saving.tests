@@ -1,4 +1,6 @@
-import test_tabs { css, open_tab }
+import json
+import random
+import test_tabs { BrowserTab, css, open_tab }
 import ./helpers { SilentSpeaker, chords_shown, play, ribbon }
 import ./music/helpers as music_helpers
 import ./sound/speaker { Speaker }
@@ -92,6 +94,46 @@ test "a shared song becomes yours once you add to it" {
   play(tab, "F")
   tab.reload()
   expect chords_shown(tab) == "Am E7 F" and tab.address() == "/"
+}
+
+type Act = open_link | choose_key | press | clear | undo | redo
+
+fn perform(tab: BrowserTab, act: Act) {
+  match act {
+    :open_link => tab.visit("/#{song_code.encode(music_helpers.song_of("Am E7"))}")
+    :choose_key => tab.click(css(".modes [aria-pressed=false]"))
+    :press => tab.press("t")
+    :clear => if tab.is_enabled("Clear") { tab.click("Clear") }
+    :undo => tab.press("ctrl+z")
+    :redo => tab.press("ctrl+shift+z")
+  }
+}
+
+fn chords_saved(tab: BrowserTab) -> Text {
+  code = json.decode<Text>(tab.stored(:local, "song") else panic("nothing is saved"))
+  music_helpers.chords_of(song_code.decode(code) else panic("what's saved isn't a song"))
+}
+
+// Each step runs in Chromium, so this takes a few long walks in place of many generated ones.
+test "only an edit changes the saved chords, and one step takes that back" {
+  set_time_limit(120s)
+  tab = open_tab("/")
+  for letter in ["q", "r"] { tab.press(letter) }
+  var dice = random.new(each(1, 2))
+  for _ in 0..50 {
+    act = Act.all[dice.below(Act.all.size)]
+    before = chords_saved(tab)
+    perform(tab, act)
+    after = chords_saved(tab)
+    if act is :open_link | :choose_key { expect after == before }
+    if act == :press { expect after == chords_shown(tab) }
+    if after == before { continue }
+
+    perform(tab, if act == :undo { :redo } else { :undo })
+    expect chords_saved(tab) == before
+    perform(tab, if act == :undo { :undo } else { :redo })
+    expect chords_saved(tab) == after
+  }
 }
 
 test "a broken link says so, and the pads still work" {
