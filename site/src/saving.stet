@@ -13,11 +13,8 @@ live saved = storage.slot("song", "")
 
 pub fn keep(song: Song) {
   @saved.set(song_code.encode(song))
-  leave_link()
-}
 
-// The song is no longer the one in the link, which a reload would otherwise bring back.
-pub fn leave_link() {
+  // The song is no longer the one in the link, which a reload would otherwise bring back.
   if not router.fragment().is_empty() { router.replace("/") }
 }
 

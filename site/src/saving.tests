@@ -56,10 +56,15 @@ test "coming back to a shared song by Undo or Redo doesn't replace your own eith
 test "once a shared song has been changed, each Undo and Redo is saved" {
   tab = open_tab("/#{song_code.encode(music_helpers.song_of("Am E7"))}")
   play(tab, "F G")
-  for button in ["Undo", "Undo", "Redo", "Redo"] {
+  for (button, shown, kept) in [
+    ("Undo", "Am E7 F", "Am E7 F"),
+    ("Undo", "Am E7", ""),
+    ("Redo", "Am E7 F", "Am E7 F"),
+    ("Redo", "Am E7 F G", "Am E7 F G"),
+  ] {
     tab.click(button)
     other = open_tab("/")
-    expect chords_shown(other) == chords_shown(tab)
+    expect chords_shown(tab) == shown and chords_shown(other) == kept
     other.close()
   }
 }

@@ -1,5 +1,6 @@
 // The song that's open, and everything that the player can do to it.
 import extra/undo
+import widgets/toasts
 import ./music/board { Place, pad_count }
 import ./music/examples { Example }
 import ./music/keys { MusicKey }
@@ -10,13 +11,14 @@ import ./playback
 import ./saving
 import ./sound/choir { Holder }
 
-pub data Version { song: Song, is_borrowed: Bool }
+// `own` is the song that's saved. One from a link is shown in its place, and is only borrowed until
+// the player changes its chords.
+pub data Version { own: Song, borrowed: Song? = none }
 
-pub var song = saving.saved_song()
+var version = Version { own: saving.saved_song() }
 pub var history = undo.History<Version>.new(max_steps: 200)
 
-// A song from a link is only borrowed until the player changes it, and isn't saved over their own.
-var is_borrowed = false
+pub live song = @version.borrowed else @version.own
 
 // The drag whose first change is the newest step in the history. The rest of its changes join that
 // step, so that one Undo takes back the whole drag.
@@ -36,37 +38,48 @@ fn change<R>(make_change: fn(edit Song) -> R, holder: Holder = :tap) -> R {
   outcome = make_change(edit changed)
   if changed == @song { return outcome }
 
-  @is_borrowed = false
-  if holder == :tap or holder != @recorded_drag { @history.record(current_version()) }
+  if holder == :tap or holder != @recorded_drag { @history.record(@version) }
   @recorded_drag = holder
-  @song = changed
-  saving.keep(@song)
+  if @version.borrowed?.steps == changed.steps {
+    @version.borrowed = changed
+  } else {
+    make_own(changed)
+  }
+
   outcome
+}
+
+fn make_own(take changed: Song) {
+  if @version.own.steps != @song.steps and not @version.own.steps.is_empty() {
+    toasts.show(
+      "This song has replaced your own. Undo brings yours back.",
+      kind: :warning,
+      duration: 15s,
+    )
+  }
+
+  @version = Version { own: changed }
+  saving.keep(@version.own)
 }
 
 pub fn begin_drag() { @recorded_drag = none }
 
 pub fn go_back() {
-  var version = current_version()
-  if @history.undo(edit version) { return_to(version) }
+  if @history.undo(edit @version) { settle() }
 }
 
 pub fn go_forward() {
-  var version = current_version()
-  if @history.redo(edit version) { return_to(version) }
+  if @history.redo(edit @version) { settle() }
 }
 
-fn current_version() -> Version { Version { song: @song, is_borrowed: @is_borrowed } }
-
-fn return_to(version: Version) {
-  (@song, @is_borrowed) = (version.song, version.is_borrowed)
-  if @is_borrowed { saving.leave_link() } else { saving.keep(@song) }
+fn settle() {
+  saving.keep(@version.own)
   interrupt()
 }
 
 pub fn open(shared: Song) {
-  @history.record(current_version())
-  (@song, @is_borrowed) = (shared, true)
+  @history.record(@version)
+  @version.borrowed = shared
   interrupt()
 }
 
