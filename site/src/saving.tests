@@ -101,6 +101,39 @@ test "a shared song becomes yours once you add to it" {
   expect chords_shown(tab) == "Am E7 F" and tab.address() == "/"
 }
 
+test "a tab that was left open doesn't save over the song that was made in another" {
+  (older, newer) = (open_tab("/"), open_tab("/"))
+  play(newer, "C F G7 C")
+  newer.close()
+  older.click("minor")
+  older.reload()
+  expect chords_shown(older) == "C F G7 C"
+}
+
+test "nor does one that was asleep when the song was saved" {
+  tab = open_tab("/")
+  tab.hide()
+  tab.store(
+    :local,
+    "song",
+    json.encode(song_code.encode(music_helpers.song_of("C F"))),
+    is_heard: false,
+  )
+  tab.show()
+  play(tab, "G")
+  expect chords_saved(tab) == "C F G"
+}
+
+test "a shared song stays open while your own changes, and Undo leads to your newest" {
+  own = open_tab("/")
+  play(own, "C F")
+  listening = open_tab(link_to("Am E7"))
+  play(own, "G")
+  expect chords_shown(listening) == "Am E7"
+  listening.click("Undo")
+  expect chords_shown(listening) == "C F G" and chords_saved(own) == "C F G"
+}
+
 type Act = open_link | choose_key | press | clear | undo | redo
 
 fn perform(tab: BrowserTab, act: Act) {
