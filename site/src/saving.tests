@@ -153,12 +153,13 @@ fn chords_saved(tab: BrowserTab) -> Text {
 }
 
 // Each step runs in Chromium, so this takes a few long walks in place of many generated ones.
-test "only an edit changes the saved chords, and one step takes that back" {
+test "in either tab, only an edit changes the saved chords, and one step takes that back" {
   set_time_limit(120s)
-  tab = open_tab("/")
-  for letter in ["q", "r"] { tab.press(letter) }
+  tabs = [open_tab("/"), open_tab("/")]
+  for letter in ["q", "r"] { tabs[0].press(letter) }
   var dice = random.new(each(1, 2))
   for _ in 0..50 {
+    tab = tabs[dice.below(2)]
     act = Act.all[dice.below(Act.all.size)]
     before = chords_saved(tab)
     perform(tab, act)
