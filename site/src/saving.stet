@@ -9,7 +9,15 @@ import ./music/song_code
 import ./playback
 import ./session
 
-live saved = storage.slot("song", "")
+live saved = storage.slot("song", "", on.outside_change: session.follow_other_tab())
+
+// A tab that the browser has put to sleep isn't told what the others save.
+task catch_up {
+  loop {
+    await Window.wait_for(["focus", "pageshow"])
+    @saved.read_again()
+  }
+}
 
 pub fn keep(song: Song) {
   @saved.set(song_code.encode(song))

@@ -83,6 +83,22 @@ pub fn open(shared: Song) {
   interrupt()
 }
 
+// Every tab has the same own song, or a stale one would be saved over the newest.
+pub fn follow_other_tab() {
+  own = saving.saved_song()
+  if @version.borrowed is none {
+    // Clearing the history here could lose a song that only Undo still has.
+    @history.record(@version)
+    interrupt()
+  } else {
+    // The change can't be seen, so Undo mustn't take it back. It leads to the newest song instead.
+    @history.clear()
+    @history.record(Version { own })
+  }
+
+  @version.own = own
+}
+
 // The chord that was sounding or being dragged may have gone.
 fn interrupt() {
   @recorded_drag = none
