@@ -1,6 +1,6 @@
 import json
 import random
-import test_tabs { BrowserTab, css, open_tab }
+import test_tabs { BrowserTab, css, open_blank_tab, open_tab }
 import ./helpers { SilentSpeaker, chords_shown, play, ribbon }
 import ./music/helpers as music_helpers
 import ./sound/speaker { Speaker }
@@ -191,6 +191,19 @@ test "a link whose melody clashes is refused, and your own song stays" {
   expect chords_shown(tab) == "G" and tab.has_text(css(".toast"), "That link doesn't hold a song.")
   tab.visit("/#AACAMDdASg")
   expect chords_shown(tab) == "C" and ribbon(tab, :soprano) == "D5"
+}
+
+test "a saved song that can't be read is reported, and set aside before it's saved over" {
+  // This is the clashing song from above, which an earlier version of the page would save.
+  unreadable = json.encode("AACAMDdASQ")
+  tab = open_blank_tab()
+  tab.store(:local, "song", unreadable)
+  tab.visit("/")
+  play(tab, "G")
+  expect chords_saved(tab) == "G" and tab.stored(:local, "song.unread") == unreadable
+  expect tab.has_text(css(".toast"), "Your saved song couldn't be read")
+  tab.reload()
+  expect tab.count(css(".toast")) == 0
 }
 
 test "the pads still work when the browser can't save" {
