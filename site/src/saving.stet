@@ -1,5 +1,6 @@
 // Keeps the song in this browser, and passes songs on as links or files.
 import browser
+import json
 import router
 import storage
 import widgets/toasts
@@ -9,7 +10,20 @@ import ./music/song_code
 import ./playback
 import ./session
 
-live saved = storage.slot("song", "", on.outside_change: session.follow_other_tab())
+live saved =
+  storage.slot("song", "", from_text: readable_code, on.outside_change: session.follow_other_tab())
+
+// The slot sets aside any text that this refuses, before it saves over it.
+fn readable_code(text: Str) -> Text? {
+  code = try json.try_decode<Text>(text)
+  if song_code.decode(code) is none { none } else { code }
+}
+
+task report_unreadable {
+  run while @saved.is_unreadable
+
+  toasts.show("Your saved song couldn't be read, so this is a new one.", kind: :error)
+}
 
 // A tab that the browser has put to sleep isn't told what the others save.
 task catch_up {
