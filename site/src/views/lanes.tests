@@ -100,3 +100,17 @@ test "a press on the edge of a knob pins its voice where it stands" {
   tab.pointer_up()
   expect tab.texts(css(".bead.pinned")) == ["E"]
 }
+
+test "Undo in the middle of a knob's drag ends it, so that Redo still has what was undone" {
+  tab = open_tab("/")
+  play(tab, "C F")
+  track = css(".voice-soprano .track")
+  tab.point_at(track, 20.0, depth_of(tab, "F5"))
+  tab.pointer_down()
+  for _ in 0..2 { tab.press("ctrl+z") }
+  tab.point_at(track, 21.0, depth_of(tab, "F5"))
+  tab.pointer_up()
+  expect ribbon(tab, :soprano) == "C5"
+  tab.click("Redo")
+  expect chords_shown(tab) == "C F"
+}
