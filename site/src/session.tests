@@ -1,3 +1,4 @@
+import json
 import test_tabs { css, open_tab, role, wait }
 import ./helpers { SilentSpeaker, chords_shown, depth_of, play, point_to, rests, ribbon, sung }
 import ./music/helpers as music_helpers
@@ -83,6 +84,25 @@ test "pads that are typed in the middle of a drag are kept, and can be drawn on"
   tab.press("r")
   for name in ["A4", "G4"] { point_to(tab, 3, name) }
   expect chords_shown(tab) == "C F C F" and ribbon(tab, :soprano) == "C5 A4 A4 G4"
+}
+
+test "no drag goes on once its song has been pulled from under it" {
+  set_time_limit(120s)
+  other = song_code.encode(music_helpers.song_of("Am E7"))
+  tab = open_tab("/")
+  tab.set_reduced_motion(true)
+  play(tab, "C F")
+  tab.hover(each("Melody note 1", "Draw more melody", "Soprano's note"))
+  tab.pointer_down()
+  match each("undo", "link", "another tab") {
+    "undo" => tab.press("ctrl+z")
+    "link" => tab.visit("/#{other}")
+    else => tab.store(:local, "song", json.encode(other))
+  }
+
+  before = (ribbon(tab, :soprano), tab.stored(:local, "song"))
+  point_to(tab, 0, "E4")
+  expect (ribbon(tab, :soprano), tab.stored(:local, "song")) == before
 }
 
 test "the page draws, dims and plays back just what a song with pins and a melody holds" {
