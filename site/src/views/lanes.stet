@@ -39,6 +39,12 @@ view Lane(voice: Voice) {
     session.pin_toward(voice, :near(note), :pointer(event.id))
   }
 
+  task drop_when_interrupted {
+    restart on session.interruptions
+
+    @dragging_pointer = none
+  }
+
   <div class="lane voice-{voice.name}" class.pinned={@is_pinned}>
     <div
       class="track"
