@@ -25,6 +25,15 @@ test "a quick drag fills in the beads that it passes, in either direction" {
   expect tune(drawn("C G C", [spot(2.0, "G5"), spot(0.0, "A4")])) == "A4 D5 G5"
 }
 
+test "the note that a stroke sets out from is part of its melody, and stays put" {
+  expect tune(drawn("C G C", [spot(2.0, "C5"), spot(1.0, "G5")])) == "C5 G5 C5"
+
+  var song = drawn("G C G", [spot(1.0, "C5"), spot(2.0, "D5")])
+  expect tune(song).ends_with(" C5 D5")
+  drag(edit song, spot(0.0, "G5"), [])
+  expect tune(song) == "G5 C5 D5"
+}
+
 test "a chord that the stroke added follows its note" {
   song = drawn("C", [spot(1.0, "A4"), spot(1.0, "B4")])
   expect chords_of(song) == "C G" and tune(song) == "C5 B4"
