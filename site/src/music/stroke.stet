@@ -36,6 +36,13 @@ spec fn draws_between(before: Song, after: Song, from: Spot, to: Spot) -> Bool {
   draws_within(before, after, min(from.column(), to.column()), max(from.column(), to.column()))
 }
 
+// Each chord that the pointer has left behind has a melody note, so only the player can move it.
+spec fn leaves_melody(before: Song, after: Song, from: Int, to: Int) -> Bool {
+  after.steps.size >= before.steps.size and every at in 0..before.steps.size {
+    if from <= at < to or to < at <= from { after.steps[at].request.melody is not none }
+  }
+}
+
 pub fn Stroke.start(edit song: Song, spot: Spot) -> Stroke {
   claim result.settled(song) >= old song.steps.size
   claim keeps_chords(old song, song, old song.steps.size)
@@ -54,6 +61,7 @@ pub fn Stroke.move_to(edit self, edit song: Song, to: Spot) {
   claim @settled(song) >= old @settled(song)
   claim keeps_chords(old song, song, old @settled(song))
   claim @spot.column() == to.column() and draws_between(old song, song, old @spot, to)
+  claim leaves_melody(old song, song, old @spot.column(), to.column())
 
   from = replace(edit @spot, to)
   @fill_between(edit song, from, to)
