@@ -221,8 +221,18 @@ pub fn Song.bend_melody(edit self, at: Int, aim: Aim) {
   claim @steps.size == old @steps.size and keeps_chords(old self, self, @steps.size)
   claim draws_within(old self, self, at, at)
 
+  // The note goes the way that it's aimed. A pointer always finds one, if only the one it's on.
+  claim aim.accepts(@steps[at].request.melody) or identical(self, old self)
+  claim if aim is :near(_) { @steps[at].request.melody is not none }
+
   pad = @steps[at].request.pad
-  for note in Voice.soprano.notes_toward(aim) {
+  notes = Voice.soprano.notes_toward(aim)
+  spec was = @steps[at]
+  prove Request { ..was.request, melody: was.voicing.soprano }.allows(pad.chord(), was.voicing)
+  prove can_be_voiced(Request { ..was.request, melody: was.voicing.soprano })
+  for tried, note in notes {
+    invariant identical(self, old self) and not notes[..tried].has(was.voicing.soprano)
+
     if suits(pad, note) and @set_melody(at, note) { return }
   }
 }
@@ -231,6 +241,7 @@ pub fn Song.bend_melody(edit self, at: Int, aim: Aim) {
 pub fn Song.extend_melody(edit self, aim: Aim) -> Bool {
   claim @music_key == old @music_key and @pins() == (old self).pins()
   claim if result { @steps[..@steps.size - 1] == old @steps } else { identical(self, old self) }
+  claim if result { @steps.last()?.request.melody is not none }
 
   // Dropping the oldest chord would slide the whole song along under the player's finger.
   if @steps.size >= max_steps { return false }

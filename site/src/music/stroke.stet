@@ -22,6 +22,7 @@ data Added { at: Int, step: Step }
 
 // The stroke last aimed at `note` in column `at`, and has come within `closest` of that bead.
 pub type Stroke { pub readonly at: Int, note: Int, closest: F64, spot: Spot, added: Added? = none }
+  claim if @added is some(added) { added.step.request.melody is not none }
 
 // How many of the song's chords are safe from this stroke. That's all of them, unless the latest is
 // one that it added itself.
@@ -78,15 +79,20 @@ fn Stroke.fill_between(edit self, edit song: Song, from: Spot, to: Spot) {
   claim @settled(song) >= old @settled(song)
   claim keeps_chords(old song, song, old @settled(song))
   claim identical(@spot, old @spot) and draws_between(old song, song, from, to)
+  claim leaves_melody(old song, song, from.column(), to.column())
 
   var at = from.column()
   while at != to.column() {
     invariant min(from.column(), to.column()) <= at <= max(from.column(), to.column())
+    invariant leaves_melody(old song, song, from.column(), at)
 
     progress = (F64(at) - from.time) / (to.time - from.time)
     if progress > 0.0 {
       note = F64(from.note) + F64(to.note - from.note) * progress
       @touch(edit song, at, note.round().to_int_clamped(0, 127))
+    } else if song.steps.get(at) is some(step) and step.request.melody is none {
+      // The stroke took hold of the ribbon here without moving it, so this is its first note.
+      @touch(edit song, at, step.voicing.soprano)
     }
 
     at += if at < to.column() { 1 } else { -1 }
@@ -97,6 +103,7 @@ fn Stroke.touch(edit self, edit song: Song, at: Int, note: Int) {
   claim @settled(song) >= old @settled(song)
   claim keeps_chords(old song, song, old @settled(song))
   claim identical(@spot, old @spot) and draws_within(old song, song, at, at)
+  claim if at < old song.steps.size { song.steps[at].request.melody is not none }
 
   (@at, @note) = (at, note)
 
