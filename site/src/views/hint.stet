@@ -10,6 +10,9 @@ pub view Hint() {
 
 // Explains whatever is holding the player back, or else suggests the next thing to try.
 fn hint(song: Song, open_pads: Int) -> Text {
+  // Whatever else there is to say, the player is warned before a press costs them a chord.
+  claim if song.steps.size == 128 { result.starts_with("The song is full") }
+
   if pins_held(song) is some(pins) {
     return "{pins} {open_pads.with_noun("pad fits", "pads fit")}. Unpin to get the rest back."
   }
