@@ -13,13 +13,13 @@ fn hint(song: Song, open_pads: Int) -> Text {
   // Whatever else there is to say, the player is warned before a press costs them a chord.
   claim if song.steps.size == 128 { result.starts_with("The song is full") }
 
-  if pins_held(song) is some(pins) {
-    return "{pins} {open_pads.with_noun("pad fits", "pads fit")}. Unpin to get the rest back."
+  pads_fit = open_pads.with_noun("pad fits", "pads fit")
+  if song.steps.size >= max_steps {
+    warning = "The song is full, so each new chord pushes out the oldest."
+    return if pins_held(song) is none { warning } else { "{warning} {pads_fit} the pins." }
   }
 
-  if song.steps.size >= max_steps {
-    return "The song is full, so each new chord pushes out the oldest."
-  }
+  if pins_held(song) is some(pins) { return "{pins} {pads_fit}. Unpin to get the rest back." }
 
   if song.steps.is_empty() {
     return "The top row is a good place to start. Hold a pad to let it ring."
