@@ -70,6 +70,28 @@ test "the melody can be written with the keyboard" {
   expect ribbon(tab, :soprano) == "D5 D5"
 }
 
+test "the keyboard can sound one chord without changing it" {
+  tab = open_tab("/")
+  play(tab, "C F")
+  tab.press_in("Melody note 1", each("enter", "space"))
+  expect sung() == ["C3 G3 E4 C5", "F2 A3 F4 C5", "C3 G3 E4 C5"]
+  expect tab.count(css(".drawn")) == 0
+}
+
+test "the arrow keys steer the pencil, and get the chords that a drag does" {
+  tab = open_tab("/")
+  play(tab, "C")
+  for arrow in ["down", "down", "up"] { tab.press_in("Draw more melody", arrow) }
+  expect ribbon(tab, :soprano) == "C5 B4 A4 B4"
+
+  mouse = open_tab("/", browser: "another")
+  play(mouse, "C")
+  mouse.hover("Draw more melody")
+  mouse.pointer_down()
+  for at, name in ["B4", "A4", "B4"] { point_to(mouse, at + 1, name) }
+  expect chords_shown(tab) == chords_shown(mouse)
+}
+
 test "the stage scrolls to keep the latest chord in view" {
   tab = open_tab("/")
   tab.set_reduced_motion(true)
