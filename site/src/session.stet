@@ -163,9 +163,8 @@ pub fn erase_melody(at: Int) {
   if change(it => it.set_melody(at, none)) { sound(at, :tap) }
 }
 
-pub fn repeat_melody_note() {
-  voicing = @song.voicing() else return
-  if change(it => it.extend_melody(:near(voicing.soprano))) { sound_latest(:tap) }
+pub fn extend_melody(aim: Aim) {
+  if change(it => it.extend_melody(aim)) { sound_latest(:tap) }
 }
 
 pub fn start_stroke(spot: Spot, holder: Holder) -> Stroke {

@@ -34,6 +34,8 @@ pub view Column(at: Int, step: Step, from: Voicing, on.grip: Int) {
         on.keydown={
           if aiming.by_arrow(event, @soprano) is some(aim) { session.bend_melody(at, aim) }
         }
+        on.keydown.enter={session.sound(at, :tap)}
+        on.keydown.space.prevent={session.sound(at, :tap)}
       ></div>
       for voice in Voice.all { <Bead voice={voice} step={step} from={from}/> }
     </div>

@@ -28,6 +28,11 @@ pub view Help() {
       <p>
         <b>"Click a chord's name "</b>"to remove it, or to release its pins or its melody note."
       </p>
+      <p>
+        <b>"With the keyboard, "</b>
+        "Tab to a melody note, a knob or the pencil, and use the up and down arrows. Enter on a "
+        "melody note sounds its chord."
+      </p>
       <shortcuts.Sheet class="keys" commands={commands.all}/>
       <button class="primary" on.click={@is_open = false}>"Close"</button>
     </dialog.Dialog>

@@ -89,7 +89,13 @@ pub view Score(latest: Step) {
           style.top="{percent_down(latest.voicing.soprano)}%"
           on.pointerdown={@gripping_pointer = event.id}
           on.pointermove={}
-          on.click={if event.click_count == 0 { session.repeat_melody_note() }}
+          on.click={
+            if event.click_count == 0 { session.extend_melody(:near(latest.voicing.soprano)) }
+          }
+          on.keydown={
+            aim = aiming.by_arrow(event, latest.voicing.soprano) else return
+            if not event.repeat { session.extend_melody(aim) }
+          }
         >
           <Icon name={icons.pencil}/>
         </button>
