@@ -68,7 +68,7 @@ test "a pad shows where it would send the voices, and so does the stage while it
 }
 
 test "the stage and every pad fit on a phone, either way up" {
-  (width, height) = each((360, 700), (844, 390))
+  (width, height) = each((360, 700), (844, 390), (667, 375))
   tab = open_blank_tab()
   tab.add_touch_screen()
   tab.resize(width, height)
