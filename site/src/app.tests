@@ -67,8 +67,10 @@ test "a pad shows where it would send the voices, and so does the stage while it
   expect tab.count(css(".sketch")) == 0
 }
 
-test "the stage and every pad fit on a phone, either way up" {
-  (width, height) = each((360, 700), (844, 390), (667, 375))
+test "the stage, the hint and every pad fit on a phone, either way up" {
+  set_time_limit(120s)
+  (short, long) = each((360, 640), (375, 667), (360, 700), (360, 780), (390, 844))
+  (width, height) = each((short, long), (long, short))
   tab = open_blank_tab()
   tab.add_touch_screen()
   tab.resize(width, height)
@@ -77,6 +79,7 @@ test "the stage and every pad fit on a phone, either way up" {
   corner = tab.bounding_box("Play B♭")
   expect chords_shown(tab) == "Bm7♭5" and not tab.overflows_horizontally(css("html"))
   expect corner.x + corner.width <= F64(width) and corner.y + corner.height <= F64(height)
+  expect tab.bounding_box(css(".hint")).width >= 200.0
 }
 
 test "a narrow window chooses its key from a list" {
