@@ -78,7 +78,9 @@ h1 em { color: #ffcb6b }
 
 /* This is for a phone on its side. */
 @media (height < 560px) and (width >= 640px) {
-  main { grid-template-rows: auto minmax(165px, 1fr) auto 116px; gap: 4px; padding: 2px 10px 6px }
-  h1 { font-size: 1.1rem }
+  main { grid-template-rows: auto minmax(140px, 1fr) auto 116px; gap: 4px; padding: 2px 10px 6px }
+  main > header { flex-wrap: nowrap }
+  h1 { font-size: 1.1rem; line-height: 1; white-space: normal }
+  h1 em { white-space: nowrap }
   .hint { overflow: hidden; font-size: 0.7rem }
 }

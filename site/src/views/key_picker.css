@@ -9,7 +9,7 @@ button[aria-pressed="true"] { background: var(--cream); color: var(--night) }
   .key-picker { justify-content: center }
 }
 
-@media (width < 640px) {
+@media (width < 640px), (width < 900px) and (height < 560px) {
   .tonics { display: none }
   select { display: block }
 }

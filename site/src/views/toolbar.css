@@ -19,3 +19,7 @@
   .speed { flex: 1; flex-direction: column; gap: 0; min-width: 0; margin-inline: 8px; font-size: 0.68rem }
   .speed input { width: 100%; height: 20px; min-height: 0 }
 }
+
+@media (640px <= width < 700px) {
+  .speed input { width: 60px }
+}

@@ -53,3 +53,7 @@ button:hover { background: #4a3c5e }
   .words { padding-top: 2px }
   p { margin: 0; font-size: 0.75rem }
 }
+
+@media (height < 380px) {
+  .words p { display: none }
+}
