@@ -214,6 +214,16 @@ test "the pads still work when the browser can't save" {
   expect chords_shown(tab) == "C G"
 }
 
+test "a song that couldn't be saved is still there when you come back to its tab" {
+  tab = open_tab("/")
+  tab.press("q")
+  tab.set_storage_full(true)
+  tab.press("t")
+  tab.hide()
+  tab.show()
+  expect chords_shown(tab) == "C G" and chords_saved(tab) == "C"
+}
+
 test "the MIDI file has the song, at the chosen speed" {
   tab = open_tab("/")
   play(tab, "C F")
