@@ -13,15 +13,21 @@ It's written in Stet, whose pages are experimental. It has been tried only in Ch
 - **Drag the gold ribbon** into a melody. Pull the pencil at its end to go further, and chords are chosen for you.
 - **Pin a voice** with its button on the right, or slide its knob to pin it to another note. Pads that don't fit go dim, and say why.
 - **Click a chord's name** to remove it, or to release its pins or its melody note.
+- **With the keyboard,** Tab to a melody note, a knob or the pencil, and use the up and down arrows. Enter on a melody note sounds its chord.
 - **Play** loops the song, and **Share** gives a link or a MIDI file. `?` lists the shortcuts.
 
 ## Open questions about the brief
 
 Each is followed by what the page does now.
 
-- *May two voices share a note?* No. Each is strictly above the one below it, so none is hidden.
+- *May two voices share a note?* No. Each is strictly above the one below it.
 - *May a pinned note lie outside the chord?* No, that dims the pad. A drawn melody note may, if it's in the key and doesn't clash. The soprano can be pinned on such a note, and the next chord then has to have it.
 - *Does a new key transpose the song?* No, since that would move pinned notes. It changes only the board.
+- *Should the browser keep more than one song?* It keeps one. Editing a shared song replaces yours, with a warning, and Clear doesn't ask. Undo takes either back, but only for 200 steps and until the tab is closed or reloaded.
+- *Should a full song refuse more chords?* No. Past 128, each press drops the oldest, and the hint says so.
+- *Is "clashes" strict enough?* It lets a melody sit a semitone below a chord's note, so C major allows B over Fm, and B or D over A♭.
+- *Should a melody note follow a finger that drifts sideways?* Only for a fifth of a column, which is 11 pixels on a phone. Following further would flatten the peaks of a drawn tune.
+- *Should a link carry its length?* It doesn't, so one that's cut exactly between two chords can open as a shorter song.
 
 ## The rules
 
@@ -40,10 +46,10 @@ These are **proved** of the moves, for any call that returns:
 - **Pinning** keeps the earlier chords, the latest chord's pad and the other pins. It keeps the melody note too, unless the soprano is pinned to another. It's refused only if there's no chord yet or nothing is allowed around the new pin, and pinning a voice where it stands moves nobody.
 - **Sliding a knob** keeps the same things. An arrow key never sends the pin the wrong way, and moves it if any note that way will do.
 - **Unpinning** removes that one pin, and changes nothing else.
-- **A drag,** however long, removes no chord, changes no pin and erases no melody note. The only chord that it may swap for another is the latest, while that's the one that it added, in the same place. Each move of the pointer redraws only the melody notes in the columns that it spans.
-- **Setting or erasing one melody note** changes no chord, no pin and no other melody note.
+- **A drag,** however long, removes no chord, changes no pin and erases no melody note. The only chord that it may swap for another is the latest, while that's the one that it added, in the same place. Each move of the pointer redraws only the melody notes in the columns that it spans, and every chord that it leaves behind has a melody note.
+- **Setting or erasing one melody note** changes no chord's pad, no pin and no other melody note. An arrow key never sends the note the wrong way.
 - **Removing a chord** leaves those before it as they were. The later ones keep their pads, pins and melody notes.
-- **A song's code,** which is what's saved or put in a link, reads back as the same song. No song has over 128 chords.
+- **A song's code,** which is what's saved or put in a link, reads back as the same song. No song has over 128 chords, and a full song's hint begins by saying that it's full.
 
 It's also proved that reading a code, previewing a pad, and unpinning a chord that's in the song never panic. So is that the page only gives the speaker notes that are in range and in order, which relies on Stet's experimental model of a page.
 
@@ -53,9 +59,10 @@ The proofs stop at the song's own values, so these are **only tested**:
 
 - Each pad has the notes that its name says, and none is dimmed while there are no pins. Both are tried for every pad of every key.
 - A low cost means small steps and no parallel fifths or octaves. These are preferences, which a pin or a melody can override. A pad that's pressed twice gets a new arrangement, if the pins leave one.
-- That a drag draws at all, which notes it or a knob lands on, and which chords are chosen for the pencil.
+- Which notes a drag or a knob lands on, that an arrow key moves a melody note at all, and whether the pencil adds a chord, and which.
+- After an edit or a removal, the later chords find short paths again.
 - Each control makes the right move. The page dims the pads that would be refused, and draws and sings the song's own notes.
-- Holding, Undo, playback, when a song is saved or a link is opened, MIDI and the phone layout.
+- Holding, Undo, playback, when a song is saved or a link is opened, how tabs follow each other, MIDI and the phone layout.
 - The sound. test/listen.mjs renders the built page, and follows each voice's pitch. It tries each voice pinned through changes of chord, both ends of every range, quick presses, and presses during and after a fade. Nothing may clip, and everything has to fade. Nobody has judged it by ear yet.
 
 To check it all, run `stet prove --thorough` and `stet test --thorough --scripts`, which needs Chromium.
@@ -66,7 +73,9 @@ To check it all, run `stet prove --thorough` and `stet test --thorough --scripts
 - Each chord keeps the pins that it was played with, and the next one takes over the latest chord's. So the pin buttons change only the latest chord, and removing that brings back the pins of the one before.
 - A melody has one note for each chord, and can't move a pinned soprano.
 - A white key always has its plain name, so E♯ is shown as F.
-- The browser keeps one song, which is the last that was changed in any tab. A shared song replaces yours only once you change it. The speed isn't saved or put in a link.
+- Every tab shows the same saved song. Another tab's change stops the playback, and is a step that Undo can take back.
+- A shared song is shown in place of yours, and replaces it only once you change its chords, pins or melody. The speed isn't saved or put in a link.
+- If the saved song can't be read, the page says so and starts a new one. The old text is kept in the browser's storage, under `song.unread`.
 - Anything that makes a sound of its own stops the playback, and so do Undo, Redo, Clear and removing a chord.
 
 ## The code

@@ -27,7 +27,8 @@ pub fn Request.with_pin(self, voice: Voice, note: Note) -> Request {
 // One chord of a song. The page draws and sings only Steps, so these claims hold for all of it.
 pub type Step { pub readonly request: Request, pub readonly voicing: Voicing }
   claim @request.has_fitting_melody() and @request.allows(@request.pad.chord(), @voicing)
-  // The rest say what the player is promised, without relying on those or on the tables they use.
+  // The rest say what the player is promised, without relying on those. They do take a chord's
+  // notes from its pad, which board.tests checks for every pad.
   claim 40 <= @voicing.bass <= 60 and 48 <= @voicing.tenor <= 67
   claim 55 <= @voicing.alto <= 74 and 60 <= @voicing.soprano <= 81
   claim @voicing.bass < @voicing.tenor < @voicing.alto < @voicing.soprano
