@@ -227,11 +227,9 @@ pub fn Song.bend_melody(edit self, at: Int, aim: Aim) {
 
   pad = @steps[at].request.pad
   notes = Voice.soprano.notes_toward(aim)
-  spec was = @steps[at]
-  prove Request { ..was.request, melody: was.voicing.soprano }.allows(pad.chord(), was.voicing)
-  prove can_be_voiced(Request { ..was.request, melody: was.voicing.soprano })
   for tried, note in notes {
-    invariant identical(self, old self) and not notes[..tried].has(was.voicing.soprano)
+    // The note that it's already on would do, so the search can't have passed that.
+    invariant identical(self, old self) and not notes[..tried].has(@steps[at].voicing.soprano)
 
     if suits(pad, note) and @set_melody(at, note) { return }
   }
