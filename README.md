@@ -73,7 +73,7 @@ To check it all, run `stet prove --thorough` and `stet test --thorough --scripts
 - Each chord keeps the pins that it was played with, and the next one takes over the latest chord's. So the pin buttons change only the latest chord, and removing that brings back the pins of the one before.
 - A melody has one note for each chord, and can't move a pinned soprano.
 - A white key always has its plain name, so E♯ is shown as F.
-- Every tab shows the same saved song. Another tab's change stops the playback, and is a step that Undo can take back.
+- Every tab shows the same saved song. Another tab's change stops the playback, and is a step that Undo can take back. A tab that's showing a shared song carries on, but its Undo then leads only to your newest song.
 - A shared song is shown in place of yours, and replaces it only once you change its chords, pins or melody. The speed isn't saved or put in a link.
 - If the saved song can't be read, the page says so and starts a new one. The old text is kept in the browser's storage, under `song.unread`.
 - Anything that makes a sound of its own stops the playback, and so do Undo, Redo, Clear and removing a chord.
