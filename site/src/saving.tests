@@ -3,6 +3,7 @@ import random
 import test_tabs { BrowserTab, css, open_blank_tab, open_tab }
 import ./helpers { SilentSpeaker, chords_shown, play, ribbon }
 import ./music/helpers as music_helpers
+import ./music/voices { Voice }
 import ./sound/speaker { Speaker }
 
 with test_tabs, Speaker = SilentSpeaker {}
@@ -16,6 +17,8 @@ fn link_to(chords: Str) -> Text {
   link = friend.copied() else panic("nothing was copied")
   "/#{link.cut('#').1 else panic("the link has no song")}"
 }
+
+fn address_of(chords: Str) -> Text { "/#{song_code.encode(music_helpers.song_of(chords))}" }
 
 test "a reload keeps the chords, the melody, the pins and the key, but not what was undone" {
   tab = open_tab("/")
@@ -43,9 +46,7 @@ test "listening to a shared song doesn't replace your own" {
 test "coming back to a shared song by Undo or Redo doesn't replace your own either" {
   tab = open_tab("/")
   play(tab, "C F")
-  for chords in ["Am E7", "Dm G"] {
-    tab.visit("/#{song_code.encode(music_helpers.song_of(chords))}")
-  }
+  for chords in ["Am E7", "Dm G"] { tab.visit(address_of(chords)) }
 
   for button in each("Undo", "Undo Undo Redo").split(' ') { tab.click(button) }
   expect chords_shown(tab) == "Am E7"
@@ -54,7 +55,7 @@ test "coming back to a shared song by Undo or Redo doesn't replace your own eith
 }
 
 test "once a shared song has been changed, each Undo and Redo is saved" {
-  tab = open_tab("/#{song_code.encode(music_helpers.song_of("Am E7"))}")
+  tab = open_tab(address_of("Am E7"))
   play(tab, "F G")
   for (button, shown, kept) in [
     ("Undo", "Am E7 F", "Am E7 F"),
@@ -134,11 +135,53 @@ test "a shared song stays open while your own changes, and Undo leads to your ne
   expect chords_shown(listening) == "C F G" and chords_saved(own) == "C F G"
 }
 
+const bring_back = "Bring back my previous song"
+
+test "a song that a shared one replaced can be brought back after a reload, and swapped again" {
+  tab = open_tab("/")
+  play(tab, "Am Dm")
+  tab.click("Pin the alto")
+  (notes, pins) = (Voice.all.map(voice => ribbon(tab, voice)), tab.texts(css(".bead.pinned")))
+  tab.visit(address_of("C F G7 C"))
+  play(tab, "Em")
+  tab.reload()
+  expect chords_shown(tab) == "C F G7 C Em"
+  tab.click(bring_back)
+  expect chords_shown(tab) == "Am Dm" and Voice.all.map(voice => ribbon(tab, voice)) == notes
+  expect pins.size == 1 and tab.texts(css(".voice-alto.bead.pinned")) == pins
+  tab.click(bring_back)
+  expect chords_shown(tab) == "C F G7 C Em"
+}
+
+test "a cleared song can be brought back after a reload, and Undo puts both songs back" {
+  tab = open_tab("/")
+  expect tab.is_disabled(bring_back)
+  play(tab, "C F")
+  tab.click("Clear")
+  play(tab, "G")
+  tab.reload()
+  for (button, shown) in [(bring_back, "C F"), ("Undo", "G"), (bring_back, "C F")] {
+    tab.click(button)
+    expect chords_shown(tab) == shown
+  }
+}
+
+test "an empty song doesn't take the previous song's place" {
+  tab = open_tab("/")
+  play(tab, "C F")
+  tab.click("Clear")
+  tab.visit(address_of("Am Dm"))
+  play(tab, "G")
+  tab.reload()
+  tab.click(bring_back)
+  expect chords_shown(tab) == "C F"
+}
+
 type Act = open_link | choose_key | press | clear | undo | redo
 
 fn perform(tab: BrowserTab, act: Act) {
   match act {
-    :open_link => tab.visit("/#{song_code.encode(music_helpers.song_of("Am E7"))}")
+    :open_link => tab.visit(address_of("Am E7"))
     :choose_key => tab.click(css(".modes [aria-pressed=false]"))
     :press => tab.press("t")
     :clear => if tab.is_enabled("Clear") { tab.click("Clear") }
