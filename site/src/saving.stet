@@ -5,8 +5,8 @@ import router
 import storage
 import widgets/toasts
 import ./music/midi
-import ./music/song { Song }
 import ./music/song_code
+import ./music/version { Version }
 import ./playback
 import ./session
 
@@ -16,7 +16,7 @@ live saved =
 // The slot sets aside any text that this refuses, before it saves over it.
 fn readable_code(text: Str) -> Text? {
   code = try json.try_decode<Text>(text)
-  if song_code.decode(code) is none { none } else { code }
+  if Version.decode(code) is none { none } else { code }
 }
 
 task report_unreadable {
@@ -33,8 +33,8 @@ task catch_up {
   }
 }
 
-pub fn keep(song: Song) {
-  @saved.set(song_code.encode(song))
+pub fn keep(songs: Version) {
+  @saved.set(songs.encode())
 
   // The song is no longer the one in the link, which a reload would otherwise bring back.
   if not router.fragment().is_empty() { router.replace("/") }
@@ -54,7 +54,7 @@ task open_link {
   }
 }
 
-pub fn saved_song() -> Song { song_code.decode(@saved.value) else Song() }
+pub fn saved_version() -> Version { Version.decode(@saved.value) else Version() }
 
 pub action copy_link() {
   skip if running

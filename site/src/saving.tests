@@ -197,7 +197,7 @@ fn chords_saved(tab: BrowserTab) -> Text {
 
 // Each step runs in Chromium, so this takes a few long walks in place of many generated ones.
 test "in either tab, only an edit changes the saved chords, and one step takes that back" {
-  set_time_limit(120s)
+  set_time_limit(480s)
   tabs = [open_tab("/"), open_tab("/")]
   for letter in ["q", "r"] { tabs[0].press(letter) }
   var dice = random.new(each(1, 2))

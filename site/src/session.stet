@@ -6,19 +6,16 @@ import ./music/examples { Example }
 import ./music/keys { MusicKey }
 import ./music/song { Song }
 import ./music/stroke { Spot, Stroke }
+import ./music/version { Version }
 import ./music/voices { Aim, Voice }
 import ./playback
 import ./saving
 import ./sound/choir { Holder }
 
-// `own` is the song that's saved. One from a link is shown in its place, and is only borrowed until
-// the player changes its chords.
-pub data Version { own: Song, borrowed: Song? = none }
-
-var version = Version { own: saving.saved_song() }
+var version = saving.saved_version()
 pub var history = undo.History<Version>.new(max_steps: 200)
 
-pub live song = @version.borrowed else @version.own
+pub live song = @version.shown()
 
 // The drag whose first change is the newest step in the history. The rest of its changes join that
 // step, so that one Undo takes back the whole drag.
@@ -38,19 +35,19 @@ fn change<R>(make_change: fn(edit Song) -> R, holder: Holder = :tap) -> R {
   outcome = make_change(edit changed)
   if changed == @song { return outcome }
 
-  if holder == :tap or holder != @recorded_drag { @history.record(@version) }
-  @recorded_drag = holder
-  if @version.borrowed?.steps == changed.steps {
-    @version.borrowed = changed
-  } else {
-    make_own(changed)
-  }
-
+  revise(it => it.change(changed), holder)
   outcome
 }
 
-fn make_own(take changed: Song) {
-  if @version.own.steps != @song.steps and not @version.own.steps.is_empty() {
+// Makes a step that Undo can take back, and saves it unless the song is still borrowed.
+fn revise(make_change: fn(edit Version), holder: Holder = :tap) {
+  if holder == :tap or holder != @recorded_drag { @history.record(@version) }
+  @recorded_drag = holder
+  is_own_hidden = @version.own.steps != @song.steps and not @version.own.steps.is_empty()
+  make_change(edit @version)
+  if @version.borrowed is not none { return }
+
+  if is_own_hidden {
     toasts.show(
       "This song has replaced your own. Undo brings yours back.",
       kind: :warning,
@@ -58,8 +55,7 @@ fn make_own(take changed: Song) {
     )
   }
 
-  @version = Version { own: changed }
-  saving.keep(@version.own)
+  saving.keep(@version)
 }
 
 pub fn begin_drag() { @recorded_drag = none }
@@ -73,7 +69,7 @@ pub fn go_forward() {
 }
 
 fn settle() {
-  saving.keep(@version.own)
+  saving.keep(@version)
   interrupt()
 }
 
@@ -85,7 +81,7 @@ pub fn open(shared: Song) {
 
 // Every tab has the same own song, or a stale one would be saved over the newest.
 pub fn follow_other_tab() {
-  own = saving.saved_song()
+  var newest = saving.saved_version()
   if @version.borrowed is none {
     // Clearing the history here could lose a song that only Undo still has.
     @history.record(@version)
@@ -93,10 +89,11 @@ pub fn follow_other_tab() {
   } else {
     // The change can't be seen, so Undo mustn't take it back. It leads to the newest song instead.
     @history.clear()
-    @history.record(Version { own })
+    @history.record(newest)
   }
 
-  @version.own = own
+  newest.borrowed = @version.borrowed
+  @version = newest
 }
 
 // The chord that was sounding or being dragged may have gone.
@@ -133,7 +130,7 @@ pub fn remove(at: Int) {
 }
 
 pub fn clear() {
-  change(it => it.clear())
+  revise(it => it.clear())
   interrupt()
 }
 

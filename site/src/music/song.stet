@@ -78,8 +78,6 @@ fn Song.add(edit self, step: Step) {
   @steps.push(step)
 }
 
-pub fn Song.clear(edit self) { @steps.clear() }
-
 pub fn Song.remove(edit self, at: Int) {
   claim @music_key == old @music_key and @steps.size == old @steps.size - 1
   claim @steps[..at] == (old @steps)[..at]
