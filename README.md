@@ -14,6 +14,7 @@ It's written in Stet, whose pages are experimental. It has been tried only in Ch
 - **Pin a voice** with its button on the right, or slide its knob to pin it to another note. Pads that don't fit go dim, and say why.
 - **Click a chord's name** to remove it, or to release its pins or its melody note.
 - **With the keyboard,** Tab to a melody note, a knob or the pencil, and use the up and down arrows. Enter on a melody note sounds its chord.
+- **Bring back my previous song** returns the song that Clear, or an edit of a shared song, replaced.
 - **Play** loops the song, and **Share** gives a link or a MIDI file. `?` lists the shortcuts.
 
 ## Open questions about the brief
@@ -23,7 +24,6 @@ Each is followed by what the page does now.
 - *May two voices share a note?* No. Each is strictly above the one below it.
 - *May a pinned note lie outside the chord?* No, that dims the pad. A drawn melody note may, if it's in the key and doesn't clash. The soprano can be pinned on such a note, and the next chord then has to have it.
 - *Does a new key transpose the song?* No, since that would move pinned notes. It changes only the board.
-- *Should the browser keep more than one song?* It keeps one. Editing a shared song replaces yours, with a warning, and Clear doesn't ask. Undo takes either back, but only for 200 steps and until the tab is closed or reloaded.
 - *Should a full song refuse more chords?* No. Past 128, each press drops the oldest, and the hint says so.
 - *Is "clashes" strict enough?* It lets a melody sit a semitone below a chord's note, so C major allows B over Fm, and B or D over A♭.
 - *Should a melody note follow a finger that drifts sideways?* Only for a fifth of a column, which is 11 pixels on a phone. Following further would flatten the peaks of a drawn tune.
@@ -73,10 +73,11 @@ To check it all, run `stet prove --thorough` and `stet test --thorough --scripts
 - Each chord keeps the pins that it was played with, and the next one takes over the latest chord's. So the pin buttons change only the latest chord, and removing that brings back the pins of the one before.
 - A melody has one note for each chord, and can't move a pinned soprano.
 - A white key always has its plain name, so E♯ is shown as F.
-- Every tab shows the same saved song. Another tab's change stops the playback, and is a step that Undo can take back. A tab that's showing a shared song carries on, but its Undo then leads only to your newest song.
+- The browser keeps your song and one previous song. When Clear or an edit of a shared song replaces yours, yours becomes the previous one, unless it has no chords. "Bring back my previous song" swaps the two, even while a shared song is showing, and leaves no previous song if yours was empty. Undo and Redo put both back.
+- Every tab has the same two songs. Another tab's change stops the playback, and is a step that Undo can take back. A tab that's showing a shared song carries on, but its Undo then leads only to your newest song.
 - A shared song is shown in place of yours, and replaces it only once you change its chords, pins or melody. The speed isn't saved or put in a link.
 - If the saved song can't be read, the page says so and starts a new one. The old text is kept in the browser's storage, under `song.unread`.
-- Anything that makes a sound of its own stops the playback, and so do Undo, Redo, Clear and removing a chord.
+- Anything that makes a sound of its own stops the playback, and so do Undo, Redo, Clear, bringing back a song and removing a chord.
 
 ## The code
 

@@ -44,6 +44,8 @@ main {
 
 main > header { display: flex; flex-wrap: wrap; align-items: center; justify-content: space-between; gap: 6px 16px }
 
+.bring-back { margin-left: auto }
+
 .between { display: flex; align-items: center; justify-content: space-between; gap: 4px 20px }
 
 /* Its height is fixed, so that a longer hint never moves the ribbons or the pads under a finger. */
@@ -64,6 +66,20 @@ h1 em { color: #ffcb6b }
 /* The usual corner would cover some of the pads. */
 .toasts { --toasts-inset: 64px auto auto 28px }
 
+@media (width < 1040px) {
+  .bring-back {
+    flex: none;
+    width: 8.6em;
+    height: auto;
+    min-height: 34px;
+    margin-block: -5px;
+    padding: 0;
+    font-size: 0.72rem;
+    line-height: 1.15;
+    white-space: normal;
+  }
+}
+
 @media (width < 640px), (width < 980px) and (height >= 560px) {
   .between { flex-direction: column-reverse; align-items: stretch }
   .hint { text-align: center }
@@ -79,7 +95,7 @@ h1 em { color: #ffcb6b }
 /* This is for a phone on its side. */
 @media (height < 560px) and (width >= 640px) {
   main { grid-template-rows: auto minmax(140px, 1fr) auto 116px; gap: 4px; padding: 2px 10px 6px }
-  main > header { flex-wrap: nowrap }
+  main > header { flex-wrap: nowrap; gap: 2px }
   h1 { font-size: 1.1rem; line-height: 1; white-space: normal }
   h1 em { white-space: nowrap }
   .hint { overflow: hidden; font-size: 0.7rem }

@@ -2,6 +2,7 @@ import widgets/toasts
 import widgets/tooltips
 import ./commands
 import ./music/voices { Voice }
+import ./session
 import ./sound/choir
 import ./sound/speaker { BrowserSpeaker, Speaker }
 import ./views/help { Help }
@@ -29,6 +30,13 @@ view Page() {
   >
     <header>
       <h1>"One Finger " <em>"Chord Pads"</em></h1>
+      <button
+        class="ghost bring-back"
+        disabled={not session.has_previous}
+        on.click={session.bring_back()}
+      >
+        "Bring back my previous song"
+      </button>
       <Toolbar/>
     </header>
     <Stage/>

@@ -3,6 +3,7 @@ import random
 import test_tabs { BrowserTab, css, open_blank_tab, open_tab }
 import ./helpers { SilentSpeaker, chords_shown, play, ribbon }
 import ./music/helpers as music_helpers
+import ./music/song { Song }
 import ./music/voices { Voice }
 import ./sound/speaker { Speaker }
 
@@ -177,7 +178,29 @@ test "an empty song doesn't take the previous song's place" {
   expect chords_shown(tab) == "C F"
 }
 
-type Act = open_link | choose_key | press | clear | undo | redo
+test "the previous song comes back over a shared one, in its own key, and stops the playback" {
+  tab = open_tab("/")
+  tab.click("minor")
+  play(tab, "Cm Fm")
+  tab.click("Clear")
+  tab.visit(address_of("Am E7"))
+  tab.click("Play")
+  tab.click(bring_back)
+  expect chords_shown(tab) == "Cm Fm" and tab.is_visible("Play Cm") and tab.address() == "/"
+  expect tab.is_visible("Play") and tab.is_disabled(bring_back)
+}
+
+test "clearing a shared song sets aside your own, and says how to get it back, in any tab" {
+  (tab, other) = (open_tab("/"), open_tab("/"))
+  play(tab, "C F")
+  tab.visit(address_of("Am E7"))
+  tab.click("Clear")
+  expect tab.has_text(css(".toast"), bring_back)
+  other.click(bring_back)
+  expect chords_shown(other) == "C F" and chords_shown(tab) == "C F" and tab.is_disabled(bring_back)
+}
+
+type Act = open_link | choose_key | press | clear | swap | undo | redo
 
 fn perform(tab: BrowserTab, act: Act) {
   match act {
@@ -185,14 +208,22 @@ fn perform(tab: BrowserTab, act: Act) {
     :choose_key => tab.click(css(".modes [aria-pressed=false]"))
     :press => tab.press("t")
     :clear => if tab.is_enabled("Clear") { tab.click("Clear") }
+    :swap => if tab.is_enabled(bring_back) { tab.click(bring_back) }
     :undo => tab.press("ctrl+z")
     :redo => tab.press("ctrl+shift+z")
   }
 }
 
-fn chords_saved(tab: BrowserTab) -> Text {
+fn version_saved(tab: BrowserTab) -> Version {
   code = json.decode<Text>(tab.stored(:local, "song") else panic("nothing is saved"))
-  music_helpers.chords_of(song_code.decode(code) else panic("what's saved isn't a song"))
+  Version.decode(code) else panic("what's saved isn't a song")
+}
+
+fn chords_saved(tab: BrowserTab) -> Text { music_helpers.chords_of(version_saved(tab).own) }
+
+fn both_saved(tab: BrowserTab) -> (Text, Song?) {
+  songs = version_saved(tab)
+  (music_helpers.chords_of(songs.own), songs.previous)
 }
 
 // Each step runs in Chromium, so this takes a few long walks in place of many generated ones.
@@ -204,17 +235,18 @@ test "in either tab, only an edit changes the saved chords, and one step takes t
   for _ in 0..50 {
     tab = tabs[dice.below(2)]
     act = Act.all[dice.below(Act.all.size)]
-    before = chords_saved(tab)
+    before = both_saved(tab)
     perform(tab, act)
-    after = chords_saved(tab)
+    after = both_saved(tab)
+    expect tab.is_enabled(bring_back) == (after.1 is not none)
     if act is :open_link | :choose_key { expect after == before }
-    if act == :press { expect after == chords_shown(tab) }
+    if act == :press { expect after.0 == chords_shown(tab) }
     if after == before { continue }
 
     perform(tab, if act == :undo { :redo } else { :undo })
-    expect chords_saved(tab) == before
+    expect both_saved(tab) == before
     perform(tab, if act == :undo { :undo } else { :redo })
-    expect chords_saved(tab) == after
+    expect both_saved(tab) == after
   }
 }
 

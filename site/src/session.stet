@@ -16,6 +16,7 @@ var version = saving.saved_version()
 pub var history = undo.History<Version>.new(max_steps: 200)
 
 pub live song = @version.shown()
+pub live has_previous = @version.previous is not none
 
 // The drag whose first change is the newest step in the history. The rest of its changes join that
 // step, so that one Undo takes back the whole drag.
@@ -35,6 +36,7 @@ fn change<R>(make_change: fn(edit Song) -> R, holder: Holder = :tap) -> R {
   outcome = make_change(edit changed)
   if changed == @song { return outcome }
 
+  if changed.steps != @song.steps { warn_if_replacing_own() }
   revise(it => it.change(changed), holder)
   outcome
 }
@@ -43,19 +45,18 @@ fn change<R>(make_change: fn(edit Song) -> R, holder: Holder = :tap) -> R {
 fn revise(make_change: fn(edit Version), holder: Holder = :tap) {
   if holder == :tap or holder != @recorded_drag { @history.record(@version) }
   @recorded_drag = holder
-  is_own_hidden = @version.own.steps != @song.steps and not @version.own.steps.is_empty()
   make_change(edit @version)
-  if @version.borrowed is not none { return }
+  if @version.borrowed is none { saving.keep(@version) }
+}
 
-  if is_own_hidden {
+fn warn_if_replacing_own() {
+  if @version.own.steps != @song.steps and not @version.own.steps.is_empty() {
     toasts.show(
-      "This song has replaced your own. Undo brings yours back.",
+      "This song has replaced your own. For yours, press “Bring back my previous song”.",
       kind: :warning,
       duration: 15s,
     )
   }
-
-  saving.keep(@version)
 }
 
 pub fn begin_drag() { @recorded_drag = none }
@@ -79,7 +80,7 @@ pub fn open(shared: Song) {
   interrupt()
 }
 
-// Every tab has the same own song, or a stale one would be saved over the newest.
+// Every tab has the same two songs, or a stale one would be saved over the newest.
 pub fn follow_other_tab() {
   var newest = saving.saved_version()
   if @version.borrowed is none {
@@ -130,7 +131,13 @@ pub fn remove(at: Int) {
 }
 
 pub fn clear() {
+  warn_if_replacing_own()
   revise(it => it.clear())
+  interrupt()
+}
+
+pub fn bring_back() {
+  revise(it => it.bring_back())
   interrupt()
 }
 

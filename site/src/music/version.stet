@@ -32,10 +32,12 @@ pub fn Version.change(edit self, take changed: Song) {
   // Another key isn't an edit of a shared song. Any other change is the player's own.
   claim if (old @borrowed)?.steps == changed.steps { @own == old @own } else { @borrowed is none }
 
-  if @borrowed?.steps == changed.steps {
+  if @borrowed is none {
+    @own = changed
+  } else if @borrowed?.steps == changed.steps {
     @borrowed = changed
   } else {
-    self = Version { own: changed }
+    @replace_own(changed)
   }
 }
 
@@ -43,7 +45,29 @@ pub fn Version.clear(edit self) {
   claim sets_aside(old self, self)
   claim @borrowed is none and @own == Song((old self).shown().music_key)
 
-  @change(Song(@shown().music_key))
+  @replace_own(Song(@shown().music_key))
+}
+
+fn Version.replace_own(edit self, take own: Song) {
+  self = Version { own, previous: if_played(@own) else @previous }
+}
+
+fn if_played(song: Song) -> Song? {
+  if song.steps.is_empty() { none } else { song }
+}
+
+pub fn Version.bring_back(edit self) {
+  claim if old @previous is some(song) {
+    @own == song and @borrowed is none
+  } else {
+    self == old self
+  }
+
+  claim if old @previous is not none {
+    @previous == if old @own.steps.is_empty() { none } else { some(old @own) }
+  }
+
+  self = Version { own: @previous else return, previous: if_played(@own) }
 }
 
 // A reload brings back both of the player's songs, exactly.
@@ -51,7 +75,21 @@ pub proof fn reads_back(version: Version) {
   claim Version.decode(version.encode()) == Version { ..version, borrowed: none }
 }
 
-// The text that's kept in the browser.
-pub fn Version.encode(self) -> Text { song_code.encode(@own) }
+// Both songs are kept in one text, so that no failed save and no other tab can have half of a swap.
+// It's the own song's code, and then a dot and the previous song's, if there is one.
+pub fn Version.encode(self) -> Text {
+  own = song_code.encode(@own)
+  if @previous is some(previous) { "{own}.{song_code.encode(previous)}" } else { own }
+}
 
-pub fn Version.decode(code: Str) -> Version? { Version { own: try song_code.decode(code) } }
+pub fn Version.decode(code: Str) -> Version? {
+  claim never panics
+
+  // One song's code is all that the page saved before it kept two.
+  claim if song_code.decode(code) is some(own) { result == Version { own } }
+
+  (first, second) = code.cut('.')
+  own = try song_code.decode(first)
+  previous = try song_code.decode(second else return Version { own })
+  Version { own, previous: if_played(previous) }
+}

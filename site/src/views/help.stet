@@ -29,6 +29,10 @@ pub view Help() {
         <b>"Click a chord's name "</b>"to remove it, or to release its pins or its melody note."
       </p>
       <p>
+        <b>"Bring back your previous song "</b>
+        "with the button at the top, after Clear or a shared song has replaced it."
+      </p>
+      <p>
         <b>"With the keyboard, "</b>
         "Tab to a melody note, a knob or the pencil, and use the up and down arrows. Enter on a "
         "melody note sounds its chord."

@@ -20,6 +20,9 @@
   .speed input { width: 100%; height: 20px; min-height: 0 }
 }
 
-@media (640px <= width < 700px) {
+@media (640px <= width < 760px) {
+  .toolbar { gap: 0 }
+  .toolbar :global(button.ghost) { min-width: 0; width: auto; padding-inline: 9px }
+  .speed { margin-inline: 8px }
   .speed input { width: 60px }
 }
