@@ -1,6 +1,7 @@
 // Ways for a page test to play the page, and to read back what it draws.
 import test_tabs { BrowserTab, css }
-import ./music/helpers { name_of, note, spelled }
+import ./music/helpers { name_of, note, song_of, spelled }
+import ./music/song_code
 import ./music/voices { Voice, Voicing }
 import ./sound/speaker { Speaker }
 
@@ -19,6 +20,8 @@ pub fn rests() -> Int { Speaker.rest.calls.size }
 pub fn play(tab: BrowserTab, chords: Str) {
   for name in chords.split(' ') { tab.click("Play {name}") }
 }
+
+pub fn address_of(chords: Str) -> Text { "/#{song_code.encode(song_of(chords))}" }
 
 pub fn chords_shown(tab: BrowserTab) -> Text { tab.texts(css(".column .chord")).join(" ") }
 

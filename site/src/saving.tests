@@ -1,7 +1,7 @@
 import json
 import random
 import test_tabs { BrowserTab, css, open_blank_tab, open_tab }
-import ./helpers { SilentSpeaker, chords_shown, play, ribbon }
+import ./helpers { SilentSpeaker, address_of, chords_shown, play, ribbon }
 import ./music/helpers as music_helpers
 import ./music/song { Song }
 import ./music/voices { Voice }
@@ -18,8 +18,6 @@ fn link_to(chords: Str) -> Text {
   link = friend.copied() else panic("nothing was copied")
   "/#{link.cut('#').1 else panic("the link has no song")}"
 }
-
-fn address_of(chords: Str) -> Text { "/#{song_code.encode(music_helpers.song_of(chords))}" }
 
 test "a reload keeps the chords, the melody, the pins and the key, but not what was undone" {
   tab = open_tab("/")
