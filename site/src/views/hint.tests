@@ -1,5 +1,6 @@
+import json
 import test_tabs { BoundingBox, BrowserTab, css, open_blank_tab }
-import ../helpers { point_to, ribbon }
+import ../helpers { address_of, point_to, ribbon }
 import ../music/helpers as music_helpers { note, song_of }
 import ../music/song_code
 
@@ -39,4 +40,56 @@ test "a link's greeting leaves the melody in sight, and in reach" with test_tabs
   point_to(tab, 1, "C5")
   tab.pointer_up()
   expect ribbon(tab, :soprano) == "E5 C5 E5"
+}
+
+table Occasion | words: Str {
+  shared       | "shared a song"
+  replaced     | "replaced your own"
+  broken_link  | "doesn't hold a song"
+  copied       | "is copied"
+  unsaved      | "couldn't be saved"
+  unreadable   | "couldn't be read"
+}
+
+// These are phones both ways up, and the tightest window for each of the page's layouts.
+const windows = [
+  (320, 800), (360, 640), (390, 844), (640, 360), (667, 375), (760, 360), (900, 400), (640, 800),
+  (980, 700), (1280, 800),
+]
+
+test "no message covers or shifts anything, or hides a full song's warning" with test_tabs {
+  set_time_limit(240s)
+  song = song_of("C ".repeat(each(3, 128)).trim())
+  tab = open_blank_tab()
+  if each(true, false) { tab.add_touch_screen() }
+  tab.set_reduced_motion(true)
+  tab.store(:local, "song", json.encode(song_code.encode(song)))
+  tab.visit("/")
+  layouts = windows.map(((width, height)) => {
+    tab.resize(width, height)
+    layout_of(tab)
+  })
+
+  for occasion in Occasion.all {
+    match occasion {
+      :shared => tab.visit(address_of("F ".repeat(song.steps.size).trim()))
+      :replaced => tab.press("t")
+      :broken_link => tab.visit("/#AAAAMD")
+      :copied => for button in ["Share", "Copy a link"] { tab.click(button) }
+      :unsaved => {
+        tab.set_storage_full(true)
+        tab.press("q")
+        tab.set_storage_full(false)
+      }
+      :unreadable => tab.store(:local, "song", "?")
+    }
+
+    for at, (width, height) in windows {
+      tab.resize(width, height)
+      expect_readable(tab, occasion.words)
+      expect layout_of(tab) == layouts[at]
+    }
+
+    expect tab.has_text(css(".hint"), "The song is full") == (tab.count(css(".column")) == 128)
+  }
 }
