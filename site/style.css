@@ -51,7 +51,7 @@ main > header { display: flex; flex-wrap: wrap; align-items: center; justify-con
 /* Its height is fixed, so that a longer hint never moves the ribbons or the pads under a finger. */
 .hint {
   display: grid;
-  align-content: center;
+  place-content: center;
   height: 2.4em;
   margin: 0;
   color: var(--muted-foreground);
@@ -60,11 +60,22 @@ main > header { display: flex; flex-wrap: wrap; align-items: center; justify-con
   text-align: right;
 }
 
+/* A third line of this reaches into the gaps around the hint, and no further. */
+.message {
+  align-content: center;
+  min-height: 2em;
+  padding-inline: 10px;
+  border-radius: 6px;
+  background: var(--cream);
+  color: var(--night);
+  font-size: 0.8rem;
+  text-align: center;
+}
+
+.message[data-kind="warning"] { background: #ffb199 }
+
 h1 { margin: 0; font-size: 1.55rem; font-weight: 500; white-space: nowrap }
 h1 em { color: #ffcb6b }
-
-/* The usual corner would cover some of the pads. */
-.toasts { --toasts-inset: 64px auto auto 28px }
 
 @media (width < 1040px) {
   .bring-back {
@@ -89,7 +100,7 @@ h1 em { color: #ffcb6b }
 @media (width < 640px) {
   main { gap: 6px; padding: 8px 8px 12px }
   .hint { font-size: 0.8rem }
-  .toasts { --toasts-inset: 88px auto auto 16px }
+  .message { padding-inline: 4px; font-size: 0.74rem; line-height: 1.1 }
 }
 
 /* This is for a phone on its side. */
@@ -98,5 +109,6 @@ h1 em { color: #ffcb6b }
   main > header { flex-wrap: nowrap; gap: 2px }
   h1 { font-size: 1.1rem; line-height: 1; white-space: normal }
   h1 em { white-space: nowrap }
-  .hint { overflow: hidden; font-size: 0.7rem }
+  .hint { font-size: 0.7rem }
+  .message { padding-inline: 4px; font-size: 0.7rem; line-height: 1.1 }
 }

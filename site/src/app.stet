@@ -1,4 +1,3 @@
-import widgets/toasts
 import widgets/tooltips
 import ./commands
 import ./music/voices { Voice }
@@ -46,7 +45,6 @@ view Page() {
     </div>
     <Board/>
     <Help/>
-    <toasts.ToastList/>
     <tooltips.Tooltips/>
   </main>
 }

@@ -3,26 +3,28 @@ import browser
 import json
 import router
 import storage
-import widgets/toasts
+import ./messages
 import ./music/midi
 import ./music/song_code
 import ./music/version { Version }
 import ./playback
 import ./session
 
-live saved =
-  storage.slot("song", "", from_text: readable_code, on.outside_change: session.follow_other_tab())
+live saved = storage.slot(
+  "song",
+  "",
+  from_text: readable_code,
+  shows_notice: false,
+  on.outside_change: session.follow_other_tab(),
+)
+
+// The hint reports this, since the slot's own notice would cover the pads.
+pub live has_failed = @saved.has_failed
 
 // The slot sets aside any text that this refuses, before it saves over it.
 fn readable_code(text: Str) -> Text? {
   code = try json.try_decode<Text>(text)
   if Version.decode(code) is none { none } else { code }
-}
-
-task report_unreadable {
-  run while @saved.is_unreadable
-
-  toasts.show("Your saved song couldn't be read, so this is a new one.", kind: :error)
 }
 
 // A tab that the browser has put to sleep isn't told what the others save.
@@ -35,6 +37,7 @@ task catch_up {
 
 pub fn keep(songs: Version) {
   @saved.set(songs.encode())
+  if @has_failed { messages.dismiss() }
 
   // The song is no longer the one in the link, which a reload would otherwise bring back.
   if not router.fragment().is_empty() { router.replace("/") }
@@ -48,10 +51,17 @@ task open_link {
   if router.fragment().is_empty() { return }
   if song_code.decode(router.fragment()) is some(shared) {
     session.open(shared)
-    toasts.show("Someone has shared a song with you. Press Play to hear it.")
+    messages.show("Someone has shared a song with you. Press Play to hear it.")
   } else {
-    toasts.show("That link doesn't hold a song. It may have been cut short.", kind: :error)
+    messages.show("That link doesn't hold a song. It may have been cut short.", kind: :warning)
   }
+}
+
+// This starts after open_link, so that a link's greeting doesn't replace it.
+task report_unreadable {
+  run while @saved.is_unreadable
+
+  messages.show("Your saved song couldn't be read, so this is a new one.", kind: :warning)
 }
 
 pub fn saved_version() -> Version { Version.decode(@saved.value) else Version() }
@@ -61,9 +71,9 @@ pub action copy_link() {
 
   link = "{window.location.origin}{window.location.pathname}#{song_code.encode(session.song)}"
   if await Clipboard.write(link) {
-    toasts.show("The link to your song is copied.", kind: :success)
+    messages.show("The link to your song is copied.")
   } else {
-    toasts.show("This browser wouldn't copy the link.", kind: :error)
+    messages.show("This browser wouldn't copy the link.", kind: :warning)
   }
 }
 

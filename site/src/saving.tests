@@ -1,6 +1,6 @@
 import json
 import random
-import test_tabs { BrowserTab, css, open_blank_tab, open_tab }
+import test_tabs { BrowserTab, css, open_blank_tab, open_tab, wait }
 import ./helpers { SilentSpeaker, address_of, chords_shown, play, ribbon }
 import ./music/helpers as music_helpers
 import ./music/song { Song }
@@ -91,7 +91,7 @@ test "you're told when a shared song replaces your own, if you had one" {
   if has_own { play(open_tab("/"), "C F") }
   tab = open_tab(link_to("Am E7"))
   play(tab, "G")
-  expect tab.has_text(css(".toast"), "has replaced your own") == has_own
+  expect tab.has_text(css(".message"), "has replaced your own") == has_own
 }
 
 test "a shared song becomes yours once you add to it" {
@@ -193,7 +193,7 @@ test "clearing a shared song sets aside your own, and says how to get it back, i
   play(tab, "C F")
   tab.visit(address_of("Am E7"))
   tab.click("Clear")
-  expect tab.has_text(css(".toast"), bring_back)
+  expect tab.has_text(css(".message"), bring_back)
   other.click(bring_back)
   expect chords_shown(other) == "C F" and chords_shown(tab) == "C F" and tab.is_disabled(bring_back)
 }
@@ -250,7 +250,7 @@ test "in either tab, only an edit changes the saved chords, and one step takes t
 
 test "a broken link says so, and the pads still work" {
   tab = open_tab("/#AAAAMD")
-  expect tab.has_text(css(".toast"), "That link doesn't hold a song.")
+  expect tab.has_text(css(".message"), "That link doesn't hold a song.")
   play(tab, "G")
   expect chords_shown(tab) == "G"
 }
@@ -261,7 +261,8 @@ test "a link whose melody clashes is refused, and your own song stays" {
 
   // Each link has one C chord. The first has C♯5 as its melody, and the second has D5.
   tab.visit("/#AACAMDdASQ")
-  expect chords_shown(tab) == "G" and tab.has_text(css(".toast"), "That link doesn't hold a song.")
+  expect chords_shown(tab) == "G"
+    and tab.has_text(css(".message"), "That link doesn't hold a song.")
   tab.visit("/#AACAMDdASg")
   expect chords_shown(tab) == "C" and ribbon(tab, :soprano) == "D5"
 }
@@ -274,9 +275,31 @@ test "a saved song that can't be read is reported, and set aside before it's sav
   tab.visit("/")
   play(tab, "G")
   expect chords_saved(tab) == "G" and tab.stored(:local, "song.unread") == unreadable
-  expect tab.has_text(css(".toast"), "Your saved song couldn't be read")
+  expect tab.has_text(css(".message"), "Your saved song couldn't be read")
   tab.reload()
-  expect tab.count(css(".toast")) == 0
+  expect tab.count(css(".message")) == 0
+}
+
+test "a link's greeting doesn't hide that the saved song can't be read" {
+  tab = open_blank_tab()
+  tab.store(:local, "song", "?")
+  tab.visit(address_of("C"))
+  expect tab.has_text(css(".message"), "Your saved song couldn't be read")
+}
+
+test "a message gives way to the hint, but a failed save is reported until one works" {
+  tab = open_tab(address_of("C"))
+  wait(4s)
+  expect tab.has_text(css(".message"), "shared a song")
+  wait(2s)
+  expect tab.has_text(css(".hint"), "Press another")
+  tab.set_storage_full(true)
+  tab.press("q")
+  wait(1m)
+  expect tab.texts(css(".message")) == ["Your changes couldn't be saved on this device."]
+  tab.set_storage_full(false)
+  tab.press("q")
+  expect tab.count(css(".message")) == 0
 }
 
 test "the pads still work when the browser can't save" {

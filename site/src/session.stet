@@ -1,6 +1,6 @@
 // The song that's open, and everything that the player can do to it.
 import extra/undo
-import widgets/toasts
+import ./messages
 import ./music/board { Place, pad_count }
 import ./music/examples { Example }
 import ./music/keys { MusicKey }
@@ -51,10 +51,9 @@ fn revise(make_change: fn(edit Version), holder: Holder = :tap) {
 
 fn warn_if_replacing_own() {
   if @version.own.steps != @song.steps and not @version.own.steps.is_empty() {
-    toasts.show(
+    messages.show(
       "This song has replaced your own. For yours, press “Bring back my previous song”.",
       kind: :warning,
-      duration: 15s,
     )
   }
 }
@@ -70,6 +69,7 @@ pub fn go_forward() {
 }
 
 fn settle() {
+  messages.dismiss()
   saving.keep(@version)
   interrupt()
 }
@@ -137,6 +137,7 @@ pub fn clear() {
 }
 
 pub fn bring_back() {
+  messages.dismiss()
   revise(it => it.bring_back())
   interrupt()
 }

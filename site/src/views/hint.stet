@@ -1,24 +1,41 @@
+import ../messages { Message }
 import ../music/song { Song, max_steps }
 import ../music/voices { Voice }
+import ../saving
 import ../session
+
+const unsaved = Message { text: "Your changes couldn't be saved on this device.", kind: :warning }
 
 pub view Hint() {
   live open_pads = session.previews.count(preview => preview is not none)
+  live message = if messages.latest is none and saving.has_failed {
+    some(unsaved)
+  } else {
+    messages.latest
+  }
 
-  <p class="hint" role="status">{hint(session.song, @open_pads)}</p>
+  <p class="hint" role="status">
+    <span class.message={@message is not none} data-kind={@message?.kind.name}>
+      {hint(session.song, @open_pads, message: @message?.text)}
+    </span>
+  </p>
 }
 
-// Explains whatever is holding the player back, or else suggests the next thing to try.
-fn hint(song: Song, open_pads: Int) -> Text {
+// Gives the message if there is one. Otherwise it explains whatever is holding the player back, or
+// suggests the next thing to try.
+fn hint(song: Song, open_pads: Int, message: Text? = none) -> Text {
   // Whatever else there is to say, the player is warned before a press costs them a chord.
   claim if song.steps.size == 128 { result.starts_with("The song is full") }
+  claim if message is some(text) { result.ends_with(text) }
 
   pads_fit = open_pads.with_noun("pad fits", "pads fit")
   if song.steps.size >= max_steps {
     warning = "The song is full, so each new chord pushes out the oldest."
+    if message is some(text) { return "{warning} {text}" }
     return if pins_held(song) is none { warning } else { "{warning} {pads_fit} the pins." }
   }
 
+  if message is some(text) { return text }
   if pins_held(song) is some(pins) { return "{pins} {pads_fit}. Unpin to get the rest back." }
 
   if song.steps.is_empty() {

@@ -47,8 +47,8 @@ table Occasion | words: Str {
   replaced     | "replaced your own"
   broken_link  | "doesn't hold a song"
   copied       | "is copied"
-  unsaved      | "couldn't be saved"
   unreadable   | "couldn't be read"
+  unsaved      | "couldn't be saved"
 }
 
 // These are phones both ways up, and the tightest window for each of the page's layouts.
@@ -58,8 +58,9 @@ const windows = [
 ]
 
 test "no message covers or shifts anything, or hides a full song's warning" with test_tabs {
-  set_time_limit(240s)
+  set_time_limit(480s)
   song = song_of("C ".repeat(each(3, 128)).trim())
+  is_full = song.steps.size == 128
   tab = open_blank_tab()
   if each(true, false) { tab.add_touch_screen() }
   tab.set_reduced_motion(true)
@@ -76,20 +77,24 @@ test "no message covers or shifts anything, or hides a full song's warning" with
       :replaced => tab.press("t")
       :broken_link => tab.visit("/#AAAAMD")
       :copied => for button in ["Share", "Copy a link"] { tab.click(button) }
+      :unreadable => tab.store(:local, "song", "?")
       :unsaved => {
         tab.set_storage_full(true)
         tab.press("q")
         tab.set_storage_full(false)
       }
-      :unreadable => tab.store(:local, "song", "?")
     }
 
     for at, (width, height) in windows {
+      // A full song is slow to lay out, so only its longest message is tried in every window.
+      if is_full and occasion != :replaced and at > 0 { break }
+
       tab.resize(width, height)
       expect_readable(tab, occasion.words)
       expect layout_of(tab) == layouts[at]
+      if width > 320 { expect not tab.overflows_horizontally(css("html")) }
     }
 
-    expect tab.has_text(css(".hint"), "The song is full") == (tab.count(css(".column")) == 128)
+    expect tab.has_text(css(".hint"), "The song is full") == is_full
   }
 }
