@@ -62,6 +62,32 @@ test "a touch that's interrupted keeps what it drew, and lets the chord go" {
   expect ribbon(tab, :soprano) == "C5 D5" and rests() == 1 and tab.count(css(".dragging")) == 0
 }
 
+test "a note follows a finger that drifts inside its column, and one Undo takes it back" {
+  tab = open_tab("/")
+  tab.resize(390, 844)
+  tab.set_reduced_motion(true)
+  play(tab, "C F C")
+  column = css(".column:nth-child(2)")
+  middle = middle_of(tab, 0)
+  tab.finger_down(column, middle, depth_of(tab, "C5"))
+  tab.finger_move(column, middle + each(25.0, 12.0), depth_of(tab, "A5"))
+  tab.finger_up()
+  expect tab.attribute("Melody note 2", "aria-valuetext") == "A5"
+  tab.click("Undo")
+  expect ribbon(tab, :soprano) == "C5 C5 C5" and tab.count(css(".drawn")) == 0
+}
+
+test "a finger that draws slowly out of its column leaves its first note where it was" {
+  tab = open_tab("/")
+  tab.resize(390, 844)
+  tab.set_reduced_motion(true)
+  play(tab, "C G C")
+  tab.finger_down(css(".column:nth-child(3)"), middle_of(tab, 0), depth_of(tab, "C5"))
+  tab.finger_move(css(".column:nth-child(2)"), middle_of(tab, 0), depth_of(tab, "G5"))
+  tab.finger_up()
+  expect ribbon(tab, :soprano) == "C5 G5 C5"
+}
+
 test "the melody can be written with the keyboard" {
   tab = open_tab("/")
   play(tab, "C")
