@@ -1,4 +1,4 @@
-import ./helpers { chords_of, note, press_all, song_of, tune }
+import ./helpers { Move, chords_of, note, played, press_all, song_of, tune }
 import ./keys { MusicKey }
 import ./voices { Voice }
 
@@ -86,4 +86,65 @@ test "a chord that's chosen afresh keeps its own pins" {
   song.unpin(0, :bass)
   stroke.move_to(edit song, spot(1.0, "G4"))
   expect tune(song) == "C5 G4" and song.pins().bass == note("C3")
+}
+
+// A place in a column. `drift` is in hundredths of its width, from the bead.
+type Drift = Int where -49 <= it <= 49
+type Height = Int where 58 <= it <= 83
+data Point { drift: Drift, note: Height }
+
+fn Point.in_column(self, at: Int) -> Spot {
+  Spot { time: F64(at) + F64(@drift) / 100.0, note: @note }
+}
+
+test "in the column where a drag began, even the pencil's, drifting changes nothing" (
+  moves: List<Move>,
+  place: u8,
+  first: Point,
+  rest: List<Point>,
+) {
+  var song = played(moves), plain_song = played(moves)
+  at = Int(place) % (song.steps.size + 1)
+  var stroke = Stroke.start(edit song, first.in_column(at))
+  var straight = Stroke.start(edit plain_song, Spot { time: F64(at), note: first.note })
+  for point in rest + [first] {
+    stroke.move_to(edit song, point.in_column(at))
+    straight.move_to(edit plain_song, Spot { time: F64(at), note: point.note })
+    expect song.steps.get(at) == plain_song.steps.get(at)
+    expect song.steps.map(step => step.request) == plain_song.steps.map(step => step.request)
+  }
+}
+
+// The model of a drawn tune, in which no note ever follows the pointer away from its bead.
+fn move_by_beads(edit stroke: Stroke, edit song: Song, to: Spot) {
+  from = replace(edit stroke.spot, to)
+  stroke.fill_between(edit song, from, to)
+  distance = to.distance_to_bead()
+  if to.column() != from.column() or distance < stroke.closest { stroke.closest = distance }
+  if distance <= stroke.closest + 0.2 and (to.column(), to.note) != (stroke.at, stroke.note) {
+    stroke.touch(edit song, to.column(), to.note)
+  }
+}
+
+test "once a drag has left its column, only the heights near the beads have counted" (
+  moves: List<Move>,
+  place: u8,
+  first: Point,
+  within: List<Point>,
+  onward: List<(u8, Point)>,
+) {
+  var song = played(moves), model_song = played(moves)
+  columns = song.steps.size + 1
+  at = Int(place) % columns
+  var stroke = Stroke.start(edit song, first.in_column(at))
+  var model = Stroke.start(edit model_song, first.in_column(at))
+  path = within.map(point => point.in_column(at))
+    + onward.map(((to, point)) => point.in_column(Int(to) % (columns + 1)))
+  var has_left = false
+  for to in path {
+    stroke.move_to(edit song, to)
+    move_by_beads(edit model, edit model_song, to)
+    if to.column() != at { has_left = true }
+    if has_left { expect song == model_song }
+  }
 }
