@@ -26,7 +26,6 @@ Each is followed by what the page does now.
 - *Does a new key transpose the song?* No, since that would move pinned notes. It changes only the board.
 - *Should a full song refuse more chords?* No. Past 128, each press drops the oldest, and the hint says so.
 - *Is "clashes" strict enough?* It lets a melody sit a semitone below a chord's note, so C major allows B over Fm, and B or D over A♭.
-- *Should a melody note follow a finger that drifts sideways?* Only for a fifth of a column, which is 11 pixels on a phone. Following further would flatten the peaks of a drawn tune.
 - *Should a link carry its length?* It doesn't, so one that's cut exactly between two chords can open as a shorter song.
 
 ## The rules
@@ -72,6 +71,7 @@ To check it all, run `stet prove --thorough` and `stet test --thorough --scripts
 - A song keeps its latest 128 chords. Once it's full, the pencil adds no more.
 - Each chord keeps the pins that it was played with, and the next one takes over the latest chord's. So the pin buttons change only the latest chord, and removing that brings back the pins of the one before.
 - A melody has one note for each chord, and can't move a pinned soprano.
+- A dragged melody note follows the pointer's height anywhere in the column where the drag began, and the margin on the left counts as the first column. If the drag goes on to another, that note goes back to where the pointer left its bead, so a tune keeps its first note and its peaks.
 - A white key always has its plain name, so E♯ is shown as F.
 - The browser keeps your song and one previous song. When Clear or an edit of a shared song replaces yours, yours becomes the previous one, unless it has no chords. "Bring back my previous song" swaps the two, even while a shared song is showing, and leaves no previous song if yours was empty. Undo and Redo put both back.
 - Every tab has the same two songs. Another tab's change stops the playback, and is a step that Undo can take back. A tab that's showing a shared song carries on, but its Undo then leads only to your newest song.

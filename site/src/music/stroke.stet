@@ -12,6 +12,7 @@ fn Spot.distance_to_bead(self) -> F64 { (@time - F64(@column())).abs() }
 
 // A bead is left behind once the pointer has drawn this many columns away from it. If it followed
 // to the edge of its column, every peak in a melody would be pulled halfway down again.
+// The first bead does follow that far, but it's put back if the pointer goes on to another column.
 const slack = 0.2
 
 // A press within this many semitones of the ribbon takes hold of it without moving it.
@@ -20,8 +21,19 @@ const ribbon_reach = 2
 // A chord that a stroke has added, and its place in the song.
 data Added { at: Int, step: Step }
 
+// The song, and the stroke's aim, from before the first bead followed the pointer past the slack.
+data Undrifted { song: Song, note: Int }
+
 // The stroke last aimed at `note` in column `at`, and has come within `closest` of that bead.
-pub type Stroke { pub readonly at: Int, note: Int, closest: F64, spot: Spot, added: Added? = none }
+pub type Stroke {
+  pub readonly at: Int,
+  note: Int,
+  closest: F64,
+  spot: Spot,
+  added: Added? = none,
+  is_in_first_column: Bool = true,
+  undrifted: Undrifted? = none,
+}
   claim if @added is some(added) { added.step.request.melody is not none }
 
 // How many of the song's chords are safe from this stroke. That's all of them, unless the latest is
@@ -41,6 +53,12 @@ spec fn draws_between(before: Song, after: Song, from: Spot, to: Spot) -> Bool {
 spec fn leaves_melody(before: Song, after: Song, from: Int, to: Int) -> Bool {
   after.steps.size >= before.steps.size and every at in 0..before.steps.size {
     if from <= at < to or to < at <= from { after.steps[at].request.melody is not none }
+  }
+}
+
+spec fn keeps_other_notes(before: Song, after: Song, at: Int) -> Bool {
+  after.steps.size >= before.steps.size and every i, step in before.steps {
+    i == at or after.steps[i].request.melody == step.request.melody
   }
 }
 
@@ -65,13 +83,74 @@ pub fn Stroke.move_to(edit self, edit song: Song, to: Spot) {
   claim leaves_melody(old song, song, old @spot.column(), to.column())
 
   from = replace(edit @spot, to)
+  if to.column() != from.column() {
+    @is_in_first_column = false
+    @take_back_drift(edit song, from.column())
+  }
+
   @fill_between(edit song, from, to)
 
   distance = to.distance_to_bead()
   @closest = if to.column() == from.column() { min(@closest, distance) } else { distance }
-  if distance <= @closest + slack and (to.column(), to.note) != (@at, @note) {
-    @touch(edit song, to.column(), to.note)
+  @follow(edit song, to)
+}
+
+// Brings the note in the pointer's own column to its height, unless that bead has been left behind.
+fn Stroke.follow(edit self, edit song: Song, to: Spot) {
+  claim @settled(song) >= old @settled(song)
+  claim keeps_chords(old song, song, old @settled(song))
+  claim identical(@spot, old @spot) and draws_between(old song, song, to, to)
+
+  if to.distance_to_bead() <= @closest + slack {
+    // A new height near the bead is there to stay.
+    if @undrifted?.note != to.note { @take_back_drift(edit song, to.column()) }
+  } else if not @is_in_first_column {
+    return
+  } else if @undrifted is none and to.note != @note {
+    @undrifted = Undrifted { song, note: @note }
   }
+
+  if (to.column(), to.note) != (@at, @note) { @touch(edit song, to.column(), to.note) }
+}
+
+// This may leave the chord without a melody note, as it was, so the caller has to draw one.
+fn Stroke.take_back_drift(edit self, edit song: Song, at: Int) {
+  claim @settled(song) >= old @settled(song)
+  claim keeps_chords(old song, song, old @settled(song)) and identical(@spot, old @spot)
+  claim keeps_other_notes(old song, song, at)
+  claim if old @undrifted is some(was) { @note == was.note } else { song == old song }
+
+  undrifted = @undrifted.take() else return
+  if undrifted.song.steps.get(at) is some(step) { @touch(edit song, at, step.voicing.soprano) }
+  @note = undrifted.note
+
+  // The note is back, but the later chords may have found other paths. They can have their old ones
+  // too, unless that would undo what another finger has done meanwhile.
+  if differs_only_by_melody(song, undrifted.song, at) { song = undrifted.song }
+}
+
+// The player has asked the same of both songs, apart from the melody note at `at`.
+fn differs_only_by_melody(song: Song, other: Song, at: Int) -> Bool {
+  claim if result {
+    keeps_chords(song, other, song.steps.size) and other.steps.size == song.steps.size
+  }
+
+  claim if result { keeps_other_notes(song, other, at) }
+
+  if song.music_key != other.music_key or song.steps.size != other.steps.size { return false }
+
+  for i, step in song.steps {
+    invariant every done in 0..i {
+      song.steps[done].request.pad == other.steps[done].request.pad
+        and song.steps[done].request.pins == other.steps[done].request.pins
+    }
+
+    request = other.steps[i].request
+    if step.request.pad != request.pad or step.request.pins != request.pins { return false }
+    if i != at and step.request.melody != request.melody { return false }
+  }
+
+  true
 }
 
 // A quick drag can pass several beads between two events, so they're put on a straight line.
@@ -104,6 +183,7 @@ fn Stroke.touch(edit self, edit song: Song, at: Int, note: Int) {
   claim keeps_chords(old song, song, old @settled(song))
   claim identical(@spot, old @spot) and draws_within(old song, song, at, at)
   claim if at < old song.steps.size { song.steps[at].request.melody is not none }
+  claim if at == song.steps.size - 1 { @added is none or @settled(song) == at }
 
   (@at, @note) = (at, note)
 

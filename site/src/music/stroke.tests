@@ -34,6 +34,27 @@ test "the note that a stroke sets out from is part of its melody, and stays put"
   expect tune(song) == "G5 C5 D5"
 }
 
+test "a drift that's taken back leaves the later chords as they were, even one that was unpinned" {
+  var song = song_of("C C C C")
+  expect song.pin(:bass, note("G2"))
+  song.unpin(3, :bass)
+  before = song
+  var stroke = Stroke.start(edit song, spot(0.0, "C5"))
+  stroke.move_to(edit song, spot(0.4, "G5"))
+  expect song.steps[3] != before.steps[3]
+  stroke.move_to(edit song, spot(1.0, "C5"))
+  expect song.steps[2..] == before.steps[2..]
+}
+
+test "a drift is taken back without the pad that another finger pressed during it" {
+  var song = song_of("C G")
+  var stroke = Stroke.start(edit song, spot(0.0, "C5"))
+  stroke.move_to(edit song, spot(0.4, "G5"))
+  press_all(edit song, "Dm7")
+  stroke.move_to(edit song, spot(1.0, "D5"))
+  expect chords_of(song) == "C G Dm7" and tune(song).starts_with("C5 D5")
+}
+
 test "a chord that the stroke added follows its note" {
   song = drawn("C", [spot(1.0, "A4"), spot(1.0, "B4")])
   expect chords_of(song) == "C G" and tune(song) == "C5 B4"
