@@ -248,6 +248,29 @@ test "in either tab, only an edit changes the saved chords, and one step takes t
   }
 }
 
+test "Back leaves a shared song, and Forward returns to it" {
+  tab = open_tab("/")
+  play(tab, "Am Dm")
+  tab.visit(address_of("C F G7 C"))
+  tab.back()
+  expect chords_shown(tab) == "Am Dm"
+  tab.forward()
+  expect chords_shown(tab) == "C F G7 C"
+  tab.back()
+  play(tab, "G")
+  expect chords_shown(tab) == "Am Dm G" and tab.count(css(".message")) == 0
+  expect tab.is_disabled(bring_back)
+}
+
+test "Back keeps your edits of a shared song" {
+  tab = open_tab("/")
+  play(tab, "Am Dm")
+  tab.visit(address_of("C F"))
+  play(tab, "G")
+  tab.back()
+  expect chords_shown(tab) == "C F G"
+}
+
 test "a broken link says so, and the pads still work" {
   tab = open_tab("/#AAAAMD")
   expect tab.has_text(css(".message"), "That link doesn't hold a song.")
