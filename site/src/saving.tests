@@ -271,6 +271,26 @@ test "Back keeps your edits of a shared song" {
   expect chords_shown(tab) == "C F G"
 }
 
+test "whatever came before, Back and Forward show the address's song, and save nothing" {
+  set_time_limit(240s)
+  tab = open_tab("/")
+  tab.press("q")
+  for address in [address_of("Am"), "/#AAAAMD", address_of("Dm"), address_of("Em")] {
+    tab.visit(address)
+  }
+
+  acts: List<Act> =
+    each([], [:choose_key], [:undo], [:press], [:press, :undo], [:clear, :swap, :undo])
+  for is_back in [true, true, true, true, false, false, false, false] {
+    for act in acts { perform(tab, act) }
+    before = version_saved(tab)
+    if is_back { tab.back() } else { tab.forward() }
+    linked = song_code.decode(tab.address().cut('#').1 else "")
+    expect chords_shown(tab) == music_helpers.chords_of(linked else before.own)
+    expect version_saved(tab) == before
+  }
+}
+
 test "a broken link says so, and the pads still work" {
   tab = open_tab("/#AAAAMD")
   expect tab.has_text(css(".message"), "That link doesn't hold a song.")
