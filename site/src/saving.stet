@@ -43,21 +43,28 @@ pub fn keep(songs: Version) {
   if not router.fragment().is_empty() { router.replace("/") }
 }
 
+// This can't just watch the fragment. Undo can show a shared song whose link has left the address,
+// and Back has to leave that too.
+task follow_address {
+  loop {
+    open_link(router.fragment())
+    await Window.wait_for(["popstate"])
+  }
+}
+
 // A song from a link isn't saved until it's changed, so listening to one never costs the player
 // their own.
-task open_link {
-  restart on router.fragment()
-
-  if router.fragment().is_empty() { return }
-  if song_code.decode(router.fragment()) is some(shared) {
-    session.open(shared)
+fn open_link(code: Str) {
+  shared = song_code.decode(code)
+  session.borrow(shared)
+  if shared is not none {
     messages.show("Someone has shared a song with you. Press Play to hear it.")
-  } else {
+  } else if not code.is_empty() {
     messages.show("That link doesn't hold a song. It may have been cut short.", kind: :warning)
   }
 }
 
-// This starts after open_link, so that a link's greeting doesn't replace it.
+// This starts after follow_address, so that a link's greeting doesn't replace it.
 task report_unreadable {
   run while @saved.is_unreadable
 

@@ -74,7 +74,10 @@ fn settle() {
   interrupt()
 }
 
-pub fn open(shared: Song) {
+// Shows a shared song, or with none, the player's own again.
+pub fn borrow(shared: Song?) {
+  if shared == @version.borrowed { return }
+  messages.dismiss()
   @history.record(@version)
   @version.borrowed = shared
   interrupt()
