@@ -1,4 +1,4 @@
-import test_tabs { css, open_tab, wait }
+import test_tabs { BrowserTab, css, open_tab, wait }
 import ../helpers {
   SilentSpeaker, chords_shown, depth_of, middle_of, play, point_to, rests, ribbon, sung,
 }
@@ -126,6 +126,24 @@ test "the stage scrolls to keep the latest chord in view" {
   frame = tab.bounding_box(css("#scroller"))
   expect frame.overlaps(tab.bounding_box("Draw more melody"))
   expect not frame.overlaps(tab.bounding_box(css(".column:first-child")))
+}
+
+fn shows_latest(tab: BrowserTab) -> Bool {
+  frame = tab.bounding_box(css("#scroller"))
+  latest = tab.bounding_box(css(".column:last-child"))
+  frame.x <= latest.x and latest.x + latest.width <= frame.x + frame.width
+}
+
+test "turning a phone upright keeps the latest chord in view" {
+  set_time_limit(120s)
+  tab = open_tab("/")
+  tab.set_reduced_motion(each(true, false))
+  tab.resize(844, 390)
+  for _ in 0..17 { tab.press("q") }
+  wait(each(0s, 2s))
+  tab.resize(390, 844)
+  wait(100ms)
+  expect shows_latest(tab)
 }
 
 test "Undo in the middle of a drag ends it, even if it takes away the chord that was held" {
