@@ -1,6 +1,7 @@
+import random
 import test_tabs { BrowserTab, css, open_tab, wait }
 import ../helpers {
-  SilentSpeaker, chords_shown, depth_of, middle_of, play, point_to, rests, ribbon, sung,
+  SilentSpeaker, address_of, chords_shown, depth_of, middle_of, play, point_to, rests, ribbon, sung,
 }
 import ../sound/speaker { Speaker }
 
@@ -144,6 +145,28 @@ test "turning a phone upright keeps the latest chord in view" {
   tab.resize(390, 844)
   wait(100ms)
   expect shows_latest(tab)
+}
+
+test "no change of size loses the latest chord, or takes you to it from elsewhere" {
+  set_time_limit(240s)
+  tab = open_tab("/")
+  tab.set_reduced_motion(true)
+
+  // A long song that takes a short one's place is shown from its start.
+  if each(true, false) { tab.press("q") }
+  tab.visit(address_of("C F ".repeat(20).trim()))
+  var dice = random.new(1)
+  for _ in 0..25 {
+    if dice.below(3) == 0 {
+      tab.scroll_by(css("#scroller"), [-9000.0, 9000.0][dice.below(2)], 0.0)
+    }
+
+    wait(100ms)
+    was_in_view = shows_latest(tab)
+    tab.resize(320 + dice.below(1400), 360 + dice.below(600))
+    wait(100ms)
+    expect shows_latest(tab) == was_in_view
+  }
 }
 
 test "Undo in the middle of a drag ends it, even if it takes away the chord that was held" {
