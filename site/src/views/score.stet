@@ -1,4 +1,5 @@
 // The part of the stage that scrolls, and on which the melody is drawn.
+import browser
 import icons { Icon }
 import page
 import ../music/step { Step }
@@ -60,7 +61,43 @@ pub view Score(latest: Step) {
     if choir.sounding is some(at) { scroll_to(at, @steps.size) }
   }
 
-  <div id="scroller" on.mount={scroll_to(@steps.size - 1, @steps.size)}>
+  // Whether the latest chord is in view, or is sliding into it. It's too late to measure that once
+  // the window has changed size.
+  var is_at_latest = true
+  var scrolled = 0.0
+
+  fn note_scroll(event: ScrollEvent) {
+    if event.left < @scrolled or not @is_at_latest {
+      @is_at_latest = latest_shown(@steps.size) > 0.0
+    }
+
+    @scrolled = event.left
+  }
+
+  task note_length {
+    restart on @steps.size
+
+    await next_draw()
+    @is_at_latest = choir.sounding == @steps.size - 1 or latest_shown(@steps.size) > 0.0
+  }
+
+  task keep_place {
+    loop {
+      await Window.wait_for(["resize"])
+      if @is_at_latest and latest_shown(@steps.size) < 1.0 {
+        @drag = none
+        scroll_to(@steps.size - 1, @steps.size, behavior: :instant)
+      }
+
+      @is_at_latest = latest_shown(@steps.size) > 0.0
+    }
+  }
+
+  <div
+    id="scroller"
+    on.mount={scroll_to(@steps.size - 1, @steps.size)}
+    on.scroll={note_scroll(event)}
+  >
     <div class="score" class.sketching={pads.hovered_step is not none} style.--count={@steps.size}>
       <Tails latest={latest}/>
       if pads.hovered_step is some(next) { <Sketch from={latest.voicing} to={next.voicing}/> }
@@ -104,13 +141,20 @@ pub view Score(latest: Step) {
   </div>
 }
 
+// How many columns the view reaches past the start of the latest chord, so at 1.0 it all shows.
+fn latest_shown(count: Int) -> F64 {
+  frame = page.rect("#scroller") else return 0.0
+  sheet = page.rect("#sheet") else return 0.0
+  (frame.x + frame.width - sheet.x) / sheet.width * F64(count) - F64(count - 1)
+}
+
 // Scrolls just far enough to show one chord, and after the last one, some room for the next.
-fn scroll_to(at: Int, count: Int) {
+fn scroll_to(at: Int, count: Int, behavior: ScrollBehavior = :auto) {
   frame = page.rect("#scroller") else return
   sheet = page.rect("#sheet") else return
   column = sheet.width / F64(count)
   start = F64(at) * column
   end = start + column * (if at == count - 1 { 2.5 } else { 1.0 })
   left = min(max(frame.x - sheet.x, end - frame.width), start)
-  Window.scroll("scroller", left.to_int() else return, 0)
+  document.element("div#scroller").scroll_to(left: left, behavior: behavior)
 }
