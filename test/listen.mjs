@@ -4,7 +4,7 @@
 import assert from "node:assert";
 import { test } from "node:test";
 import { between, peak, pitch, strength } from "./listen/measure.mjs";
-import { rate, record } from "./listen/record.mjs";
+import { perform, pinnedChord } from "./listen/perform.mjs";
 
 const voiceNames = ["bass", "tenor", "alto", "soprano"];
 
@@ -51,16 +51,6 @@ function expectChord(sound, notes, from, to) {
   }
 }
 
-// Lets go at `end`. Whatever is played, neither speaker may clip, and both have to fall silent.
-async function perform(end, events) {
-  const sound = await record(end + 5, [...events, [end, "release"]]);
-  for (const side of sound.speakers) {
-    assert(peak(side) < 0.95, "it shouldn't clip");
-    assert(peak(side.subarray(-rate)) < 0.001, "it should fade to silence");
-  }
-  return sound;
-}
-
 test("two chords are in tune", async () => {
   const sound = await perform(4, [[0, "press", "Q"], [2, "press", "R"]]);
   expectChord(sound, [48, 55, 64, 72], 0.5, 2);
@@ -88,11 +78,6 @@ for (const { voice, keys, chords } of pinnedRuns) {
     expectVoices(sound, chords[0], 1.2, 2);
     expectVoices(sound, chords[1], 2.2, 3);
   });
-}
-
-// A link to one chord of C major, with every voice pinned. song_code.stet has the format.
-function pinnedChord(place, notes) {
-  return Buffer.from([0, 0, place, ...notes.map(note => note + 128)]).toString("base64url");
 }
 
 test("each voice is heard, and in tune, at both ends of its range", async () => {

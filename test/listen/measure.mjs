@@ -3,6 +3,8 @@ import { rate } from "./record.mjs";
 
 export const between = (samples, from, to) => samples.subarray(from * rate, to * rate);
 export const peak = part => part.reduce((most, sample) => Math.max(most, Math.abs(sample)), 0);
+export const level = part => Math.sqrt(part.reduce((sum, it) => sum + it * it, 0) / part.length);
+export const decibels = ratio => 20 * Math.log10(ratio);
 
 // How strongly one note sounds: a single term of a Fourier transform, under a Hann window.
 export function strength(part, note) {
