@@ -13,7 +13,7 @@ export async function perform(end, events) {
   return sound;
 }
 
-// A link to one chord of C major, with every voice pinned. song_code.stet has the format.
-export function pinnedChord(place, notes) {
-  return Buffer.from([0, 0, place, ...notes.map(note => note + 128)]).toString("base64url");
+// A link to one chord of a major key, with every voice pinned. song_code.stet has the format.
+export function pinnedChord(place, notes, tonic = 0) {
+  return Buffer.from([tonic, tonic, place, ...notes.map(note => note + 128)]).toString("base64url");
 }
