@@ -35,7 +35,7 @@ test("the bass holds E2 steady for 30 seconds, loud and warm, under shimmering v
 
   // These are its average level, and those of its fundamental and first two overtones, in decibels.
   const overtone = semitones => part => strength(part, 40 + semitones);
-  const sizes = [[level, -25.5], [overtone(0), -24], [overtone(12), -31.5], [overtone(19), -34.5]];
+  const sizes = [[level, -25.8], [overtone(0), -24.3], [overtone(12), -32], [overtone(19), -35.7]];
   for (const [measure, wanted] of sizes) {
     const heard = decibels(level(fifths(bass, 4, 32).map(measure)));
     assert(Math.abs(heard - wanted) < 1, `the bass should have ${wanted} dB, and not ${heard}`);

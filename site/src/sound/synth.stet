@@ -12,10 +12,12 @@ const release = 0.3
 
 // `brightness` is where a voice's overtones begin to fade, and `vowel` is where they're strongest,
 // in hertz. Each vibrato has its own rate, so that the ear can tell the singers apart.
-data Timbre { level: F64, brightness: F64, vowel: F64, vibrato: F64, pan: F64 }
+// `shimmer` is how loud its detuned tones are. On low notes they beat so slowly that the voice
+// would swell and sag, so the bass has very little.
+data Timbre { level: F64, brightness: F64, vowel: F64, vibrato: F64, pan: F64, shimmer: F64 = 0.4 }
 
 table timbre_of(voice: Voice) -> Timbre {
-  :bass    => Timbre { level: 0.085, brightness: 1100, vowel: 420, vibrato: 4.4, pan: 0.15 }
+  :bass    => Timbre { level: 0.097, brightness: 1100, vowel: 420, vibrato: 4.4, pan: 0.15, shimmer: 0.05 }
   :tenor   => Timbre { level: 0.055, brightness: 1400, vowel: 520, vibrato: 4.8, pan: -0.45 }
   :alto    => Timbre { level: 0.052, brightness: 1700, vowel: 640, vibrato: 5.1, pan: 0.45 }
   :soprano => Timbre { level: 0.066, brightness: 2300, vowel: 860, vibrato: 5.5, pan: -0.15 }
@@ -79,7 +81,7 @@ fn new_singer(context: AudioContext, timbre: Timbre, hall: AudioNode) -> Singer 
 
   // Two quieter tones, slightly out of tune with the first, make one voice sound like a section.
   wave = warm_wave(context)
-  for (detune, gain) in [(0.0, 1.0), (-7.0, 0.4), (6.0, 0.4)] {
+  for (detune, gain) in [(0.0, 1.0), (-7.0, timbre.shimmer), (6.0, timbre.shimmer)] {
     tone = OscillatorNode(context, frequency: 440.0, detune: detune, periodic_wave: wave)
     pitch.connect(tone.detune)
     chain([tone, GainNode(context, gain: gain), throat])
