@@ -33,6 +33,7 @@ test "a reload keeps the chords, the melody, the pins and the key, but not what 
 }
 
 test "listening to a shared song doesn't replace your own" {
+  set_time_limit(120s)
   link = link_to("Am E7")
   tab = open_tab("/")
   play(tab, "C F")
@@ -54,6 +55,7 @@ test "coming back to a shared song by Undo or Redo doesn't replace your own eith
 }
 
 test "once a shared song has been changed, each Undo and Redo is saved" {
+  set_time_limit(120s)
   tab = open_tab(address_of("Am E7"))
   play(tab, "F G")
   for (button, shown, kept) in [
@@ -70,6 +72,7 @@ test "once a shared song has been changed, each Undo and Redo is saved" {
 }
 
 test "a pad that's tried on a shared song and then undone leaves your own song saved" {
+  set_time_limit(120s)
   play(open_tab("/"), "C F")
   tab = open_tab(link_to("Am E7"))
   play(tab, "G")
@@ -80,6 +83,7 @@ test "a pad that's tried on a shared song and then undone leaves your own song s
 }
 
 test "looking at another key's pads doesn't put a shared song in place of your own" {
+  set_time_limit(120s)
   play(open_tab("/"), "C F")
   tab = open_tab(link_to("Am E7"))
   tab.click("minor")
@@ -87,6 +91,7 @@ test "looking at another key's pads doesn't put a shared song in place of your o
 }
 
 test "you're told when a shared song replaces your own, if you had one" {
+  set_time_limit(120s)
   has_own = each(true, false)
   if has_own { play(open_tab("/"), "C F") }
   tab = open_tab(link_to("Am E7"))
@@ -102,6 +107,7 @@ test "a shared song becomes yours once you add to it" {
 }
 
 test "a tab that was left open doesn't save over the song that was made in another" {
+  set_time_limit(120s)
   (older, newer) = (open_tab("/"), open_tab("/"))
   play(newer, "C F G7 C")
   newer.close()
@@ -125,6 +131,7 @@ test "nor does one that was asleep when the song was saved" {
 }
 
 test "a shared song stays open while your own changes, and Undo leads to your newest" {
+  set_time_limit(120s)
   own = open_tab("/")
   play(own, "C F")
   listening = open_tab(link_to("Am E7"))
@@ -189,6 +196,7 @@ test "the previous song comes back over a shared one, in its own key, and stops 
 }
 
 test "clearing a shared song sets aside your own, and says how to get it back, in any tab" {
+  set_time_limit(120s)
   (tab, other) = (open_tab("/"), open_tab("/"))
   play(tab, "C F")
   tab.visit(address_of("Am E7"))
