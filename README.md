@@ -17,16 +17,18 @@ It's written in Stet, whose pages are experimental. It has been tried only in Ch
 - **Bring back my previous song** returns the song that Clear, or an edit of a shared song, replaced.
 - **Play** loops the song, and **Share** gives a link or a MIDI file. `?` lists the shortcuts.
 
-## Open questions about the brief
+## Decisions
 
-Each is followed by what the page does now.
+The owner has settled these.
 
-- *May two voices share a note?* No. Each is strictly above the one below it.
-- *May a pinned note lie outside the chord?* No, that dims the pad. A drawn melody note may, if it's in the key and doesn't clash. The soprano can be pinned on such a note, and the next chord then has to have it.
-- *Does a new key transpose the song?* No, since that would move pinned notes. It changes only the board.
-- *Should a full song refuse more chords?* No. Past 128, each press drops the oldest, and the hint says so.
-- *Is "clashes" strict enough?* It lets a melody sit a semitone below a chord's note, so C major allows B over Fm, and B or D over A♭.
-- *Should a link carry its length?* It doesn't, so one that's cut exactly between two chords can open as a shorter song.
+- Voices never share a note. Each is strictly above the one below it.
+- A pinned note has to be in the next chord, or that pad is dimmed. A drawn melody note may lie outside its chord, if it's in the key and doesn't clash, and the soprano can be pinned there.
+- A new key changes only the board, and doesn't transpose the song.
+- A full song of 128 chords drops its oldest at each press, since the pads have to go on playing. The hint warns of it.
+- "Clashes" is strict enough, though it lets a melody sit a semitone below a chord's note, as B does over Fm. A stored song that breaks that rule is refused.
+- Letters play pads even in the key list.
+- A 320-pixel phone may scroll.
+- Links keep their form for now. So one that's cut exactly between two chords can open as a shorter song.
 
 ## The rules
 
@@ -49,6 +51,9 @@ These are **proved** of the moves, for any call that returns:
 - **Setting or erasing one melody note** changes no chord's pad, no pin and no other melody note. An arrow key never sends the note the wrong way.
 - **Removing a chord** leaves those before it as they were. The later ones keep their pads, pins and melody notes.
 - **A song's code,** which is what's saved or put in a link, reads back as the same song. No song has over 128 chords, and a full song's hint begins by saying that it's full.
+- **Clear, or an edit of a shared song,** makes your song the previous one, exactly as it was, unless it has no chords. No other edit changes the previous song, and there's never an empty one.
+- **Bringing back the previous song** swaps the two, and shows the one that came back. It leaves no previous song if yours was empty.
+- **The saved text** reads back as the same two songs, and one from before there was a previous song reads as the song that it holds.
 
 It's also proved that reading a code, previewing a pad, and unpinning a chord that's in the song never panic. So is that the page only gives the speaker notes that are in range and in order, which relies on Stet's experimental model of a page.
 
@@ -59,16 +64,19 @@ The proofs stop at the song's own values, so these are **only tested**:
 - Each pad has the notes that its name says, and none is dimmed while there are no pins. Both are tried for every pad of every key.
 - A low cost means small steps and no parallel fifths or octaves. These are preferences, which a pin or a melody can override. A pad that's pressed twice gets a new arrangement, if the pins leave one.
 - Which notes a drag or a knob lands on, that an arrow key moves a melody note at all, and whether the pencil adds a chord, and which.
+- A note follows the pointer all over the column where its drag began, and that leaves no trace once the drag goes on to another.
 - After an edit or a removal, the later chords find short paths again.
 - Each control makes the right move. The page dims the pads that would be refused, and draws and sings the song's own notes.
-- Holding, Undo, playback, when a song is saved or a link is opened, how tabs follow each other, MIDI and the phone layout.
-- The sound. test/listen.mjs renders the built page, and follows each voice's pitch. It tries each voice pinned through changes of chord, both ends of every range, quick presses, and presses during and after a fade. Nothing may clip, and everything has to fade. Nobody has judged it by ear yet.
+- Holding, Undo, playback, when a song is saved or a link is opened, Back and Forward, how tabs follow each other, and MIDI.
+- The phone layout, that messages cover and shift nothing, and that the latest chord stays in view.
+- The sound. test/listen.mjs renders the built page, and follows each voice's pitch. It tries each voice pinned through changes of chord, both ends of every range, quick presses, and presses during and after a fade. Nothing may clip, and everything has to fade. test/hold.mjs holds every note of the bass's range: after two seconds, its level has to stay within 3 dB and its fundamental within 6. Nobody has judged it by ear yet.
 
 To check it all, run `stet prove --thorough` and `stet test --thorough --scripts`, which needs Chromium.
 
 ## Other things you may notice
 
-- A song keeps its latest 128 chords. Once it's full, the pencil adds no more.
+- Once a song is full, the pencil adds no more.
+- Undo goes back 200 steps, until the tab is closed or reloaded.
 - Each chord keeps the pins that it was played with, and the next one takes over the latest chord's. So the pin buttons change only the latest chord, and removing that brings back the pins of the one before.
 - A melody has one note for each chord, and can't move a pinned soprano.
 - A dragged melody note follows the pointer's height anywhere in the column where the drag began, and the margin on the left counts as the first column. If the drag goes on to another, that note goes back to where the pointer left its bead, so a tune keeps its first note and its peaks.
@@ -79,7 +87,7 @@ To check it all, run `stet prove --thorough` and `stet test --thorough --scripts
 - A shared song is shown in place of yours, and replaces it only once you change its chords, pins or melody. The speed isn't saved or put in a link.
 - Back and Forward show the song that's in the address, or your own if it has none or a broken one. Each is a step that Undo can take back. An edit takes the link out of the address, since the song is then yours.
 - A message takes the hint's place for 5 seconds, or 15 if it's a warning, and a newer one replaces it. A full song's warning stays in front of it. A failed save is reported there until a save works.
-- If the saved song can't be read, the page says so and starts a new one. The old text is kept in the browser's storage, under `song.unread`.
+- Both songs are saved as one text. If either can't be read, the page says so and starts afresh. The old text is kept in the browser's storage, under `song.unread`.
 - Anything that makes a sound of its own stops the playback, and so do Undo, Redo, Clear, bringing back a song and removing a chord.
 
 ## The code
