@@ -82,7 +82,7 @@ To check it all, run `stet prove --thorough` and `stet test --thorough --scripts
 - A dragged melody note follows the pointer's height anywhere in the column where the drag began, and the margin on the left counts as the first column. If the drag goes on to another, that note goes back to where the pointer left its bead, so a tune keeps its first note and its peaks.
 - If the latest chord is in view, it stays in view when the window changes size. That ends a drag if the stage has to scroll.
 - A white key always has its plain name, so E♯ is shown as F.
-- The browser keeps your song and one previous song. When Clear or an edit of a shared song replaces yours, yours becomes the previous one, unless it has no chords. "Bring back my previous song" swaps the two, even while a shared song is showing, and leaves no previous song if yours was empty. Undo and Redo put both back.
+- The browser keeps your song and one previous song. When Clear or an edit of a shared song replaces yours, yours becomes the previous one, unless it has no chords. "Bring back my previous song" swaps the two, even while a shared song is showing, and leaves no previous song if yours was empty. Undo and Redo put both back. A link to your own song counts as a shared one, though editing it gives no warning.
 - Every tab has the same two songs. Another tab's change stops the playback, and is a step that Undo can take back. A tab that's showing a shared song carries on, but its Undo then leads only to your newest song.
 - A shared song is shown in place of yours, and replaces it only once you change its chords, pins or melody. The speed isn't saved or put in a link.
 - Back and Forward show the song that's in the address, or your own if it has none or a broken one. Each is a step that Undo can take back. An edit takes the link out of the address, since the song is then yours.
