@@ -12,7 +12,8 @@ It's written in Stet, whose pages are experimental. It has been tried only in Ch
 - **Choose a key, and press pads,** or type Q to U, A to J and Z to M. A chord rings for as long as it's held.
 - **Drag the gold ribbon** into a melody. Pull the pencil at its end to go further, and chords are chosen for you.
 - **Pin a voice** with its button on the right, or slide its knob to pin it to another note. Pads that don't fit go dim, and say why.
-- **Click a chord's name** to remove it, or to release its pins or its melody note.
+- **Click a chord's name** to set its length and its rest, to remove it, or to release its pins or its melody note.
+- **Tap the rhythm** to play the chords in with Tap or Space, one tap each, and one more where the loop comes round.
 - **With the keyboard,** Tab to a melody note, a knob or the pencil, and use the up and down arrows. Enter on a melody note sounds its chord.
 - **Bring back my previous song** returns the song that Clear, or an edit of a shared song, replaced.
 - **Play** loops the song, and **Share** gives a link or a MIDI file. `?` lists the shortcuts.
@@ -28,7 +29,22 @@ The owner has settled these.
 - "Clashes" is strict enough, though it lets a melody sit a semitone below a chord's note, as B does over Fm. A stored song that breaks that rule is refused.
 - Letters play pads even in the key list.
 - A 320-pixel phone may scroll.
-- Links keep their form for now. So one that's cut exactly between two chords can open as a shorter song.
+- A new link that's cut short anywhere is refused. An old one that's cut exactly between two chords can still open as a shorter song.
+- Old links and saved songs open at speed 60, with two beats on their last chord. An older build needn't read what this one saves.
+
+## Rhythm
+
+- Each chord has a length of ½ to 8 beats, and a rest after it of 0 to 8, in half beats. One from a pad or the pencil has one beat and no rest. An example's last chord has two.
+- In a rest the voices let go, and the ribbons have a gap. The next chord is still led from the one before. For a drag, a rest is part of its chord's column.
+- The speed, from 30 to 160, belongs to the song. Clear keeps it, and one slide is one Undo. A new speed isn't an edit of a shared song, but a new length or rest is. None of them stops the playback.
+- In tapping, the first tap is beat 0, and each later moment is rounded to the nearest half beat from there, ties going later. A chord lasts until Rest or the next tap, and its rest runs from Rest to that tap. Each is then brought within its limits.
+- Done finishes the tapping early, and a chord whose next tap hasn't come keeps its old rhythm. The song changes only at the finish, as one Undo. Anything else that changes the song, or would stop the playback, abandons the tapping.
+
+These must always hold:
+
+- Rhythm and notes never disturb each other. A new length, rest or speed changes no chord, note or pin, and no other edit changes the length or rest of a chord that stays.
+- What you hear is what a reload, a link and the MIDI file give, beat for beat. Playback doesn't drift, and each voice's MIDI track ends where the loop does.
+- Every link and saved song that opened before there was rhythm still opens, with the same notes.
 
 ## The rules
 
@@ -84,7 +100,7 @@ To check it all, run `stet prove --thorough` and `stet test --thorough --scripts
 - A white key always has its plain name, so E♯ is shown as F.
 - The browser keeps your song and one previous song. When Clear or an edit of a shared song replaces yours, yours becomes the previous one, unless it has no chords. "Bring back my previous song" swaps the two, even while a shared song is showing, and leaves no previous song if yours was empty. Undo and Redo put both back. A link to your own song counts as a shared one, though editing it gives no warning.
 - Every tab has the same two songs. Another tab's change stops the playback, and is a step that Undo can take back. A tab that's showing a shared song carries on, but its Undo then leads only to your newest song.
-- A shared song is shown in place of yours, and replaces it only once you change its chords, pins or melody. The speed isn't saved or put in a link.
+- A shared song is shown in place of yours, and replaces it only once you change its chords, pins, melody or rhythm.
 - Back and Forward show the song that's in the address, or your own if it has none or a broken one. Each is a step that Undo can take back. An edit takes the link out of the address, since the song is then yours.
 - A message takes the hint's place for 5 seconds, or 15 if it's a warning, and a newer one replaces it. A full song's warning stays in front of it. A failed save is reported there until a save works.
 - Both songs are saved as one text. If either can't be read, the page says so and starts afresh. The old text is kept in the browser's storage, under `song.unread`.
