@@ -54,3 +54,5 @@ pub fn point_to(tab: BrowserTab, at: Int, name: Str) {
 pub fn middle_of(tab: BrowserTab, at: Int) -> F64 {
   tab.bounding_box(css(".column:first-child")).width * (F64(at) + 0.5)
 }
+
+pub fn speed_shown(tab: BrowserTab) -> Text { tab.texts(css(".speed b")).join("") }

@@ -1,12 +1,8 @@
 // Plays the song round and round, until it's stopped or the player makes a sound of their own.
-import ./music/song { Tempo }
 import ./session
 import ./sound/choir
 
-pub var tempo: Tempo = 60
 pub live is_playing = start.running
-
-pub fn set_tempo(value: Tempo) { @tempo = value }
 
 pub action start() {
   restart if running
@@ -14,7 +10,7 @@ pub action start() {
   var at = 0
   while session.song.steps.get(at) is some(step) {
     choir.sing(at, step.voicing, :playback)
-    length = 1m * session.song.beats(at) / @tempo
+    length = 1m * session.song.beats(at) / session.song.tempo
     at = (at + 1) % session.song.steps.size
     await sleep(length)
   }

@@ -7,7 +7,6 @@ import ./messages
 import ./music/midi
 import ./music/song_code
 import ./music/version { Version }
-import ./playback
 import ./session
 
 live saved = storage.slot(
@@ -85,6 +84,6 @@ pub action copy_link() {
 }
 
 pub fn download_midi() {
-  bytes = midi.file_of(session.song, playback.tempo)
+  bytes = midi.file_of(session.song)
   Files.download(File([Uint8Array(bytes)], "chord-pads.mid"))
 }

@@ -378,6 +378,7 @@ test "the MIDI file has the song, at the chosen speed" {
   tab.click("Share")
   tab.click("Download as MIDI")
   [file] = tab.downloads() else panic("there should be one download")
-  expect file.name == "chord-pads.mid"
-    and file.body == midi.file_of(music_helpers.song_of("C F"), 120)
+  var song = music_helpers.song_of("C F")
+  song.tempo = 120
+  expect file.name == "chord-pads.mid" and file.body == midi.file_of(song)
 }

@@ -4,6 +4,7 @@ import ./messages
 import ./music/board { Place, pad_count }
 import ./music/examples { Example }
 import ./music/keys { MusicKey }
+import ./music/rhythm { Tempo }
 import ./music/song { Song }
 import ./music/stroke { Spot, Stroke }
 import ./music/version { Version }
@@ -21,6 +22,9 @@ pub live has_previous = @version.previous is not none
 // The drag whose first change is the newest step in the history. The rest of its changes join that
 // step, so that one Undo takes back the whole drag.
 var recorded_drag: Holder? = none
+
+// A slide of the speed counts as a drag, whichever pointer or key makes it.
+const speed_slide = Holder.keyboard("speed")
 
 // This counts the times that the song has been pulled from under the player, as by Undo.
 pub var interruptions = 0
@@ -119,12 +123,16 @@ pub fn choose_key(music_key: MusicKey) {
   change(it => { it.music_key = music_key })
 }
 
+pub fn slide_tempo(tempo: Tempo) {
+  change(it => { it.tempo = tempo }, speed_slide)
+}
+
 pub fn press(place: Place, holder: Holder) {
   if change(it => it.press(place)) { sound_latest(holder) }
 }
 
 pub fn play_example(example: Example) {
-  change(it => { it = example.song(it.music_key) })
+  change(it => { it = example.song(it.music_key, tempo: it.tempo) })
   playback.start()
 }
 

@@ -2,6 +2,7 @@
 // they work in any key.
 import ./board { Place }
 import ./keys { MusicKey }
+import ./rhythm { Tempo, usual_tempo }
 import ./song { Song }
 
 pub table Example | title: Str {
@@ -20,8 +21,8 @@ table places(example: Example) -> [Place; 8] {
 const major_tune = [4, 2, 0, -1, -3, -5, -3, -1]
 const minor_tune = [3, 2, 0, -2, -4, -5, -4, -2]
 
-pub fn Example.song(self, music_key: MusicKey) -> Song {
-  var song = Song(music_key)
+pub fn Example.song(self, music_key: MusicKey, tempo: Tempo = usual_tempo) -> Song {
+  var song = Song(music_key, tempo: tempo)
   for at, place in places(self) {
     if not song.press(place) { panic("an example's pads are never dimmed") }
     match self {

@@ -2,6 +2,7 @@
 import ./board { Pad, Place, pad_count }
 import ./keys { MusicKey }
 import ./pitch { Note }
+import ./rhythm { Tempo }
 import ./song { Song }
 import ./stroke { Spot, Stroke }
 import ./voices { Voice, Voicing }
@@ -59,6 +60,7 @@ pub fn tune(song: Song) -> Text {
 pub type Move =
   | press(Place)
   | choose(MusicKey)
+  | speed(Tempo)
   | pin(Voice, Note)
   | unpin(Voice)
   | drag(from: u8, to: u8, note: Note)
@@ -71,6 +73,7 @@ pub fn played(moves: [Move]) -> Song {
     match move {
       :press(place) => _ = song.press(place)
       :choose(music_key) => song.music_key = music_key
+      :speed(tempo) => song.tempo = tempo
       :pin(voice, wanted) => song.pin_toward(voice, :near(wanted))
       :unpin(voice) => if size > 0 { song.unpin(size - 1, voice) }
       :remove(at) => if size > 0 { song.remove(Int(at) % size) }

@@ -1,5 +1,6 @@
 // Writes a song as a standard MIDI file, with a track for the tempo and one for each voice.
-import ./song { Song, Tempo }
+import ./rhythm { Tempo }
+import ./song { Song }
 import ./voices { Voice }
 
 // Two beats come to under 128 ticks, so every wait fits in the format's shortest form, one byte.
@@ -7,10 +8,10 @@ const ticks_per_beat = 48
 const choir_sound = 52
 const loudness = 80
 
-pub fn file_of(song: Song, tempo: Tempo) -> List<u8> {
+pub fn file_of(song: Song) -> List<u8> {
   // Format 1 has tracks that play together.
   var file = chunk("MThd", [0, 1, 0, 5, 0, ticks_per_beat])
-  file.extend(track(tempo_events(tempo)))
+  file.extend(track(tempo_events(song.tempo)))
   for voice in Voice.all.reversed() { file.extend(track(voice_events(song, voice))) }
   file
 }

@@ -10,5 +10,7 @@ test "two chords make the bytes that the MIDI standard asks for" {
     4d54726b 00000020 00ff0305 54656e6f72 00c134 00913750 30813700 00913950 60813900 00ff2f00
     4d54726b 0000001f 00ff0304 42617373 00c034 00903050 30803000 00902950 60802900 00ff2f00
     """
-  expect codec.hex(file_of(song_of("C F"), 120)) == expected.replace(" ", "").replace("\n", "")
+  var song = song_of("C F")
+  song.tempo = 120
+  expect codec.hex(file_of(song)) == expected.replace(" ", "").replace("\n", "")
 }

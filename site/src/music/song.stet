@@ -4,28 +4,26 @@ import ./board { Pad, Place }
 import ./keys { MusicKey }
 import ./melody
 import ./pitch { Note }
+import ./rhythm { Tempo, usual_tempo }
 import ./step { Request, Step, suits }
 import ./voices { Aim, Pins, Voice, Voicing, no_pins }
 
 // Past this many, each new chord pushes out the oldest, so the pads never stop working.
 pub const max_steps = 128
 
-// A tempo is in beats a minute.
-pub const slowest = 30
-pub const fastest = 160
-pub type Tempo = Int where slowest <= it <= fastest
-
 // The key decides only what the board offers next. Each step remembers the key that it was played
 // in, so a song can move from one to another. Only the moves in this file can change the steps.
-pub type Song { pub music_key: MusicKey, pub readonly steps: List<Step> }
+pub type Song { pub music_key: MusicKey, pub tempo: Tempo, pub readonly steps: List<Step> }
   // A longer song would be saved, and then refused when it's read back.
   claim @steps.size <= 128
 
-pub fn Song.new(music_key: MusicKey = MusicKey {}) -> Song { Song { music_key, steps: [] } }
+pub fn Song.new(music_key: MusicKey = MusicKey {}, tempo: Tempo = usual_tempo) -> Song {
+  Song { music_key, tempo, steps: [] }
+}
 
-pub fn Song.checked(music_key: MusicKey, take steps: List<Step>) -> Song? {
+pub fn Song.checked(music_key: MusicKey, tempo: Tempo, take steps: List<Step>) -> Song? {
   if steps.size > max_steps { return none }
-  Song { music_key, steps }
+  Song { music_key, tempo, steps }
 }
 
 pub fn Song.voicing(self) -> Voicing? { @steps.last()?.voicing }
@@ -193,6 +191,13 @@ pub fn Song.set_melody(edit self, at: Int, note: Note?) -> Bool {
   @steps[at] = arrange(request, @voicing_before(at)) else return false
   @lead_on_from(at + 1)
   true
+}
+
+// Goes back to the notes of an earlier copy of this song, and keeps everything else.
+pub fn Song.take_notes_from(edit self, earlier: Song) {
+  require earlier.steps.size == @steps.size
+
+  @steps = earlier.steps
 }
 
 // The key and every pin are as they were, no chord has gone, and the first `count` have their pads.

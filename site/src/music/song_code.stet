@@ -1,15 +1,21 @@
 // Writes a song as a short text, for a link or for the browser's storage.
 //
-// The text is base64. Its first byte is the board's key, and then each chord has six: its key, its
-// pad, and its notes from the bass up. The top bit of a pad's byte marks a melody note, and the top
-// bit of a note's byte marks a pin.
+// The text is base64. It begins with four bytes: a tag, the number of chords, the board's key and
+// the tempo. Then each chord has six: its key, its pad, and its notes from the bass up. The top bit
+// of a pad's byte marks a melody note, and the top bit of a note's byte marks a pin.
+//
+// The old form is still read. It has only the board's key before its chords.
 import codec
 import ./board { Pad, Place }
 import ./keys { Mode, MusicKey }
+import ./rhythm { Tempo, usual_tempo }
 import ./song { Song, max_steps }
 import ./step { Request, Step }
 import ./voices { Voice, Voicing, no_pins }
 
+// No key has this byte, so no part of a new code can pass for an old one.
+const tag = 172
+const header_size = 4
 const step_size = 6
 const mark = 128
 
@@ -22,19 +28,23 @@ pub fn encode(song: Song) -> Text { codec.base64_url(song_bytes(song)) }
 pub fn decode(code: Str) -> Song? {
   claim never panics
 
-  read_song(try codec.from_base64_exact(code, codec.base64_url_safe))
+  bytes = try codec.from_base64_exact(code, codec.base64_url_safe)
+  if bytes.first() == tag { read_song(bytes) } else { read_old_song(bytes) }
 }
 
 spec fn holds(bytes: [u8], song: Song) -> Bool {
-  bytes.size == 1 + song.steps.size * step_size
-    and read_key(bytes[0]) == song.music_key
+  bytes.size == header_size + song.steps.size * step_size
+    and bytes[0] == tag
+    and bytes[1] == song.steps.size
+    and read_key(bytes[2]) == song.music_key
+    and bytes[3] == song.tempo
     and every at, step in song.steps { read_step(chunk_at(bytes, at)) == step }
 }
 
 fn song_bytes(song: Song) -> List<u8> {
   claim holds(result, song)
 
-  var bytes: List<u8> = [key_byte(song.music_key)]
+  var bytes: List<u8> = [tag, u8(song.steps.size), key_byte(song.music_key), u8(song.tempo)]
   for step in song.steps { bytes.extend(step_bytes(step)) }
 
   bytes
@@ -45,19 +55,35 @@ fn read_song(bytes: [u8]) -> Song? {
     if holds(bytes, song) { result == song }
   }
 
+  count = Int(try bytes.get(1))
+  if bytes.size != header_size + count * step_size { return none }
+
+  var steps = List<Step>()
+  for at in 0..count {
+    invariant steps.size == at
+
+    steps.push(try read_step(chunk_at(bytes, at)))
+  }
+
+  Song.checked(try read_key(bytes[2]), try Tempo.of(bytes[3]), steps)
+}
+
+fn chunk_at(bytes: [u8], at: Int) -> [u8] {
+  bytes[header_size + at * step_size..header_size + (at + 1) * step_size]
+}
+
+fn read_old_song(bytes: [u8]) -> Song? {
   if bytes.size % step_size != 1 or bytes.size / step_size > max_steps { return none }
 
   var steps = List<Step>()
   for at in 0..bytes.size / step_size {
     invariant steps.size == at
 
-    steps.push(try read_step(chunk_at(bytes, at)))
+    steps.push(try read_step(bytes[1 + at * step_size..1 + (at + 1) * step_size]))
   }
 
-  Song.checked(try read_key(bytes[0]), steps)
+  Song.checked(try read_key(bytes[0]), usual_tempo, steps)
 }
-
-fn chunk_at(bytes: [u8], at: Int) -> [u8] { bytes[1 + at * step_size..1 + (at + 1) * step_size] }
 
 fn step_bytes(step: Step) -> [u8; step_size] {
   claim read_step(result) == step

@@ -6,13 +6,21 @@ test "any song that can be played reads back the same" (moves: List<Move>) {
 }
 
 // Links that people have shared have to go on working.
-expect encode(song_of("C")) == "AAAAMDdASA"
+expect decode("AAAAMDdASA") == song_of("C")
 
-test "a code has its keys, pad, melody and pins where the format says" {
+test "a code that's cut short anywhere is refused" (moves: List<Move>) {
+  code = encode(played(moves))
+  for size in 0..code.size { expect decode(code[..size]) is none }
+}
+
+test "a code has its keys, speed, pad, melody and pins where the format says" {
   var song = Song(MusicKey { tonic: 9, mode: :minor })
   expect song.press(2) and song.pin(:tenor, 55) and song.set_melody(0, 74)
   song.music_key = MusicKey { tonic: 7 }
-  expect encode(song) == codec.base64_url([7, 21, 128 + 2, 48, 128 + 55, 64, 74])
+  chord: List<u8> = [21, 128 + 2, 48, 128 + 55, 64, 74]
+  expect decode(codec.base64_url([7] + chord)) == song
+  song.tempo = 90
+  expect encode(song) == codec.base64_url([172, 1, 7, 90] + chord)
 }
 
 fn is_read(bytes: [u8]) -> Bool { decode(codec.base64_url(bytes)) is not none }
@@ -25,6 +33,11 @@ test "a code that's damaged, or that breaks a rule, is refused" {
   expect not is_read([0, 0, 0, 48, 64, 55, 72])
 }
 
+test "a code's speed has to be from 30 to 160" {
+  tempo: u8 = each(0, 29, 30, 160, 161)
+  expect is_read([172, 0, 0, tempo]) == (tempo is 30 | 160)
+}
+
 test "a code's melody note may lie outside its chord, but not outside the key or in a clash" {
   // These are D5, C♯5, F♯5 and F5, over a C chord in C major. Pinning the note doesn't excuse it.
   pin: u8 = each(0, 128)
@@ -35,10 +48,11 @@ test "a code's melody note may lie outside its chord, but not outside the key or
 }
 
 test "a code can hold a full song and no more" {
-  var bytes: List<u8> = [0]
+  var chords = List<u8>()
   for count in 1..=129 {
-    bytes.extend([0, 0, 48, 55, 64, 72])
-    expect is_read(bytes) == (count <= 128)
+    chords.extend([0, 0, 48, 55, 64, 72])
+    expect is_read([0] + chords) == (count <= 128)
+    expect is_read([172, u8(count), 0, 60] + chords) == (count <= 128)
   }
 }
 

@@ -126,7 +126,7 @@ fn Stroke.take_back_drift(edit self, edit song: Song, at: Int) {
 
   // The note is back, but the later chords may have found other paths. They can have their old ones
   // too, unless that would undo what another finger has done meanwhile.
-  if differs_only_by_melody(song, undrifted.song, at) { song = undrifted.song }
+  if differs_only_by_melody(song, undrifted.song, at) { song.take_notes_from(undrifted.song) }
 }
 
 // The player has asked the same of both songs, apart from the melody note at `at`.

@@ -55,6 +55,15 @@ test "a drift is taken back without the pad that another finger pressed during i
   expect chords_of(song) == "C G Dm7" and tune(song).starts_with("C5 D5")
 }
 
+test "a drift is taken back without the speed that another finger set during it" {
+  var song = song_of("C G")
+  var stroke = Stroke.start(edit song, spot(0.0, "C5"))
+  stroke.move_to(edit song, spot(0.4, "G5"))
+  song.tempo = 90
+  stroke.move_to(edit song, spot(1.0, "D5"))
+  expect tune(song) == "C5 D5" and song.tempo == 90
+}
+
 test "a chord that the stroke added follows its note" {
   song = drawn("C", [spot(1.0, "A4"), spot(1.0, "B4")])
   expect chords_of(song) == "C G" and tune(song) == "C5 B4"

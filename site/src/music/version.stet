@@ -29,7 +29,7 @@ pub fn Version.change(edit self, take changed: Song) {
     @previous == old @previous
   }
 
-  // Another key isn't an edit of a shared song. Any other change is the player's own.
+  // Another key or speed isn't an edit of a shared song. Any other change is the player's own.
   claim if (old @borrowed)?.steps == changed.steps { @own == old @own } else { @borrowed is none }
 
   if @borrowed is none {
@@ -43,9 +43,10 @@ pub fn Version.change(edit self, take changed: Song) {
 
 pub fn Version.clear(edit self) {
   claim sets_aside(old self, self)
-  claim @borrowed is none and @own == Song((old self).shown().music_key)
+  claim @borrowed is none and @own.steps.is_empty()
+  claim @own.music_key == (old self).shown().music_key and @own.tempo == (old self).shown().tempo
 
-  @replace_own(Song(@shown().music_key))
+  @replace_own(Song(@shown().music_key, tempo: @shown().tempo))
 }
 
 fn Version.replace_own(edit self, take own: Song) {

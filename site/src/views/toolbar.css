@@ -11,6 +11,10 @@
 }
 
 .speed input { width: 100px; min-width: 0 }
+.speed span { white-space: nowrap }
+
+/* There's room for three digits, so that the slider doesn't shift under a finger. */
+.speed b { display: inline-block; width: 3ch; color: var(--cream); font-weight: 500 }
 
 @media (width < 640px) {
   .toolbar { flex: 1 0 100%; gap: 0 }
@@ -23,6 +27,6 @@
 @media (640px <= width < 760px) {
   .toolbar { gap: 0 }
   .toolbar :global(button.ghost) { min-width: 0; width: auto; padding-inline: 9px }
-  .speed { margin-inline: 8px }
-  .speed input { width: 60px }
+  .speed { flex-direction: column; gap: 0; margin-inline: 8px; font-size: 0.68rem }
+  .speed input { width: 70px; height: 20px; min-height: 0 }
 }

@@ -1,6 +1,6 @@
 import icons { Icon }
 import widgets/menus
-import ../music/song { fastest, slowest }
+import ../music/rhythm { fastest, slowest }
 import ../playback
 import ../saving
 import ../session
@@ -17,16 +17,7 @@ pub view Toolbar() {
         <Icon name={icons.play}/>"Play"
       }
     </button>
-    <label class="speed">
-      "Speed"
-      <input
-        type="range"
-        min={slowest}
-        max={fastest}
-        value={playback.tempo}
-        on.input={playback.set_tempo(value)}
-      />
-    </label>
+    <Speed/>
     <button
       class="ghost icon"
       aria-label="Undo"
@@ -59,4 +50,28 @@ pub view Toolbar() {
       <Icon name={icons.circle_question_mark}/>
     </button>
   </div>
+}
+
+view Speed() {
+  // The browser ends a change at each repeat of a held key, but that's all one slide.
+  var is_sliding = false
+
+  <label class="speed">
+    <span>"Speed " <b>"{session.song.tempo}"</b></span>
+    <input
+      type="range"
+      aria-label="Speed"
+      min={slowest}
+      max={fastest}
+      value={session.song.tempo}
+      on.pointerdown={@is_sliding = false}
+      on.keydown={@is_sliding = event.repeat}
+      on.input={
+        if not @is_sliding { session.begin_drag() }
+        @is_sliding = true
+        session.slide_tempo(value)
+      }
+      on.change={@is_sliding = false}
+    />
+  </label>
 }
