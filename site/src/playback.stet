@@ -10,9 +10,11 @@ pub action start() {
   var at = 0
   while session.song.steps.get(at) is some(step) {
     choir.sing(at, step.voicing, :playback)
-    length = 1m * session.song.beats(at) / session.song.tempo
+    rhythm = session.song.rhythms[at]
     at = (at + 1) % session.song.steps.size
-    await sleep(length)
+    await sleep(30s * rhythm.length / session.song.tempo)
+    if rhythm.rest > 0 { choir.hush() }
+    await sleep(30s * rhythm.rest / session.song.tempo)
   }
 }
 

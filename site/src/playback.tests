@@ -4,13 +4,13 @@ import ./sound/speaker { Speaker }
 
 with test_tabs, Speaker = SilentSpeaker {}
 
-test "Play loops a chord a second, lingers on the last, and Stop silences it" {
+test "Play loops a chord a second, and Stop silences it" {
   tab = open_tab("/")
   expect tab.is_disabled("Play")
   play(tab, "C F G7")
   tab.click("Play")
   wait(500ms)
-  for chord in ["C", "F", "G7", "G7", "C"] {
+  for chord in ["C", "F", "G7", "C", "F"] {
     expect tab.texts(css(".sounding .chord")) == [chord]
     wait(1s)
   }
@@ -18,7 +18,7 @@ test "Play loops a chord a second, lingers on the last, and Stop silences it" {
   expect sung()[3..6] == sung()[..3] and rests() == 0
   tab.click("Stop")
   wait(5s)
-  expect sung().size == 8 and rests() == 1
+  expect sung().size == 9 and rests() == 1
 }
 
 test "Speed sets how many chords are sung in a minute" {
@@ -46,6 +46,6 @@ test "the playback goes on without gaps while the player is in another tab" {
   play(tab, "C")
   tab.click("Play")
   tab.hide()
-  wait(3s)
-  expect sung().size == 3 and rests() == 0
+  wait(3500ms)
+  expect sung().size == 5 and rests() == 0
 }

@@ -40,7 +40,7 @@ fn change<R>(make_change: fn(edit Song) -> R, holder: Holder = :tap) -> R {
   outcome = make_change(edit changed)
   if changed == @song { return outcome }
 
-  if changed.steps != @song.steps { warn_if_replacing_own() }
+  if not changed.has_same_music(@song) { warn_if_replacing_own() }
   revise(it => it.change(changed), holder)
   outcome
 }
@@ -54,7 +54,7 @@ fn revise(make_change: fn(edit Version), holder: Holder = :tap) {
 }
 
 fn warn_if_replacing_own() {
-  if @version.own.steps != @song.steps and not @version.own.steps.is_empty() {
+  if not @version.own.has_same_music(@song) and not @version.own.steps.is_empty() {
     messages.show(
       "This song has replaced your own. For yours, press “Bring back my previous song”.",
       kind: :warning,

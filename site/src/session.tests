@@ -125,6 +125,6 @@ test "the page draws, dims and plays back just what a song with pins and a melod
   }
 
   tab.click("Play")
-  wait(1s * shared.steps.size)
+  wait(1s * shared.steps.size - 500ms)
   expect sung() == shared.steps.map(step => music_helpers.spelled(step.voicing))
 }

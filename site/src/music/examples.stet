@@ -2,7 +2,7 @@
 // they work in any key.
 import ./board { Place }
 import ./keys { MusicKey }
-import ./rhythm { Tempo, usual_tempo }
+import ./rhythm { Tempo, two_beats, usual_tempo }
 import ./song { Song }
 
 pub table Example | title: Str {
@@ -32,6 +32,8 @@ pub fn Example.song(self, music_key: MusicKey, tempo: Tempo = usual_tempo) -> So
     }
   }
 
+  // The song breathes before it starts again.
+  song.set_rhythm(song.steps.size - 1, two_beats)
   song
 }
 

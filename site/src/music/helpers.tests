@@ -2,7 +2,7 @@
 import ./board { Pad, Place, pad_count }
 import ./keys { MusicKey }
 import ./pitch { Note }
-import ./rhythm { Tempo }
+import ./rhythm { Rhythm, Tempo }
 import ./song { Song }
 import ./stroke { Spot, Stroke }
 import ./voices { Voice, Voicing }
@@ -48,6 +48,34 @@ pub fn song_of(chords: Str) -> Song {
   song
 }
 
+// `beats` has each chord's length, and after a plus sign any rest, as in "2 0.5 1.5+2".
+pub fn in_rhythm(chords: Str, beats: Str) -> Song {
+  var song = song_of(chords)
+  for at, word in beats.split(' ').list() {
+    (length, rest) = word.cut('+')
+    song.set_rhythm(at, Rhythm { length: halves_in(length), rest: halves_in(rest else "0") })
+  }
+
+  song
+}
+
+fn halves_in(beats: Str) -> Int {
+  ((beats.to_float() else panic("{beats} isn't a number")) * 2.0).to_int_clamped(0, 99)
+}
+
+pub fn in_beats(halves: Int) -> Text {
+  if halves % 2 == 0 { "{halves / 2}" } else { "{halves / 2}.5" }
+}
+
+pub fn rhythm_of(song: Song) -> Text {
+  words = song.rhythms.map(rhythm => {
+    length = in_beats(rhythm.length)
+    if rhythm.rest == 0 { length } else { "{length}+{in_beats(rhythm.rest)}" }
+  })
+
+  words.join(" ")
+}
+
 pub fn chords_of(song: Song) -> Text {
   song.steps.map(step => step.request.pad.chord().name()).join(" ")
 }
@@ -61,6 +89,7 @@ pub type Move =
   | press(Place)
   | choose(MusicKey)
   | speed(Tempo)
+  | time(at: u8, rhythm: Rhythm)
   | pin(Voice, Note)
   | unpin(Voice)
   | drag(from: u8, to: u8, note: Note)
@@ -74,6 +103,7 @@ pub fn played(moves: [Move]) -> Song {
       :press(place) => _ = song.press(place)
       :choose(music_key) => song.music_key = music_key
       :speed(tempo) => song.tempo = tempo
+      :time(at, rhythm) => if size > 0 { song.set_rhythm(Int(at) % size, rhythm) }
       :pin(voice, wanted) => song.pin_toward(voice, :near(wanted))
       :unpin(voice) => if size > 0 { song.unpin(size - 1, voice) }
       :remove(at) => if size > 0 { song.remove(Int(at) % size) }

@@ -4,7 +4,7 @@ import ./board { Pad, Place }
 import ./keys { MusicKey }
 import ./melody
 import ./pitch { Note }
-import ./rhythm { Tempo, usual_tempo }
+import ./rhythm { Rhythm, Tempo, one_beat, usual_tempo }
 import ./step { Request, Step, suits }
 import ./voices { Aim, Pins, Voice, Voicing, no_pins }
 
@@ -12,25 +12,54 @@ import ./voices { Aim, Pins, Voice, Voicing, no_pins }
 pub const max_steps = 128
 
 // The key decides only what the board offers next. Each step remembers the key that it was played
-// in, so a song can move from one to another. Only the moves in this file can change the steps.
-pub type Song { pub music_key: MusicKey, pub tempo: Tempo, pub readonly steps: List<Step> }
+// in, so a song can move from one to another. Only the moves in this file can change the steps, or
+// the rhythms, of which each step has the one in the same place.
+pub type Song {
+  pub music_key: MusicKey,
+  pub tempo: Tempo,
+  pub readonly steps: List<Step>,
+  pub readonly rhythms: List<Rhythm>,
+}
+  claim @rhythms.size == @steps.size
   // A longer song would be saved, and then refused when it's read back.
   claim @steps.size <= 128
 
 pub fn Song.new(music_key: MusicKey = MusicKey {}, tempo: Tempo = usual_tempo) -> Song {
-  Song { music_key, tempo, steps: [] }
+  Song { music_key, tempo, steps: [], rhythms: [] }
 }
 
-pub fn Song.checked(music_key: MusicKey, tempo: Tempo, take steps: List<Step>) -> Song? {
-  if steps.size > max_steps { return none }
-  Song { music_key, tempo, steps }
+pub fn Song.checked(
+  music_key: MusicKey,
+  tempo: Tempo,
+  take steps: List<Step>,
+  take rhythms: List<Rhythm>,
+) -> Song? {
+  if steps.size > max_steps or rhythms.size != steps.size { return none }
+  Song { music_key, tempo, steps, rhythms }
 }
 
 pub fn Song.voicing(self) -> Voicing? { @steps.last()?.voicing }
 
-// The last chord is held for an extra beat, so that the song breathes before it starts again.
-pub fn Song.beats(self, at: Int) -> Int {
-  if at == @steps.size - 1 { 2 } else { 1 }
+// The two are the same song, apart from the board's key and the speed.
+pub fn Song.has_same_music(self, other: Song) -> Bool {
+  @steps == other.steps and @rhythms == other.rhythms
+}
+
+pub fn Song.set_rhythm(edit self, at: Int, rhythm: Rhythm) {
+  claim @steps == old @steps and @music_key == old @music_key and @tempo == old @tempo
+  claim @rhythms == (old @rhythms).with_item_at(at, rhythm)
+
+  @rhythms[at] = rhythm
+}
+
+// The speed is as it was, so is each chord's rhythm, and any new chord has one beat and no rest.
+pub spec fn keeps_time(before: Song, after: Song) -> Bool {
+  after.tempo == before.tempo
+    and after.rhythms.size >= before.rhythms.size
+    and every i, rhythm in after.rhythms {
+      rhythm
+        == if i < before.rhythms.size { before.rhythms[i] } else { Rhythm { length: 2, rest: 0 } }
+    }
 }
 
 // The next chord takes over the pins of the latest one.
@@ -65,15 +94,20 @@ pub fn Song.press(edit self, place: Place) -> Bool {
   // The earlier chords stay just as they were, except that a full song loses its oldest.
   spec dropped = if old @steps.size < 128 { 0 } else { 1 }
   claim if result { @steps[..@steps.size - 1] == (old @steps)[dropped..] }
-  claim @music_key == old @music_key
+  claim if result {
+    @rhythms == (old @rhythms)[dropped..] + [Rhythm { length: 2, rest: 0 }]
+  }
+
+  claim @music_key == old @music_key and @tempo == old @tempo
 
   @add(@preview(place) else return false)
   true
 }
 
 fn Song.add(edit self, step: Step) {
-  if @steps.size >= max_steps { _ = @steps.remove(0) }
+  if @steps.size >= max_steps { _ = (@steps.remove(0), @rhythms.remove(0)) }
   @steps.push(step)
+  @rhythms.push(one_beat)
 }
 
 pub fn Song.remove(edit self, at: Int) {
@@ -83,7 +117,9 @@ pub fn Song.remove(edit self, at: Int) {
     step.request == (old @steps)[if i < at { i } else { i + 1 }].request
   }
 
-  _ = @steps.remove(at)
+  claim @rhythms == (old @rhythms).without(at) and @tempo == old @tempo
+
+  _ = (@steps.remove(at), @rhythms.remove(at))
   @lead_on_from(at)
 }
 
@@ -121,6 +157,7 @@ spec fn Song.can_pin(self, voice: Voice, note: Note) -> Bool {
 // goes only if the soprano itself has been pinned to another note.
 spec fn only_repins(before: Song, after: Song, voice: Voice) -> Bool {
   if after.music_key != before.music_key or after.steps.size != before.steps.size { return false }
+  if not keeps_time(before, after) { return false }
   if before.steps.is_empty() { return true }
 
   at = before.steps.size - 1
@@ -161,6 +198,7 @@ pub fn Song.unpin(edit self, at: Int, voice: Voice) {
   // That one pin goes, and nothing else in the song changes.
   claim @music_key == old @music_key and @steps.size == old @steps.size
   claim every i, step in old @steps { i == at or @steps[i] == step }
+  claim keeps_time(old self, self)
   spec was = (old @steps)[at]
   claim @steps[at].voicing == was.voicing
   claim @steps[at].request == Request { ..was.request, pins: @steps[at].request.pins }
@@ -179,7 +217,8 @@ pub fn Song.set_melody(edit self, at: Int, note: Note?) -> Bool {
   claim if result { @steps[at].request.melody == note } else { identical(self, old self) }
   claim result == can_be_voiced(Request { ..(old @steps)[at].request, melody: note })
 
-  // Drawing never costs the player a chord, a pin or another note that they drew.
+  // Drawing never costs the player a chord, a pin, a rhythm or another note that they drew.
+  claim keeps_time(old self, self)
   claim @music_key == old @music_key and @steps.size == old @steps.size
   claim every i, step in old @steps {
     @steps[i].request.pad == step.request.pad
@@ -200,9 +239,11 @@ pub fn Song.take_notes_from(edit self, earlier: Song) {
   @steps = earlier.steps
 }
 
-// The key and every pin are as they were, no chord has gone, and the first `count` have their pads.
+// The key, the timing and every pin are as they were, no chord has gone, and the first `count` have
+// their pads.
 pub spec fn keeps_chords(before: Song, after: Song, count: Int) -> Bool {
   after.music_key == before.music_key
+    and keeps_time(before, after)
     and after.pins() == before.pins()
     and after.steps.size >= before.steps.size
     and every i, step in before.steps {
@@ -243,12 +284,13 @@ pub fn Song.extend_melody(edit self, aim: Aim) -> Bool {
   claim @music_key == old @music_key and @pins() == (old self).pins()
   claim if result { @steps[..@steps.size - 1] == old @steps } else { identical(self, old self) }
   claim if result { @steps.last()?.request.melody is not none }
+  claim keeps_time(old self, self)
 
   // Dropping the oldest chord would slide the whole song along under the player's finger.
   if @steps.size >= max_steps { return false }
 
   latest = @steps.last() else return false
-  @steps.push(@harmonize_toward(aim, latest) else return false)
+  @add(@harmonize_toward(aim, latest) else return false)
   true
 }
 
@@ -281,6 +323,7 @@ fn Song.lead_on_from(edit self, start: Int) {
   require start >= 0
   claim never panics
   claim @music_key == old @music_key and @steps.size == old @steps.size
+  claim @rhythms == old @rhythms and @tempo == old @tempo
   claim every i, step in old @steps { @steps[i].request == step.request }
   claim every i, step in old @steps { i >= start or @steps[i] == step }
 

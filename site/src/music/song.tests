@@ -1,5 +1,7 @@
 import random
-import ./helpers { chords_of, note, pad_named, press_all, song_of, spelled, tune }
+import ./helpers {
+  chords_of, in_rhythm, note, pad_named, press_all, rhythm_of, song_of, spelled, tune,
+}
 import ./board { pad_count }
 
 test "each press leads on from the one before" {
@@ -118,4 +120,23 @@ test "when a chord is removed, the later ones go as if it had never been played"
   var song = song_of("C Dm F G")
   song.remove(1)
   expect song == song_of("C F G")
+}
+
+test "the chord after a rest is still led from the one before" {
+  var song = in_rhythm("C", "0.5+8")
+  press_all(edit song, "F")
+  expect song.steps == song_of("C F").steps and rhythm_of(song) == "0.5+8 1"
+}
+
+test "a removed chord takes its rest with it, and a chord from the pencil has one beat" {
+  var song = in_rhythm("C F G7", "2 0.5+1 1.5+2")
+  song.remove(1)
+  expect song.extend_melody(:near(note("C5"))) and rhythm_of(song) == "2 1.5+2 1"
+}
+
+test "when a full song forgets its oldest chord, the others keep their rhythms" {
+  var song = in_rhythm("C ".repeat(128).trim(), "8+8 ".repeat(128).trim())
+  song.set_rhythm(1, Rhythm { length: 6, rest: 16 })
+  press_all(edit song, "G")
+  expect rhythm_of(song) == "3+8 {"8+8 ".repeat(126)}1"
 }

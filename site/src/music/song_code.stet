@@ -1,14 +1,15 @@
 // Writes a song as a short text, for a link or for the browser's storage.
 //
 // The text is base64. It begins with four bytes: a tag, the number of chords, the board's key and
-// the tempo. Then each chord has six: its key, its pad, and its notes from the bass up. The top bit
-// of a pad's byte marks a melody note, and the top bit of a note's byte marks a pin.
+// the tempo. Then each chord has eight: its key, its pad, its notes from the bass up, its length
+// and its rest. The top bit of a pad's byte marks a melody note, and the top bit of a note's byte
+// marks a pin.
 //
-// The old form is still read. It has only the board's key before its chords.
+// The old form is still read. It has only the board's key, and then each chord's first six bytes.
 import codec
 import ./board { Pad, Place }
 import ./keys { Mode, MusicKey }
-import ./rhythm { Tempo, usual_tempo }
+import ./rhythm { Length, Rest, Rhythm, Tempo, one_beat, two_beats, usual_tempo }
 import ./song { Song, max_steps }
 import ./step { Request, Step }
 import ./voices { Voice, Voicing, no_pins }
@@ -17,6 +18,7 @@ import ./voices { Voice, Voicing, no_pins }
 const tag = 172
 const header_size = 4
 const step_size = 6
+const chunk_size = step_size + 2
 const mark = 128
 
 // Whatever the player has made, a reload or a link brings it all back.
@@ -33,19 +35,19 @@ pub fn decode(code: Str) -> Song? {
 }
 
 spec fn holds(bytes: [u8], song: Song) -> Bool {
-  bytes.size == header_size + song.steps.size * step_size
+  bytes.size == header_size + song.steps.size * chunk_size
     and bytes[0] == tag
     and bytes[1] == song.steps.size
     and read_key(bytes[2]) == song.music_key
     and bytes[3] == song.tempo
-    and every at, step in song.steps { read_step(chunk_at(bytes, at)) == step }
+    and every at, step in song.steps { read_chunk(chunk_at(bytes, at)) == (step, song.rhythms[at]) }
 }
 
 fn song_bytes(song: Song) -> List<u8> {
   claim holds(result, song)
 
   var bytes: List<u8> = [tag, u8(song.steps.size), key_byte(song.music_key), u8(song.tempo)]
-  for step in song.steps { bytes.extend(step_bytes(step)) }
+  for at, step in song.steps { bytes.extend(chunk_bytes(step, song.rhythms[at])) }
 
   bytes
 }
@@ -56,20 +58,36 @@ fn read_song(bytes: [u8]) -> Song? {
   }
 
   count = Int(try bytes.get(1))
-  if bytes.size != header_size + count * step_size { return none }
+  if bytes.size != header_size + count * chunk_size { return none }
 
-  var steps = List<Step>()
+  var steps = List<Step>(), rhythms = List<Rhythm>()
   for at in 0..count {
-    invariant steps.size == at
+    invariant steps.size == at and rhythms.size == at
 
-    steps.push(try read_step(chunk_at(bytes, at)))
+    (step, rhythm) = try read_chunk(chunk_at(bytes, at))
+    steps.push(step)
+    rhythms.push(rhythm)
   }
 
-  Song.checked(try read_key(bytes[2]), try Tempo.of(bytes[3]), steps)
+  Song.checked(try read_key(bytes[2]), try Tempo.of(bytes[3]), steps, rhythms)
 }
 
 fn chunk_at(bytes: [u8], at: Int) -> [u8] {
-  bytes[header_size + at * step_size..header_size + (at + 1) * step_size]
+  bytes[header_size + at * chunk_size..header_size + (at + 1) * chunk_size]
+}
+
+fn chunk_bytes(step: Step, rhythm: Rhythm) -> List<u8> {
+  claim result.size == chunk_size and read_chunk(result) == (step, rhythm)
+
+  concat([step_bytes(step), [u8(rhythm.length), u8(rhythm.rest)]])
+}
+
+fn read_chunk(bytes: [u8]) -> (Step, Rhythm)? {
+  require bytes.size == chunk_size
+
+  length = try Length.of(bytes[step_size])
+  rest = try Rest.of(bytes[step_size + 1])
+  (try read_step(bytes[..step_size]), Rhythm { length, rest })
 }
 
 fn read_old_song(bytes: [u8]) -> Song? {
@@ -82,7 +100,10 @@ fn read_old_song(bytes: [u8]) -> Song? {
     steps.push(try read_step(bytes[1 + at * step_size..1 + (at + 1) * step_size]))
   }
 
-  Song.checked(try read_key(bytes[0]), usual_tempo, steps)
+  // This is how every song was played before there was rhythm.
+  rhythms =
+    List.filled_by(steps.size, at => if at == steps.size - 1 { two_beats } else { one_beat })
+  Song.checked(try read_key(bytes[0]), usual_tempo, steps, rhythms)
 }
 
 fn step_bytes(step: Step) -> [u8; step_size] {

@@ -129,10 +129,13 @@ fn Stroke.take_back_drift(edit self, edit song: Song, at: Int) {
   if differs_only_by_melody(song, undrifted.song, at) { song.take_notes_from(undrifted.song) }
 }
 
-// The player has asked the same of both songs, apart from the melody note at `at`.
+// The player has asked for the same notes in both songs, apart from the melody note at `at`.
 fn differs_only_by_melody(song: Song, other: Song, at: Int) -> Bool {
   claim if result {
-    keeps_chords(song, other, song.steps.size) and other.steps.size == song.steps.size
+    other.steps.size == song.steps.size and every i, step in song.steps {
+      other.steps[i].request.pad == step.request.pad
+        and other.steps[i].request.pins == step.request.pins
+    }
   }
 
   claim if result { keeps_other_notes(song, other, at) }

@@ -1,5 +1,6 @@
-import ./helpers { Move, chords_of, note, played, press_all, song_of, tune }
+import ./helpers { Move, chords_of, note, played, press_all, rhythm_of, song_of, tune }
 import ./keys { MusicKey }
+import ./rhythm { Rhythm }
 import ./voices { Voice }
 
 fn spot(time: F64, name: Str) -> Spot { Spot { time, note: note(name) } }
@@ -55,13 +56,14 @@ test "a drift is taken back without the pad that another finger pressed during i
   expect chords_of(song) == "C G Dm7" and tune(song).starts_with("C5 D5")
 }
 
-test "a drift is taken back without the speed that another finger set during it" {
+test "a drift is taken back without the speed or the rhythm that another finger set during it" {
   var song = song_of("C G")
   var stroke = Stroke.start(edit song, spot(0.0, "C5"))
   stroke.move_to(edit song, spot(0.4, "G5"))
   song.tempo = 90
+  song.set_rhythm(1, Rhythm { length: 3, rest: 1 })
   stroke.move_to(edit song, spot(1.0, "D5"))
-  expect tune(song) == "C5 D5" and song.tempo == 90
+  expect tune(song) == "C5 D5" and song.tempo == 90 and rhythm_of(song) == "1 1.5+0.5"
 }
 
 test "a chord that the stroke added follows its note" {

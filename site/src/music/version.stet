@@ -3,7 +3,7 @@ import ./song { Song }
 import ./song_code
 
 // `own` and `previous` are saved, and only the moves in this file can replace them. A song from a
-// link is shown in place of `own`, and is only borrowed until the player changes its chords.
+// link is shown in place of `own`, and is only borrowed until the player changes its music.
 pub type Version {
   pub readonly own: Song,
   pub readonly previous: Song? = none,
@@ -23,18 +23,21 @@ spec fn sets_aside(before: Version, after: Version) -> Bool {
 // `changed` is the shown song, after an edit.
 pub fn Version.change(edit self, take changed: Song) {
   claim @shown() == changed
-  claim if old @borrowed is some(shared) and shared.steps != changed.steps {
+  spec only_browses = old @borrowed is some(shared)
+    and shared.steps == (old changed).steps
+    and shared.rhythms == (old changed).rhythms
+  claim if old @borrowed is not none and not only_browses {
     sets_aside(old self, self)
   } else {
     @previous == old @previous
   }
 
   // Another key or speed isn't an edit of a shared song. Any other change is the player's own.
-  claim if (old @borrowed)?.steps == changed.steps { @own == old @own } else { @borrowed is none }
+  claim if only_browses { @own == old @own } else { @borrowed is none }
 
   if @borrowed is none {
     @own = changed
-  } else if @borrowed?.steps == changed.steps {
+  } else if @shown().has_same_music(changed) {
     @borrowed = changed
   } else {
     @replace_own(changed)
