@@ -1,5 +1,8 @@
-import test_tabs { css, open_tab, wait }
+import test_tabs { BrowserTab, css, open_tab, wait }
 import ./helpers { SilentSpeaker, play, rests, sung }
+import ./music/helpers as music_helpers { in_rhythm }
+import ./music/song { Song }
+import ./music/song_code
 import ./sound/speaker { Speaker }
 
 with test_tabs, Speaker = SilentSpeaker {}
@@ -48,4 +51,54 @@ test "the playback goes on without gaps while the player is in another tab" {
   tab.hide()
   wait(3500ms)
   expect sung().size == 5 and rests() == 0
+}
+
+// A hidden tab has no frames to draw, so a long wait is quick.
+fn start_playing(song: Song) -> BrowserTab {
+  tab = open_tab("/#{song_code.encode(song)}")
+  tab.click("Play")
+  tab.hide()
+  tab
+}
+
+// Waits this long, and expects the count of chords and of rests to change only at the very end.
+fn expect_after(time: Duration, chords: Int, let_go: Int) {
+  before = (sung().size, rests())
+  wait(time - 10ms)
+  expect (sung().size, rests()) == before
+  wait(10ms)
+  expect (sung().size, rests()) == (chords, let_go)
+}
+
+test "each chord lasts its length, the voices let go in a rest, and 40 loops end on time" {
+  set_time_limit(120s)
+  var song = in_rhythm("C F G7", "2 0.5 1.5+2")
+  song.tempo = 120
+  _ = start_playing(song)
+  wait(5ms)
+  expect_after(1s, 2, 0)
+  expect_after(250ms, 3, 0)
+  expect_after(750ms, 3, 1)
+  expect_after(1s, 4, 1)
+  expect sung() == ["C3 G3 E4 C5", "F2 A3 F4 C5", "G2 G3 F4 B4", "C3 G3 E4 C5"]
+  wait(116s)
+  expect_after(1s, 121, 40)
+}
+
+test "the playback keeps time at a speed whose beat isn't a whole number of milliseconds" {
+  set_time_limit(120s)
+  var song = in_rhythm("C F", "0.5 0.5")
+  song.tempo = 157
+  _ = start_playing(song)
+  wait(119_905ms)
+  expect_after(100ms, 4 * 157 + 1, 0)
+}
+
+test "a new speed is heard within half a beat, even in a long chord" {
+  tab = start_playing(in_rhythm("C F", "8 1"))
+  wait(1905ms)
+  tab.show()
+  tab.type("Speed", "120")
+  tab.hide()
+  expect_after(3100ms, 2, 0)
 }

@@ -19,3 +19,18 @@ pub const two_beats = Rhythm { length: 4 }
 
 // The time from the start of its chord to the start of the next.
 pub fn Rhythm.span(self) -> Int { @length + @rest }
+
+// Counts off half beats. Each is timed from where its tempo began, and not from the one before, so
+// that no error can add up.
+pub type Pulse { tempo: Tempo = usual_tempo, tempo_began: Duration = 0s, count: Size = 0 }
+
+pub fn Pulse.new() -> Pulse { Pulse {} }
+
+// Counts a half beat at this tempo, and gives the time from the pulse's start to its end.
+pub fn Pulse.next(edit self, tempo: Tempo) -> Duration {
+  if tempo != @tempo { self = Pulse { tempo, tempo_began: @elapsed() } }
+  @count += 1
+  @elapsed()
+}
+
+fn Pulse.elapsed(self) -> Duration { @tempo_began + 30s * @count / @tempo }
