@@ -1,7 +1,10 @@
 // Ways for a page test to play the page, and to read back what it draws.
-import test_tabs { BrowserTab, css }
+import json
+import test_tabs { BrowserTab, css, role }
 import ./music/helpers { name_of, note, song_of, spelled }
+import ./music/song { Song }
 import ./music/song_code
+import ./music/version { Version }
 import ./music/voices { Voice, Voicing }
 import ./sound/speaker { Speaker }
 
@@ -56,3 +59,16 @@ pub fn middle_of(tab: BrowserTab, at: Int) -> F64 {
 }
 
 pub fn speed_shown(tab: BrowserTab) -> Text { tab.texts(css(".speed b")).join("") }
+
+// Sets a chord's "Length" or "Rest" from its name, where the first chord is 0.
+pub fn set_beats(tab: BrowserTab, at: Int, title: Str, beats: Str) {
+  tab.click(css(".column:nth-child({at + 1}) .chord"))
+  tab.click(css("[role=menuitem]", showing: "{title}:"))
+  tab.click(role(:menuitemradio, beats))
+}
+
+// What the page has saved as the player's own song.
+pub fn song_saved(tab: BrowserTab) -> Song {
+  code = json.decode<Text>(tab.stored(:local, "song") else panic("nothing is saved"))
+  Version.decode(code)?.own else panic("what's saved isn't a song")
+}

@@ -4,7 +4,7 @@ import ./messages
 import ./music/board { Place, pad_count }
 import ./music/examples { Example }
 import ./music/keys { MusicKey }
-import ./music/rhythm { Tempo }
+import ./music/rhythm { Rhythm, Tempo }
 import ./music/song { Song }
 import ./music/stroke { Spot, Stroke }
 import ./music/version { Version }
@@ -140,6 +140,8 @@ pub fn remove(at: Int) {
   change(it => it.remove(at))
   interrupt()
 }
+
+pub fn set_rhythm(at: Int, rhythm: Rhythm) { change(it => it.set_rhythm(at, rhythm)) }
 
 pub fn clear() {
   warn_if_replacing_own()

@@ -69,7 +69,7 @@ test "a chord's menu unpins it, erases its melody note, and removes it" {
   tab.click("Erase the melody note")
   expect ribbon(tab, :soprano).starts_with("C5")
   tab.click("Chord 1: C")
-  expect tab.texts(role(:menuitem)) == ["Remove this chord"]
+  expect tab.texts(role(:menuitem)) == ["Length: 1 beat", "Rest: none", "Remove this chord"]
   tab.click("Remove this chord")
   expect chords_shown(tab) == "F Am" and ribbon(tab, :bass) == "C3 C3"
 }

@@ -20,6 +20,12 @@ pub const two_beats = Rhythm { length: 4 }
 // The time from the start of its chord to the start of the next.
 pub fn Rhythm.span(self) -> Int { @length + @rest }
 
+// Writes half beats as a musician would count them, such as "1½".
+pub fn count_of(half_beats: Int) -> Text {
+  if half_beats == 1 { return "½" }
+  if half_beats % 2 == 0 { "{half_beats / 2}" } else { "{half_beats / 2}½" }
+}
+
 // Counts off half beats. Each is timed from where its tempo began, and not from the one before, so
 // that no error can add up.
 pub type Pulse { tempo: Tempo = usual_tempo, tempo_began: Duration = 0s, count: Size = 0 }

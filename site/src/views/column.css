@@ -52,3 +52,8 @@
 @media (width < 800px) {
   .chord { padding-inline: 2px; font-size: 0.85rem }
 }
+
+/* The choices run down in columns, so that they all fit on a phone that's on its side. */
+:global(.beats [role="menu"]) { display: grid; grid: repeat(6, auto) / auto-flow; min-width: 0 }
+:global(.beats [role="menuitemradio"]) { min-width: 60px; min-height: 40px }
+:global(.beats [aria-checked="true"]) { background: var(--cream); color: var(--night) }

@@ -1,4 +1,5 @@
 import widgets/menus
+import ../music/rhythm { Rhythm, count_of, longest }
 import ../music/step { Request, Step }
 import ../music/voices { Voice, Voicing }
 import ../session
@@ -8,7 +9,7 @@ import ./shapes { percent_down }
 
 // One chord on the stage, with a bead for each voice. The beads slide in from the notes in `from`.
 // `on.grip` gives the id of a pointer that has come down on the top ribbon, or above it.
-pub view Column(at: Int, step: Step, from: Voicing, on.grip: Int) {
+pub view Column(at: Int, step: Step, rhythm: Rhythm, from: Voicing, on.grip: Int) {
   live soprano = step.voicing.soprano
   live grip_height = (percent_down(@soprano) + percent_down(step.voicing.alto)) / 2.0
 
@@ -39,7 +40,7 @@ pub view Column(at: Int, step: Step, from: Voicing, on.grip: Int) {
       ></div>
       for voice in Voice.all { <Bead voice={voice} step={step} from={from}/> }
     </div>
-    <ChordMenu at={at} request={step.request}/>
+    <ChordMenu at={at} request={step.request} rhythm={rhythm}/>
   </li>
 }
 
@@ -55,11 +56,23 @@ view Bead(voice: Voice, step: Step, from: Voicing) {
   </span>
 }
 
-view ChordMenu(at: Int, request: Request) {
+view ChordMenu(at: Int, request: Request, rhythm: Rhythm) {
   live name = request.pad.chord().name()
 
   <menus.Menu class="ghost small chord" aria-label="Chord {at + 1}: {@name}">
     view label() { {@name} }
+    <BeatsMenu
+      title="Length"
+      chosen={rhythm.length}
+      least={1}
+      on.pick={session.set_rhythm(at, Rhythm { ..rhythm, length: value })}
+    />
+    <BeatsMenu
+      title="Rest"
+      chosen={rhythm.rest}
+      least={0}
+      on.pick={session.set_rhythm(at, Rhythm { ..rhythm, rest: value })}
+    />
     for voice in Voice.all {
       if request.pins.get(voice) is not none {
         <menus.MenuItem on.click={session.unpin(at, voice)}>
@@ -72,4 +85,22 @@ view ChordMenu(at: Int, request: Request) {
     }
     <menus.MenuItem on.click={session.remove(at)}>"Remove this chord"</menus.MenuItem>
   </menus.Menu>
+}
+
+// Its numbers are all in half beats.
+view BeatsMenu(title: Str, chosen: Int, least: Int, on.pick: Int) {
+  <menus.Submenu popup_label="{title}, in beats" popup_class="beats">
+    view label() { "{title}: {in_words(chosen)}" }
+    for half_beats in least..=longest {
+      <menus.RadioItem checked={half_beats == chosen} on.click={on.pick(half_beats)}>
+        {count_of(half_beats)}
+      </menus.RadioItem>
+    }
+  </menus.Submenu>
+}
+
+table in_words(half_beats: Int) -> Text {
+  0      => "none"
+  1 or 2 => "{count_of(half_beats)} beat"
+  else   => "{count_of(half_beats)} beats"
 }

@@ -58,6 +58,9 @@ pub view Score(latest: Step) {
     restart on @steps.size, choir.sounding
 
     await next_draw()
+
+    // An open menu would move along with its chord.
+    if page.rect(".chord[aria-expanded=true]") is not none { return }
     if choir.sounding is some(at) { scroll_to(at, @steps.size) }
   }
 
@@ -115,6 +118,7 @@ pub view Score(latest: Step) {
             <Column
               at={at}
               step={step}
+              rhythm={session.song.rhythms[at]}
               from={@steps[max(at - 1, 0)].voicing}
               on.grip={@gripping_pointer = value}
             />
