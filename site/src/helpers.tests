@@ -1,7 +1,7 @@
 // Ways for a page test to play the page, and to read back what it draws.
 import json
 import test_tabs { BrowserTab, css, role }
-import ./music/helpers { name_of, note, song_of, spelled }
+import ./music/helpers { in_rhythm, name_of, note, song_of, spelled }
 import ./music/song { Song }
 import ./music/song_code
 import ./music/version { Version }
@@ -26,22 +26,29 @@ pub fn play(tab: BrowserTab, chords: Str) {
 
 pub fn address_of(chords: Str) -> Text { "/#{song_code.encode(song_of(chords))}" }
 
+pub fn address_in_rhythm(chords: Str, beats: Str) -> Text {
+  "/#{song_code.encode(in_rhythm(chords, beats))}"
+}
+
 pub fn chords_shown(tab: BrowserTab) -> Text { tab.texts(css(".column .chord")).join(" ") }
 
 pub fn ribbon(tab: BrowserTab, voice: Voice) -> Text {
   notes_along(tab, ".score .voice-{voice.name} .thread")
 }
 
-// Reads the notes off a curve. Each piece ends at a chord, apart from the last, which leads out.
+// Reads the notes off a line. Each curve ends at a chord, apart from one that leads out of a piece.
 pub fn notes_along(tab: BrowserTab, selector: Str) -> Text {
   path = tab.attribute(css(selector), "d") else panic("that isn't a curve")
-  pieces = path.split('C').list()
-  pieces[1..pieces.size - 1]
-    .map(piece => {
-      y = piece.trim().cut_last(',').1?.to_int() else panic("a piece doesn't end with a point")
-      name_of(83 - y / 10)
-    })
-    .join(" ")
+  var names = List<Text>()
+  for piece in path.split('M').list()[1..] {
+    curves = piece.split('C').list()
+    for curve in curves[1..curves.size - 1] {
+      y = curve.cut('H').0.trim().cut_last(',').1?.to_int() else panic("a curve has no end")
+      names.push(name_of(83 - y / 10))
+    }
+  }
+
+  names.join(" ")
 }
 
 // How many pixels below the top of a lane or a column a note is drawn.

@@ -141,7 +141,12 @@ pub fn remove(at: Int) {
   interrupt()
 }
 
-pub fn set_rhythm(at: Int, rhythm: Rhythm) { change(it => it.set_rhythm(at, rhythm)) }
+pub fn set_rhythm(at: Int, rhythm: Rhythm) {
+  change(it => it.set_rhythm(at, rhythm))
+
+  // The chords have shifted under any drag, which would go on to draw on the wrong one.
+  @interruptions += 1
+}
 
 pub fn clear() {
   warn_if_replacing_own()

@@ -4,11 +4,18 @@ import ./step { Step }
 
 // A place on the stage. `time` counts chords, so the first bead is at 0.0 and the second at 1.0.
 // It may be outside the song, and the note may be outside the soprano's range.
-pub data Spot { time: F64, note: Int }
+// A long chord or a rest reaches further from its bead than `time` can, by `overhang`.
+pub data Spot { time: F64, note: Int, overhang: F64 = 0.0 }
+
+// A place in column `at`, this far to the right of its bead.
+pub fn Spot.beside(at: Int, offset: F64, note: Int) -> Spot {
+  within = offset.clamp(-0.49, 0.49)
+  Spot { time: F64(at) + within, note, overhang: (offset - within).abs() }
+}
 
 fn Spot.column(self) -> Int { @time.round().to_int_clamped(0, max_steps) }
 
-fn Spot.distance_to_bead(self) -> F64 { (@time - F64(@column())).abs() }
+fn Spot.distance_to_bead(self) -> F64 { (@time - F64(@column())).abs() + @overhang }
 
 // A bead is left behind once the pointer has drawn this many columns away from it. If it followed
 // to the edge of its column, every peak in a melody would be pulled halfway down again.

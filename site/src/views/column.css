@@ -1,10 +1,12 @@
 .column {
   display: grid;
   flex: none;
-  grid-template: var(--field) var(--footer) / 100%;
-  width: var(--column);
+  grid-template: var(--field) var(--footer) / calc(var(--head) * var(--column)) 1fr;
+  width: calc((var(--length) + var(--rest)) * var(--column));
   height: calc(var(--field) + var(--footer));
   margin: 0;
+  padding-right: calc(var(--rest) * var(--column));
+  background-clip: content-box;
   transition: background-color 0.5s;
 }
 
@@ -14,14 +16,15 @@
 
 .sounding { background-color: #ffffff0b; transition-duration: 0.08s }
 
-.beads { position: relative; cursor: pointer }
+/* This reaches over the rest too, so a drag can begin there. */
+.beads { position: relative; grid-column: 1 / -1; margin-right: calc(var(--rest) * var(--column) * -1); cursor: pointer }
 .grip { border-radius: 12px; outline-offset: -4px; cursor: grab; touch-action: none }
 .grip:active { cursor: grabbing }
 .grip:hover ~ .voice-soprano { scale: 1.25 }
 
 .bead {
   position: absolute;
-  left: 50%;
+  left: calc(var(--head) * var(--column) / 2);
   display: grid;
   place-content: center;
   width: var(--bead);
@@ -44,13 +47,13 @@
 .bead.pinned { border-radius: 5px; background: var(--voice); color: var(--night) }
 .sounding .bead { background: var(--voice); color: var(--night); box-shadow: 0 0 22px 3px var(--voice) }
 
-@keyframes slide-in { from { left: -50% } }
+@keyframes slide-in { from { left: calc(var(--column) / -2) } }
 @keyframes settle { from { top: var(--from) } }
 
-.chord { place-self: start center; padding-inline: 8px; color: var(--cream); font: 600 1.05rem var(--font-heading) }
+.chord { place-self: start center; min-width: 44px; padding-inline: 2px; color: var(--cream); font: 600 1.05rem var(--font-heading) }
 
-@media (width < 800px) {
-  .chord { padding-inline: 2px; font-size: 0.85rem }
+@media (width < 1100px) {
+  .chord { font-size: 0.85rem }
 }
 
 /* The choices run down in columns, so that they all fit on a phone that's on its side. */

@@ -6,14 +6,21 @@ import ../session
 import ../sound/choir
 import ./aiming
 import ./shapes { percent_down }
+import ./spacing { chord_width, head_width, in_columns, rest_width }
 
-// One chord on the stage, with a bead for each voice. The beads slide in from the notes in `from`.
+// One chord and its rest, with a bead for each voice. The beads slide in from the notes in `from`.
 // `on.grip` gives the id of a pointer that has come down on the top ribbon, or above it.
 pub view Column(at: Int, step: Step, rhythm: Rhythm, from: Voicing, on.grip: Int) {
   live soprano = step.voicing.soprano
   live grip_height = (percent_down(@soprano) + percent_down(step.voicing.alto)) / 2.0
 
-  <li class="column" class.sounding={choir.sounding == at}>
+  <li
+    class="column"
+    class.sounding={choir.sounding == at}
+    style.--head={in_columns(head_width(rhythm))}
+    style.--length={in_columns(chord_width(rhythm))}
+    style.--rest={in_columns(rest_width(rhythm))}
+  >
     <div
       class="beads"
       role="presentation"

@@ -43,6 +43,7 @@ svg { width: calc(var(--count) * var(--column)); max-width: none; height: 100% }
   pointer-events: none;
 }
 
+.tail.after-rest { left: calc(var(--count) * var(--column)) }
 .tail.pinned { height: 5px; opacity: 0.9 }
 
 .sketch {

@@ -2,6 +2,7 @@
 import browser
 import icons { Icon }
 import page
+import ../music/rhythm { Rhythm }
 import ../music/step { Step }
 import ../music/stroke { Spot, Stroke }
 import ../session
@@ -11,16 +12,19 @@ import ./column { Column }
 import ./pads
 import ./ribbons { Ribbons, Sketch, Tails }
 import ./shapes { percent_down }
+import ./spacing { full_width, head_width, in_columns, spot_at, width_of }
 
 // `column_width` is in pixels.
 data Drag { pointer: Int, column_width: F64, stroke: Stroke }
 
 fn spot_under(event: PointerEvent, column_width: F64) -> Spot {
-  Spot { time: event.x / column_width - 0.5, note: aiming.note_under(event) }
+  spot_at(session.song.rhythms, event.x / column_width, aiming.note_under(event))
 }
 
 pub view Score(latest: Step) {
   live steps = session.song.steps
+  live rhythms = session.song.rhythms
+  live columns = in_columns(width_of(@rhythms))
   var drag: Drag? = none
 
   // A grip notes its pointer here, and the press then bubbles up to the sheet, which can measure
@@ -29,7 +33,7 @@ pub view Score(latest: Step) {
 
   fn grab(event: PointerEvent) {
     if @gripping_pointer.take() != event.id or event.button != 0 { return }
-    column_width = event.width / F64(@steps.size)
+    column_width = event.width / @columns
     stroke = session.start_stroke(spot_under(event, column_width), :pointer(event.id))
     @drag = Drag { pointer: event.id, column_width, stroke }
   }
@@ -61,7 +65,7 @@ pub view Score(latest: Step) {
 
     // An open menu would move along with its chord.
     if page.rect(".chord[aria-expanded=true]") is not none { return }
-    if choir.sounding is some(at) { scroll_to(at, @steps.size) }
+    if choir.sounding is some(at) { scroll_to(at, @rhythms) }
   }
 
   // Whether the latest chord is in view, or is sliding into it. It's too late to measure that once
@@ -70,41 +74,35 @@ pub view Score(latest: Step) {
   var scrolled = 0.0
 
   fn note_scroll(event: ScrollEvent) {
-    if event.left < @scrolled or not @is_at_latest {
-      @is_at_latest = latest_shown(@steps.size) > 0.0
-    }
+    if event.left < @scrolled or not @is_at_latest { @is_at_latest = latest_shown(@rhythms) > 0.0 }
 
     @scrolled = event.left
   }
 
   task note_length {
-    restart on @steps.size
+    restart on @rhythms
 
     await next_draw()
-    @is_at_latest = choir.sounding == @steps.size - 1 or latest_shown(@steps.size) > 0.0
+    @is_at_latest = choir.sounding == @steps.size - 1 or latest_shown(@rhythms) > 0.0
   }
 
   task keep_place {
     loop {
       await Window.wait_for(["resize"])
-      if @is_at_latest and latest_shown(@steps.size) < 1.0 {
+      if @is_at_latest and latest_shown(@rhythms) < 1.0 {
         @drag = none
-        scroll_to(@steps.size - 1, @steps.size, behavior: :instant)
+        scroll_to(@steps.size - 1, @rhythms, behavior: :instant)
       }
 
-      @is_at_latest = latest_shown(@steps.size) > 0.0
+      @is_at_latest = latest_shown(@rhythms) > 0.0
     }
   }
 
-  <div
-    id="scroller"
-    on.mount={scroll_to(@steps.size - 1, @steps.size)}
-    on.scroll={note_scroll(event)}
-  >
-    <div class="score" class.sketching={pads.hovered_step is not none} style.--count={@steps.size}>
-      <Tails latest={latest}/>
+  <div id="scroller" on.mount={scroll_to(@steps.size - 1, @rhythms)} on.scroll={note_scroll(event)}>
+    <div class="score" class.sketching={pads.hovered_step is not none} style.--count={@columns}>
+      <Tails latest={latest} has_rest={@rhythms.last() is some(last) and last.rest > 0}/>
       if pads.hovered_step is some(next) { <Sketch from={latest.voicing} to={next.voicing}/> }
-      <Ribbons steps={@steps}/>
+      <Ribbons steps={@steps} rhythms={@rhythms}/>
       <div
         id="sheet"
         class.dragging={@drag is not none}
@@ -118,7 +116,7 @@ pub view Score(latest: Step) {
             <Column
               at={at}
               step={step}
-              rhythm={session.song.rhythms[at]}
+              rhythm={@rhythms[at]}
               from={@steps[max(at - 1, 0)].voicing}
               on.grip={@gripping_pointer = value}
             />
@@ -145,20 +143,25 @@ pub view Score(latest: Step) {
   </div>
 }
 
-// How many columns the view reaches past the start of the latest chord, so at 1.0 it all shows.
-fn latest_shown(count: Int) -> F64 {
+// How far the view reaches past the start of the latest chord. At 1.0, its first beat all shows.
+fn latest_shown(rhythms: [Rhythm]) -> F64 {
   frame = page.rect("#scroller") else return 0.0
   sheet = page.rect("#sheet") else return 0.0
-  (frame.x + frame.width - sheet.x) / sheet.width * F64(count) - F64(count - 1)
+  latest = rhythms.last() else return 0.0
+  edge = (frame.x + frame.width - sheet.x) / sheet.width * F64(width_of(rhythms))
+  (edge - F64(width_of(rhythms[..rhythms.size - 1]))) / F64(head_width(latest))
 }
 
-// Scrolls just far enough to show one chord, and after the last one, some room for the next.
-fn scroll_to(at: Int, count: Int, behavior: ScrollBehavior = :auto) {
+// Scrolls just far enough to show one chord, and after the last one, some room for the next. If
+// that doesn't all fit, the chord's start is what shows.
+fn scroll_to(at: Int, rhythms: [Rhythm], behavior: ScrollBehavior = :auto) {
   frame = page.rect("#scroller") else return
   sheet = page.rect("#sheet") else return
-  column = sheet.width / F64(count)
-  start = F64(at) * column
-  end = start + column * (if at == count - 1 { 2.5 } else { 1.0 })
+  rhythm = rhythms.get(at) else return
+  column = sheet.width / in_columns(width_of(rhythms))
+  start = in_columns(width_of(rhythms[..at])) * column
+  end = start
+    + column * (in_columns(full_width(rhythm)) + (if at == rhythms.size - 1 { 1.5 } else { 0.0 }))
   left = min(max(frame.x - sheet.x, end - frame.width), start)
   document.element("div#scroller").scroll_to(left: left, behavior: behavior)
 }

@@ -1,12 +1,13 @@
 // The shapes of the ribbons. They're drawn in units that the browser stretches to fit the stage:
-// each chord is 100 wide, and each semitone is 10 high.
+// a chord of one beat is 100 wide, and each semitone is 10 high.
 import ../music/pitch { Note }
+import ../music/rhythm { Rhythm, one_beat }
+import ./spacing { chord_width, full_width, head_width }
 
 // The stage leaves a little room beyond the voices' ranges.
 pub const top_note = 83
 pub const bottom_note = 38
 
-pub const column_width = 100
 const semitone_height = 10
 pub const height = (top_note - bottom_note) * semitone_height
 
@@ -15,44 +16,59 @@ fn y_of(note: Note) -> Int { (top_note - note) * semitone_height }
 // How far down the stage a note is.
 pub fn percent_down(note: Note) -> F64 { F64(y_of(note) * 100) / F64(height) }
 
-type Point = (Int, Int)
+// A line comes to its height at `x`, and stays level until `until`.
+data Point { x: Int, until: Int, y: Int }
 
-// A ribbon passes through the middle of each chord's column, and runs level to both ends.
+fn point(x: Int, y: Int) -> Point { Point { x, until: x, y } }
+
+// A ribbon has one piece for each run of chords with no rest between them. A piece passes through
+// each bead, holds the note of a long chord, and runs level to both ends.
 // `offset` moves each point down, given its position along the ribbon.
-fn points(notes: [Note], offset: fn(Int) -> Int) -> List<Point> {
-  require not notes.is_empty()
+fn pieces(notes: [Note], rhythms: [Rhythm], offset: fn(Int) -> Int) -> List<List<Point>> {
+  var found = List<List<Point>>(), piece = List<Point>(), start = 0
+  for at, rhythm in rhythms {
+    (y, end, inset) = (y_of(notes[at]), start + chord_width(rhythm), head_width(rhythm) / 2)
+    if piece.is_empty() { piece.push(point(start, y + offset(at))) }
+    piece.push(Point { x: start + inset, until: end - inset, y: y + offset(at + 1) })
+    if rhythm.rest > 0 or at == rhythms.size - 1 {
+      piece.push(point(end, y + offset(at + 2)))
+      found.push(replace(edit piece, []))
+    }
 
-  var found: List<Point> = [(0, y_of(notes[0]) + offset(0))]
-  for at, note in notes {
-    found.push((at * column_width + column_width / 2, y_of(note) + offset(at + 1)))
+    start += full_width(rhythm)
   }
 
-  found.push((notes.size * column_width, y_of(notes[notes.size - 1]) + offset(notes.size + 1)))
   found
 }
 
 // Joins points by curves that are level at each end. Every voice eases in the same way, so two
 // lines that are apart at each chord can't cross in between.
 fn curve(through: [Point]) -> Text {
-  var path = "{through[0].0},{through[0].1}"
+  var path = "{through[0].x},{through[0].y}"
   for at in 1..through.size {
-    (from_x, from_y) = through[at - 1]
-    (x, y) = through[at]
-    middle = (from_x + x) / 2
-    path.add(" C{middle},{from_y} {middle},{y} {x},{y}")
+    (from, to) = (through[at - 1], through[at])
+    middle = (from.until + to.x) / 2
+    path.add(" C{middle},{from.y} {middle},{to.y} {to.x},{to.y}")
+    if to.until != to.x { path.add(" H{to.until}") }
   }
 
   path
 }
 
-pub fn center_line(notes: [Note]) -> Text { "M{curve(points(notes, _ => 0))}" }
+pub fn center_line(notes: [Note], rhythms: [Rhythm]) -> Text {
+  pieces(notes, rhythms, _ => 0).map(piece => "M{curve(piece)}").join(" ")
+}
 
 // A band that reaches this far above and below the center line. With `sway`, it leans to each side
 // in turn, like a loose piece of silk.
-pub fn band(notes: [Note], reach: Int, sway: Int = 0) -> Text {
-  upper = points(notes, at => lean(at, sway) - reach)
-  lower = points(notes, at => lean(at, sway) + reach)
-  "M{curve(upper)} L{curve(lower.reversed())} Z"
+pub fn band(notes: [Note], rhythms: [Rhythm], reach: Int, sway: Int = 0) -> Text {
+  uppers = pieces(notes, rhythms, at => lean(at, sway) - reach)
+  outlines = uppers.map(upper => {
+    lower = upper.reversed().map(it => Point { x: it.until, until: it.x, y: it.y + 2 * reach })
+    "M{curve(upper)} L{curve(lower)} Z"
+  })
+
+  outlines.join(" ")
 }
 
 fn lean(at: Int, sway: Int) -> Int {
@@ -63,10 +79,14 @@ fn lean(at: Int, sway: Int) -> Int {
 pub fn small_move(row: Int, rise: Int) -> Text {
   y = 6 + 8 * row
   bend = rise.clamp(-3, 3)
-  "M{curve([(2, y + bend), (46, y - bend)])}"
+  "M{curve([point(2, y + bend), point(46, y - bend)])}"
 }
 
-expect center_line([60, 62])
+expect center_line([60, 62], [one_beat, one_beat])
   == "M0,230 C25,230 25,230 50,230 C100,230 100,210 150,210 C175,210 175,210 200,210"
+
+expect center_line([60, 62], [Rhythm { length: 4, rest: 1 }, Rhythm { length: 1 }])
+  == "M0,230 C25,230 25,230 50,230 H90 C115,230 115,230 140,230 "
+    + "M160,210 C180,210 180,210 200,210 C220,210 220,210 240,210"
 
 expect percent_down(83) == 0.0 and percent_down(65) == 40.0 and percent_down(38) == 100.0

@@ -1,5 +1,5 @@
 .stage {
-  --column: clamp(54px, 8vw, 124px);
+  --column: clamp(68px, 8vw, 124px);
   --bead: clamp(19px, 3dvh, 26px);
   --footer: 42px;
   --field: calc(100cqh - var(--footer));

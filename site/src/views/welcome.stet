@@ -1,6 +1,7 @@
 import icons { Icon }
 import ../music/examples { Example }
 import ../music/keys { MusicKey }
+import ../music/rhythm { one_beat }
 import ../session
 import ./ribbons { Ribbons }
 
@@ -9,7 +10,7 @@ const backdrop = Example.canon.song(MusicKey { tonic: 7 }).steps
 // What the stage shows until there's a chord on it.
 pub view Welcome() {
   <div class="welcome">
-    <div class="backdrop"><Ribbons steps={backdrop}/></div>
+    <div class="backdrop"><Ribbons steps={backdrop} rhythms={[one_beat; 8]}/></div>
     <div class="words">
       <h2>"Press any pad."</h2>
       <p>"Four voices will each find a short way to their next note."</p>
