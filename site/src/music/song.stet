@@ -52,6 +52,15 @@ pub fn Song.set_rhythm(edit self, at: Int, rhythm: Rhythm) {
   @rhythms[at] = rhythm
 }
 
+// Gives these rhythms to the first chords. The later ones keep theirs.
+pub fn Song.set_first_rhythms(edit self, rhythms: [Rhythm]) {
+  require rhythms.size <= @rhythms.size
+  claim @steps == old @steps and @music_key == old @music_key and @tempo == old @tempo
+  claim @rhythms == rhythms + (old @rhythms)[rhythms.size..]
+
+  @rhythms = rhythms + @rhythms[rhythms.size..]
+}
+
 // The speed is as it was, so is each chord's rhythm, and any new chord has one beat and no rest.
 pub spec fn keeps_time(before: Song, after: Song) -> Bool {
   after.tempo == before.tempo
