@@ -48,6 +48,9 @@ main > header { display: flex; flex-wrap: wrap; align-items: center; justify-con
 
 .between { display: flex; align-items: center; justify-content: space-between; gap: 4px 20px }
 
+/* The buttons for tapping take their room from the pads, so the stage stays as it is. */
+.below { display: flex; flex-direction: column; gap: 8px }
+
 /* Its height is fixed, so that a longer hint never moves the ribbons or the pads under a finger. */
 .hint {
   display: grid;
@@ -77,10 +80,10 @@ main > header { display: flex; flex-wrap: wrap; align-items: center; justify-con
 h1 { margin: 0; font-size: 1.55rem; font-weight: 500; white-space: nowrap }
 h1 em { color: #ffcb6b }
 
-@media (width < 1040px) {
-  .bring-back {
+@media (width < 1200px) {
+  .bring-back, .tap-rhythm {
     flex: none;
-    width: 8.6em;
+    width: 7.4em;
     height: auto;
     min-height: 34px;
     margin-block: -5px;
@@ -89,6 +92,8 @@ h1 em { color: #ffcb6b }
     line-height: 1.15;
     white-space: normal;
   }
+
+  .tap-rhythm { width: 4.6em }
 }
 
 @media (width < 640px), (width < 980px) and (height >= 560px) {
@@ -99,6 +104,7 @@ h1 em { color: #ffcb6b }
 
 @media (width < 640px) {
   main { gap: 6px; padding: 8px 8px 12px }
+  main > header { column-gap: 6px }
   .hint { font-size: 0.8rem }
   .message { padding-inline: 4px; font-size: 0.74rem; line-height: 1.1 }
 }
@@ -109,6 +115,7 @@ h1 em { color: #ffcb6b }
   main > header { flex-wrap: nowrap; gap: 2px }
   h1 { font-size: 1.1rem; line-height: 1; white-space: normal }
   h1 em { white-space: nowrap }
+  .below { flex-direction: row-reverse }
   .hint { font-size: 0.7rem }
   .message { padding-inline: 4px; font-size: 0.7rem; line-height: 1.1 }
 }

@@ -4,11 +4,13 @@ import ./music/voices { Voice }
 import ./session
 import ./sound/choir
 import ./sound/speaker { BrowserSpeaker, Speaker }
+import ./tapping
 import ./views/help { Help }
 import ./views/hint { Hint }
 import ./views/key_picker { KeyPicker }
 import ./views/pads { Board }
 import ./views/stage { Stage }
+import ./views/tapper { Tapper }
 import ./views/toolbar { Toolbar }
 
 with Speaker = BrowserSpeaker {}
@@ -22,7 +24,9 @@ claim before Speaker.sing(voicing) {
 view Page() {
   <main
     class="dark"
-    on.keydown={if not pads.press_by_key(event) { commands.press(event) }}
+    on.keydown={
+      if not tapping.tap_by_key(event) and not pads.press_by_key(event) { commands.press(event) }
+    }
     on.keyup={choir.let_go(:keyboard(event.code))}
     on.pointerup={choir.let_go(:pointer(event.id))}
     on.pointercancel={choir.let_go(:pointer(event.id))}
@@ -36,6 +40,13 @@ view Page() {
       >
         "Bring back my previous song"
       </button>
+      <button
+        class="ghost tap-rhythm"
+        disabled={session.song.steps.is_empty()}
+        on.click={tapping.begin()}
+      >
+        "Tap the rhythm"
+      </button>
       <Toolbar/>
     </header>
     <Stage/>
@@ -43,7 +54,10 @@ view Page() {
       <KeyPicker/>
       <Hint/>
     </div>
-    <Board/>
+    <div class="below">
+      if tapping.is_on { <Tapper/> }
+      <Board/>
+    </div>
     <Help/>
     <tooltips.Tooltips/>
   </main>

@@ -13,6 +13,7 @@ pub data SilentSpeaker {}
 pub SilentSpeaker is Speaker {
   fn sing(self, _voicing: Voicing) {}
   fn rest(self) {}
+  fn click(self) {}
   fn wake(self) {}
 }
 

@@ -2,12 +2,14 @@
 import ./music/rhythm { Pulse }
 import ./session
 import ./sound/choir
+import ./tapping
 
 pub live is_playing = start.running
 
 pub action start() {
   restart if running
 
+  tapping.abandon()
   started = Clock.monotonic()
   var pulse = Pulse()
 
@@ -34,8 +36,12 @@ pub action start() {
   }
 }
 
-// This leaves the voices singing, for whatever takes over from it.
-pub fn give_way() { start.stop() }
+// This leaves the playback's voices singing, for whatever takes over from it. Whatever would stop
+// the playback ends any tapping too.
+pub fn give_way() {
+  start.stop()
+  tapping.abandon()
+}
 
 pub fn stop() {
   give_way()

@@ -12,6 +12,7 @@ import ./music/voices { Aim, Voice }
 import ./playback
 import ./saving
 import ./sound/choir { Holder }
+import ./tapping
 
 var version = saving.saved_version()
 pub var history = undo.History<Version>.new(max_steps: 200)
@@ -47,6 +48,7 @@ fn change<R>(make_change: fn(edit Song) -> R, holder: Holder = :tap) -> R {
 
 // Makes a step that Undo can take back, and saves it unless the song is still borrowed.
 fn revise(make_change: fn(edit Version), holder: Holder = :tap) {
+  tapping.abandon()
   if holder == :tap or holder != @recorded_drag { @history.record(@version) }
   @recorded_drag = holder
   make_change(edit @version)
@@ -141,8 +143,12 @@ pub fn remove(at: Int) {
   interrupt()
 }
 
-pub fn set_rhythm(at: Int, rhythm: Rhythm) {
-  change(it => it.set_rhythm(at, rhythm))
+pub fn set_rhythm(at: Int, rhythm: Rhythm) { retime(it => it.set_rhythm(at, rhythm)) }
+
+pub fn set_first_rhythms(rhythms: [Rhythm]) { retime(it => it.set_first_rhythms(rhythms)) }
+
+fn retime(make_change: fn(edit Song)) {
+  change(it => make_change(edit it))
 
   // The chords have shifted under any drag, which would go on to draw on the wrong one.
   @interruptions += 1

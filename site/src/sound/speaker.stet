@@ -8,6 +8,9 @@ pub port Speaker {
   sing(voicing: Voicing)
   rest()
 
+  // Gives one beat.
+  click()
+
   // A browser starts sound only after a gesture, and a touch counts as one only when it ends. So
   // this has to be called when a finger lifts.
   wake()
@@ -15,19 +18,29 @@ pub port Speaker {
 
 pub data BrowserSpeaker {}
 
-// This is made for the first chord, since a browser wouldn't start it any earlier.
+// This is made for the first sound, since a browser wouldn't start it any earlier.
 var instrument: Synth? = none
 
 pub BrowserSpeaker is Speaker {
   fn sing(self, voicing: Voicing) { sing(voicing) }
 
   fn rest(self) { rest() }
+  fn click(self) { click() }
   fn wake(self) { resume() }
 }
 
-fn sing(voicing: Voicing) {
+fn get_ready() {
   if @instrument is none and window.supports("AudioContext") { @instrument = Synth() }
   resume()
+}
+
+fn click() {
+  get_ready()
+  if @instrument is some(instrument) { instrument.click() }
+}
+
+fn sing(voicing: Voicing) {
+  get_ready()
   if @instrument is some(instrument) { instrument.sing(voicing) }
 }
 

@@ -63,6 +63,18 @@ pub fn Synth.rest(self) {
   }
 }
 
+// A soft tick, above the voices. It stays out of the hall, whose echo would blur the beat.
+pub fn Synth.click(self) {
+  now = @context.current_time
+  tone = OscillatorNode(@context, frequency: 1760.0)
+  loudness = GainNode(@context, gain: 0.0)
+  loudness.gain.set_target_at_time(0.12, now, 0.001)
+  loudness.gain.set_target_at_time(0.0, now + 0.004, 0.012)
+  chain([tone, loudness, @context.destination])
+  tone.start(now)
+  tone.stop(now + 0.1)
+}
+
 fn cents_of(note: Note) -> F64 { F64((note - 69) * 100) }
 
 fn new_singer(context: AudioContext, timbre: Timbre, hall: AudioNode) -> Singer {

@@ -4,6 +4,7 @@ import ../music/step { Request, Step }
 import ../music/voices { Voice, Voicing }
 import ../session
 import ../sound/choir
+import ../tapping
 import ./aiming
 import ./shapes { percent_down }
 import ./spacing { chord_width, head_width, in_columns, rest_width }
@@ -43,7 +44,7 @@ pub view Column(at: Int, step: Step, rhythm: Rhythm, from: Voicing, on.grip: Int
           if aiming.by_arrow(event, @soprano) is some(aim) { session.bend_melody(at, aim) }
         }
         on.keydown.enter={session.sound(at, :tap)}
-        on.keydown.space.prevent={session.sound(at, :tap)}
+        on.keydown.space.prevent={if not tapping.is_on { session.sound(at, :tap) }}
       ></div>
       for voice in Voice.all { <Bead voice={voice} step={step} from={from}/> }
     </div>

@@ -1,5 +1,6 @@
 .board {
   display: grid;
+  flex: 1;
   grid-template: 1.25fr 1fr 1fr / repeat(7, minmax(0, 1fr));
   gap: 9px;
 }
@@ -90,3 +91,10 @@
   .mood { font-size: 0.58rem }
   .moves, .letter { display: none }
 }
+
+/* While the rhythm is being tapped, the pads have room for only their names. */
+.board.cramped { gap: 4px }
+.cramped .pad { align-items: center; justify-content: center; min-width: 0; min-height: 0; padding: 0; border-radius: 8px }
+.cramped .name { display: block; font-size: clamp(0.6rem, 1.4vw, 0.9rem) }
+.cramped .name b { font-size: 1.5em }
+.cramped :is(.mood, .moves, .letter) { display: none }

@@ -2,6 +2,7 @@ import ../music/board { Pad, Place, columns, pad_count }
 import ../music/song { Song }
 import ../music/voices { Voice, Voicing }
 import ../session
+import ../tapping
 import ./shapes
 
 // Each column of pads has a hue of its own.
@@ -26,7 +27,7 @@ pub fn press_by_key(event: KeyEvent) -> Bool {
 }
 
 pub view Board() {
-  <section class="board" aria-label="Chord pads">
+  <section class="board" class.cramped={tapping.is_on} aria-label="Chord pads">
     for place in 0..pad_count {
       <PadButton pad={Pad { music_key: session.song.music_key, place }}/>
     }

@@ -7,6 +7,7 @@ import ../music/step { Step }
 import ../music/stroke { Spot, Stroke }
 import ../session
 import ../sound/choir
+import ../tapping
 import ./aiming
 import ./column { Column }
 import ./pads
@@ -66,6 +67,12 @@ pub view Score(latest: Step) {
     // An open menu would move along with its chord.
     if page.rect(".chord[aria-expanded=true]") is not none { return }
     if choir.sounding is some(at) { scroll_to(at, @rhythms) }
+  }
+
+  task go_to_first_tap {
+    run while tapping.is_on and tapping.next == 0
+
+    scroll_to(0, @rhythms)
   }
 
   // Whether the latest chord is in view, or is sliding into it. It's too late to measure that once

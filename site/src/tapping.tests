@@ -1,0 +1,189 @@
+import json
+import test_tabs { BrowserTab, css, open_blank_tab, open_tab, wait }
+import ./helpers {
+  SilentSpeaker, address_in_rhythm, address_of, chords_shown, play, rests, set_beats, song_saved,
+  speed_shown, sung,
+}
+import ./music/helpers as music_helpers { in_rhythm, rhythm_of, song_of }
+import ./music/song_code
+
+with test_tabs, Speaker = SilentSpeaker {}
+
+fn open_song(chords: Str, beats: Str) -> BrowserTab {
+  tab = open_blank_tab()
+  tab.set_reduced_motion(true)
+  tab.store(:local, "song", json.encode(song_code.encode(in_rhythm(chords, beats))))
+  tab.visit("/")
+  tab
+}
+
+// Begins the tapping, and presses each button at its time, in milliseconds.
+fn perform(tab: BrowserTab, presses: [(Int, Str)]) {
+  tab.click("Tap the rhythm")
+  wait(300ms)
+  var now = 0
+  for (time, button) in presses {
+    wait(1ms * (time - now))
+    now = time
+    tab.click(button)
+  }
+}
+
+fn clicks() -> Int { Speaker.click.calls.size }
+
+test "taps and rests set the rhythm, and one Undo takes it all back" {
+  set_time_limit(120s)
+  tab = open_tab("/")
+  expect tab.is_disabled("Tap the rhythm")
+  play(tab, "C G Am F")
+  tab.type("Speed", "120")
+  perform(tab, [
+    (0, "Tap"), (700, "Tap"), (1050, "Tap"), (2100, "Tap"), (3050, "Rest"), (3950, "Tap"),
+  ])
+  expect rhythm_of(song_saved(tab)) == "1.5 0.5 2 2+2" and tab.count(css(".tapper")) == 0
+  expect sung()[4..] == sung()[..4] and song_saved(tab).steps == song_of("C G Am F").steps
+  tab.click("Undo")
+  expect rhythm_of(song_saved(tab)) == "1 1 1 1" and speed_shown(tab) == "120"
+  tab.type("Speed", "60")
+  perform(tab, [(0, "Tap"), (1800, "Tap"), (4200, "Tap"), (5800, "Tap"), (8200, "Tap")])
+  expect rhythm_of(song_saved(tab)) == "2 2 2 2" and tab.count(css(".sounding")) == 0
+}
+
+test "Done keeps the rhythm of the chords that weren't finished, and a pad abandons the taps" {
+  set_time_limit(120s)
+  tab = open_tab("/")
+  tab.set_reduced_motion(true)
+  play(tab, "C G Am F")
+  set_beats(tab, 2, "Length", "3")
+  set_beats(tab, 2, "Rest", "1")
+  perform(tab, [(0, "Tap"), (100, "Tap"), (12000, "Tap"), (13000, "Done")])
+  expect rhythm_of(song_saved(tab)) == "0.5 8 3+1 1"
+  tab.click("Undo")
+  perform(tab, [(0, "Tap"), (100, "Tap"), (12000, "Tap"), (13000, "Play Em")])
+  expect song_saved(tab) == in_rhythm("C G Am F Em", "1 1 3+1 1 1")
+  expect tab.count(css(".tapper")) == 0 and tab.texts(css(".sounding .chord")) == ["Em"]
+}
+
+test "tapping stops the playback, and gives a click that the first tap restarts" {
+  set_time_limit(120s)
+  tab = open_song("C F", "1 1")
+  tab.click("Play")
+  tab.click("Tap the rhythm")
+  expect tab.is_visible("Play") and rests() == 1 and clicks() == 1
+  wait(1400ms)
+  tab.click("Rest")
+  expect clicks() == 2 and sung().size == 1
+  tab.click("Tap")
+  wait(950ms)
+  expect clicks() == 3 and tab.texts(css(".sounding .chord")) == ["C"]
+  wait(100ms)
+  expect clicks() == 4
+  tab.click("Rest")
+  expect rests() == 2 and tab.count(css(".sounding")) == 0
+  tab.click("Done")
+  wait(2s)
+  expect clicks() == 4 and tab.is_disabled("Undo")
+}
+
+test "Space taps once for each press, wherever the focus is" {
+  set_time_limit(120s)
+  tab = open_song("C F", "1 1")
+  tab.press_in("Tap the rhythm", "space")
+  expect tab.is_focused("Tap") and sung().is_empty()
+  tab.focus(each("Tap", "Rest", "Done", "Melody note 2"))
+  for time in [2s, 500ms] {
+    tab.key_down("space")
+    tab.key_repeat("space")
+    wait(time)
+    tab.key_up("space")
+  }
+
+  tab.press("space")
+  expect rhythm_of(song_saved(tab)) == "2 0.5" and sung().size == 2
+}
+
+test "Enter works Tap and Rest too, and holding it taps only once" {
+  set_time_limit(120s)
+  tab = open_song("C", "1")
+  tab.click("Tap the rhythm")
+  tab.key_down("enter")
+  tab.key_repeat("enter")
+  tab.key_up("enter")
+  for button in ["Rest", "Tap"] {
+    wait(500ms)
+    tab.press_in(button, "enter")
+  }
+
+  expect rhythm_of(song_saved(tab)) == "0.5+0.5"
+}
+
+type Upset = key | speed | pin | length | melody | play | undo | clear | link | other_tab
+
+test "whatever changes the song or would stop the playback abandons the tapping" {
+  set_time_limit(240s)
+  tab = open_song("C F G7", "1 1 1")
+  for upset in Upset.all {
+    // Two taps mustn't finish the song, even after Clear.
+    for _ in 0..2 { tab.press("q") }
+    perform(tab, [(0, "Tap"), (100, "Tap")])
+    match upset {
+      :key => tab.click("minor")
+      :speed => tab.type("Speed", "90")
+      :pin => tab.click("Pin the bass")
+      :length => set_beats(tab, 1, "Length", "2")
+      :melody => tab.press_in("Melody note 1", "enter")
+      :play => tab.click("Play")
+      :undo => tab.click("Undo")
+      :clear => tab.click("Clear")
+      :link => tab.visit(address_of("Am E7"))
+      :other_tab => tab.store(:local, "song", json.encode(song_code.encode(song_of("Dm"))))
+    }
+
+    before = clicks()
+    wait(1s)
+    expect tab.count(css(".tapper")) == 0 and clicks() == before
+    expect song_saved(tab).rhythms.all(rhythm => rhythm.length >= 2)
+    expect tab.count(css(".sounding")) == (if upset == :play { 1 } else { 0 })
+  }
+}
+
+test "a shared song becomes yours only when the tapping finishes" {
+  set_time_limit(120s)
+  tab = open_song("Am Dm", "1 1")
+  tab.visit(address_of("C F"))
+  perform(tab, [(0, "Tap"), (500, "Tap")])
+  expect song_saved(tab) == song_of("Am Dm")
+  tab.click("Done")
+  expect song_saved(tab) == in_rhythm("C F", "0.5 1")
+  expect tab.has_text(css(".message"), "has replaced your own")
+}
+
+test "the buttons, the pads and the sounding chord are all in view, and the stage stays put" {
+  set_time_limit(240s)
+  (width, height) = each((1280, 800), (390, 844), (667, 375), (360, 640), (640, 360))
+  tab = open_blank_tab()
+  tab.add_touch_screen()
+  tab.set_reduced_motion(true)
+  tab.resize(width, height)
+  tab.visit(address_in_rhythm("C G C", "8 0.5+1 1"))
+  stage = tab.bounding_box(css(".stage"))
+  tab.tap("Tap the rhythm")
+  expect tab.bounding_box(css(".stage")) == stage and tab.bounding_box("Tap").height >= 70.0
+  for box in tab.bounding_boxes(css(".tapper button, .pad")) {
+    expect not box.overlaps(stage) and box.height >= 30.0 and box.width >= 40.0
+    expect box.x + box.width <= F64(width) and box.y + box.height <= F64(height)
+  }
+
+  frame = tab.bounding_box(css("#scroller"))
+  expect frame.overlaps(tab.bounding_box("Chord 1: C"))
+  for _ in 0..3 {
+    tab.tap("Tap")
+    wait(500ms)
+    beads = tab.bounding_boxes(css(".sounding .bead"))
+    expect beads.all(bead => frame.x <= bead.x and bead.x + bead.width <= frame.x + frame.width)
+  }
+
+  // The pads come back under the finger, which mustn't press one as it lifts.
+  tab.tap("Tap")
+  expect chords_shown(tab) == "C G C" and rhythm_of(song_saved(tab)) == "0.5 0.5 0.5"
+}
