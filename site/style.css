@@ -109,6 +109,10 @@ h1 em { color: #ffcb6b }
   .message { padding-inline: 4px; font-size: 0.74rem; line-height: 1.1 }
 }
 
+@media (width < 360px) {
+  h1 { font-size: 1rem }
+}
+
 /* This is for a phone on its side. */
 @media (height < 560px) and (width >= 640px) {
   main { grid-template-rows: auto minmax(140px, 1fr) auto 116px; gap: 4px; padding: 2px 10px 6px }

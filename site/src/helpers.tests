@@ -57,9 +57,10 @@ pub fn depth_of(tab: BrowserTab, name: Str) -> F64 {
   tab.bounding_box(css(".voice-bass .track")).height * F64(83 - note(name)) / 45.0
 }
 
-// Moves the pointer to a note in a column, where the first column is 0.
+// Moves the pointer to a note in a column, where the first is 0 and each has one beat.
 pub fn point_to(tab: BrowserTab, at: Int, name: Str) {
-  tab.point_at(css("#scroller"), middle_of(tab, at), depth_of(tab, name))
+  scrolled = tab.bounding_box(css("#scroller")).x - tab.bounding_box(css("#sheet")).x
+  tab.point_at(css("#scroller"), middle_of(tab, at) - scrolled, depth_of(tab, name))
 }
 
 pub fn middle_of(tab: BrowserTab, at: Int) -> F64 {

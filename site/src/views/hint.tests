@@ -53,8 +53,8 @@ table Occasion | words: Str {
 
 // These are phones both ways up, and the tightest window for each of the page's layouts.
 const windows = [
-  (320, 800), (360, 640), (390, 844), (640, 360), (667, 375), (760, 360), (900, 400), (640, 800),
-  (980, 700), (1280, 800),
+  (320, 800), (360, 640), (390, 844), (640, 360), (667, 375), (760, 360), (860, 360), (900, 400),
+  (640, 800), (980, 700), (1280, 800),
 ]
 
 test "no message covers or shifts anything, or hides a full song's warning" with test_tabs {

@@ -20,11 +20,15 @@
   .toolbar { flex: 1 0 100%; gap: 0 }
   .toolbar :global(button.ghost) { min-width: 0; width: auto; padding-inline: 7px }
   .play { min-width: 4.4rem; padding-inline: 6px }
-  .speed { flex: 1; flex-direction: column; gap: 0; min-width: 0; margin-inline: 8px; font-size: 0.68rem }
+  .speed { flex: 1; flex-direction: column; gap: 0; min-width: 0; margin-inline: 6px; font-size: 0.68rem }
   .speed input { width: 100%; height: 20px; min-height: 0 }
 }
 
-@media (640px <= width < 760px) {
+@media (width < 360px) {
+  .toolbar :global(button.ghost) { padding-inline: 3px }
+}
+
+@media (640px <= width < 860px) {
   .toolbar { gap: 0 }
   .toolbar :global(button.ghost) { min-width: 0; width: auto; padding-inline: 9px }
   .speed { flex-direction: column; gap: 0; margin-inline: 8px; font-size: 0.68rem }
