@@ -27,6 +27,10 @@ test "help opens and closes, and the pads rest while it's open" {
   tab.press("?")
   tab.press("q")
   expect tab.has_text(css("dialog"), "Draw a melody")
+  for words in ["set its length", "Tap the rhythm", "The speed"] {
+    expect tab.has_text(css("dialog"), words)
+  }
+
   tab.click("Close")
   expect tab.count(css("dialog, .column")) == 0
 }

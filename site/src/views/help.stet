@@ -26,7 +26,22 @@ pub view Help() {
         "you unpin it, and the pads that can't be sung around it go dim."
       </p>
       <p>
-        <b>"Click a chord's name "</b>"to remove it, or to release its pins or its melody note."
+        <b>"Click a chord's name "</b>
+        "to set its length, from ½ to 8 beats, and the rest after it, from 0 to 8. A longer chord "
+        "is wider, and a rest is a gap in the ribbons. You can also remove the chord there, or "
+        "release its pins or its melody note."
+      </p>
+      <p>
+        <b>"Tap the rhythm "</b>
+        "if you'd rather not count. Press Tap or Space for each chord in turn, and once more where "
+        "the loop comes round. Press Rest to end a chord before the next tap. A click gives the "
+        "beat from your first tap, and each press goes to the nearest half beat. Done finishes "
+        "early, and one Undo takes it all back. Playing or changing anything else abandons the taps."
+      </p>
+      <p>
+        <b>"The speed "</b>
+        "is in beats a minute. Like the rhythm, it's saved with your song, and goes into its link "
+        "and its MIDI file."
       </p>
       <p>
         <b>"Bring back your previous song "</b>
@@ -35,7 +50,7 @@ pub view Help() {
       <p>
         <b>"With the keyboard, "</b>
         "Tab to a melody note, a knob or the pencil, and use the up and down arrows. Enter on a "
-        "melody note sounds its chord."
+        "melody note sounds its chord, and on a chord's name it opens the menu."
       </p>
       <shortcuts.Sheet class="keys" commands={commands.all}/>
       <button class="primary" on.click={@is_open = false}>"Close"</button>
