@@ -143,3 +143,12 @@ test("fading voices come back at a press, and silent ones start right on the not
   for (const voice of sound.voices) assert(peak(between(voice, 3, 4)) < 0.001, "it should rest");
   expectVoices(sound, cadence[0].notes, 4.02, 5);
 });
+
+test("the click for tapping is short, and softer than a chord", async () => {
+  const sound = await perform(6, [[0, "press", "Q"], [1, "release"], [5, "click"]]);
+  for (const side of sound.speakers) {
+    const click = peak(between(side, 5, 5.05));
+    assert(click > 0.05 && click < peak(between(side, 0, 1)), `the click's peak is ${click}`);
+    assert(peak(between(side, 5.1, 6)) < 0.001, "it should be over at once");
+  }
+});

@@ -7,6 +7,22 @@ import ./sound/speaker { Speaker }
 
 with test_tabs, Speaker = SilentSpeaker {}
 
+test "a chord has one beat however long its pad was held, and so has the last" {
+  set_time_limit(120s)
+  tab = open_tab("/")
+  tab.set_reduced_motion(true)
+  play(tab, "C")
+  tab.hover("Play G")
+  tab.pointer_down()
+  wait(3s)
+  tab.pointer_up()
+  play(tab, "Am F")
+  tab.click("Play")
+  wait(5ms)
+  for count in 6..=9 { expect_after(1s, count, 0) }
+  expect sung()[4..] == sung()[..5]
+}
+
 test "Play loops a chord a second, and Stop silences it" {
   tab = open_tab("/")
   expect tab.is_disabled("Play")

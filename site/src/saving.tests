@@ -1,8 +1,11 @@
 import json
 import random
 import test_tabs { BrowserTab, css, open_blank_tab, open_tab, wait }
-import ./helpers { SilentSpeaker, address_of, chords_shown, play, ribbon }
-import ./music/helpers as music_helpers
+import ./helpers {
+  SilentSpeaker, address_in_rhythm, address_of, chords_shown, depth_of, play, ribbon, set_beats,
+  song_saved, speed_shown,
+}
+import ./music/helpers as music_helpers { in_rhythm, rhythm_of, spelled }
 import ./music/song { Song }
 import ./music/voices { Voice }
 import ./sound/speaker { Speaker }
@@ -13,9 +16,13 @@ with test_tabs, Speaker = SilentSpeaker {}
 fn link_to(chords: Str) -> Text {
   friend = open_tab("/", browser: "friend")
   play(friend, chords)
-  friend.click("Share")
-  friend.click("Copy a link")
-  link = friend.copied() else panic("nothing was copied")
+  link_from(friend)
+}
+
+fn link_from(tab: BrowserTab) -> Text {
+  tab.click("Share")
+  tab.click("Copy a link")
+  link = tab.copied() else panic("nothing was copied")
   "/#{link.cut('#').1 else panic("the link has no song")}"
 }
 
@@ -381,4 +388,90 @@ test "the MIDI file has the song, at the chosen speed" {
   var song = music_helpers.song_of("C F")
   song.tempo = 120
   expect file.name == "chord-pads.mid" and file.body == midi.file_of(song)
+}
+
+fn song_shown(tab: BrowserTab) -> Song {
+  song_code.decode(link_from(tab)[2..]) else panic("the link isn't a song")
+}
+
+fn midi_from(tab: BrowserTab) -> List<u8> {
+  for button in ["Share", "Download as MIDI"] { tab.click(button) }
+  tab.downloads().last()?.body else panic("nothing was downloaded")
+}
+
+test "a rhythm and a speed last through a reload, a link, MIDI, and edits of the notes" {
+  set_time_limit(240s)
+  tab = open_tab("/")
+  tab.set_reduced_motion(true)
+  play(tab, "C F G7")
+  for at, beats in ["2", "½", "1½"] { set_beats(tab, at, "Length", beats) }
+  set_beats(tab, 2, "Rest", "2")
+  tab.type("Speed", "120")
+  song = song_shown(tab)
+  expect rhythm_of(song) == "2 0.5 1.5+2" and song.tempo == 120
+  expect song.steps.map(step => spelled(step.voicing))
+    == ["C3 G3 E4 C5", "F2 A3 F4 C5", "G2 G3 F4 B4"]
+  expect midi_from(tab) == midi.file_of(song)
+  tab.reload()
+  link = link_from(tab)
+  expect song_shown(tab) == song and song_shown(open_tab(link, browser: "friend")) == song
+  for size in 3..link.size { expect song_code.decode(link[2..size]) is none }
+
+  column = css(".column:nth-child(2)")
+  tab.point_at(column, 40.0, depth_of(tab, "C5"))
+  tab.pointer_down()
+  tab.point_at(column, 40.0, depth_of(tab, "A4"))
+  tab.pointer_up()
+  tab.click("Pin the bass")
+  expect ribbon(tab, :soprano).starts_with("C5 A4") and song_saved(tab).rhythms == song.rhythms
+  for button in ["Chord 2: F", "Remove this chord", "Play C"] { tab.click(button) }
+  expect chords_shown(tab) == "C G7 C" and rhythm_of(song_saved(tab)) == "2 1.5+2 1"
+}
+
+test "an old link opens as it sounded, and a new length makes it yours, but a new speed doesn't" {
+  set_time_limit(120s)
+  tab = open_tab("/")
+  play(tab, "Am Dm")
+  tab.type("Speed", "90")
+  tab.visit("/#AAAAMDdASAADKTlBSAALKzdBRwAAMDdASA")
+  expect song_shown(tab) == in_rhythm("C F G7 C", "1 1 1 2") and speed_shown(tab) == "60"
+  tab.type("Speed", "100")
+  tab.back()
+  expect chords_shown(tab) == "Am Dm" and speed_shown(tab) == "90" and tab.is_disabled(bring_back)
+  tab.forward()
+  set_beats(tab, 1, "Length", "2")
+  expect tab.has_text(css(".message"), "has replaced your own")
+  tab.reload()
+  expect song_shown(tab) == in_rhythm("C F G7 C", "1 2 1 2") and speed_shown(tab) == "60"
+  tab.click(bring_back)
+  expect chords_shown(tab) == "Am Dm" and speed_shown(tab) == "90"
+}
+
+test "you're warned when the song that replaces yours differed from it only in rhythm" {
+  tab = open_tab("/")
+  play(tab, "C F")
+  tab.visit(address_in_rhythm("C F", "1 1+1"))
+  play(tab, "G")
+  expect tab.has_text(css(".message"), "has replaced your own")
+}
+
+test "both songs that an older build saved still open, and linger on their last chords" {
+  tab = open_blank_tab()
+  tab.store(:local, "song", json.encode("AAAAMDdASAADKTlBSA.AAAAMDdASA"))
+  tab.visit("/")
+  expect song_shown(tab) == in_rhythm("C F", "1 2")
+  tab.click(bring_back)
+  expect song_shown(tab) == in_rhythm("C", "2")
+}
+
+test "the longest song comes back from its link, and keeps its rhythms as it drops a chord" {
+  set_time_limit(240s)
+  song = in_rhythm("C ".repeat(128).trim(), "8+8 ".repeat(128).trim())
+  tab = open_blank_tab()
+  tab.set_reduced_motion(true)
+  tab.visit("/#{song_code.encode(song)}")
+  expect song_shown(tab) == song and midi_from(tab) == midi.file_of(song)
+  set_beats(tab, 1, "Length", "3")
+  play(tab, "G")
+  expect rhythm_of(song_saved(tab)) == "3+8 {"8+8 ".repeat(126)}1"
 }

@@ -53,6 +53,12 @@ const moves = {
     await until(() => !button.disabled);
     button.click();
   },
+  // This hears just the first click, since the tapping is over before the second.
+  async click() {
+    find(".tap-rhythm").click();
+    await until(() => find(".tapper"));
+    find(".tapper > :last-child").click();
+  },
   open(code) {
     const before = notesShown();
     location.hash = code;

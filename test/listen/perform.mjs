@@ -13,7 +13,7 @@ export async function perform(end, events) {
   return sound;
 }
 
-// A link to one chord of a major key, with every voice pinned. song_code.stet has the format.
+// A link to one chord of a major key, with every voice pinned. It's in song_code.stet's old form.
 export function pinnedChord(place, notes, tonic = 0) {
   return Buffer.from([tonic, tonic, place, ...notes.map(note => note + 128)]).toString("base64url");
 }
