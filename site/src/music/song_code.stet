@@ -24,6 +24,32 @@ const mark = 128
 // Whatever the player has made, a reload or a link brings it all back.
 pub proof fn reads_back(song: Song) { claim decode(encode(song)) == song }
 
+// A link that has lost its end never opens, even as a shorter song.
+pub proof fn is_refused_when_cut(song: Song, part: Str) {
+  require encode(song).starts_with(part) and part.size < encode(song).size
+  claim decode(part) is none
+
+  if codec.from_base64_exact(part, codec.base64_url_safe) is some(bytes) {
+    whole = song_bytes(song)
+    start_alike(whole, bytes)
+    prove bytes.size < whole.size
+    prove read_song(bytes) is none
+  }
+}
+
+// A code's first three letters settle its first two bytes, which are the tag and the count.
+proof fn start_alike(whole: [u8], part: [u8]) {
+  require codec.url_safe_base64_of(part).is_prefix_of(codec.url_safe_base64_of(whole))
+  claim if part.size >= 1 { whole[0] == part[0] }
+  claim if part.size >= 2 { whole[1] == part[1] }
+}
+
+// Every code in the old form still opens, with the same notes, and sounds as it did.
+pub proof fn old_code_opens(bytes: [u8], song: Song) {
+  require holds_in_old_form(bytes, song)
+  claim decode(codec.base64_url(bytes)) == song
+}
+
 pub fn encode(song: Song) -> Text { codec.base64_url(song_bytes(song)) }
 
 // Anyone can write a link, so this gives none unless every chord keeps the rules.
@@ -43,6 +69,17 @@ spec fn holds(bytes: [u8], song: Song) -> Bool {
     and every at, step in song.steps { read_chunk(chunk_at(bytes, at)) == (step, song.rhythms[at]) }
 }
 
+spec fn holds_in_old_form(bytes: [u8], song: Song) -> Bool {
+  bytes.size == 1 + song.steps.size * 6
+    and read_key(bytes[0]) == song.music_key
+    and song.tempo == 60
+    and every at, step in song.steps {
+      read_step(old_chunk_at(bytes, at)) == step
+        and song.rhythms[at]
+          == Rhythm { length: if at == song.steps.size - 1 { 4 } else { 2 }, rest: 0 }
+    }
+}
+
 fn song_bytes(song: Song) -> List<u8> {
   claim holds(result, song)
 
@@ -56,6 +93,8 @@ fn read_song(bytes: [u8]) -> Song? {
   claim every song: Song {
     if holds(bytes, song) { result == song }
   }
+
+  claim if result is not none { bytes.size == header_size + bytes[1] * chunk_size }
 
   count = Int(try bytes.get(1))
   if bytes.size != header_size + count * chunk_size { return none }
@@ -90,14 +129,24 @@ fn read_chunk(bytes: [u8]) -> (Step, Rhythm)? {
   (try read_step(bytes[..step_size]), Rhythm { length, rest })
 }
 
+fn old_chunk_at(bytes: [u8], at: Int) -> [u8] {
+  bytes[1 + at * step_size..1 + (at + 1) * step_size]
+}
+
 fn read_old_song(bytes: [u8]) -> Song? {
+  claim every song: Song {
+    if holds_in_old_form(bytes, song) { result == song }
+  }
+
+  claim if bytes.is_empty() { result is none }
+
   if bytes.size % step_size != 1 or bytes.size / step_size > max_steps { return none }
 
   var steps = List<Step>()
   for at in 0..bytes.size / step_size {
     invariant steps.size == at
 
-    steps.push(try read_step(bytes[1 + at * step_size..1 + (at + 1) * step_size]))
+    steps.push(try read_step(old_chunk_at(bytes, at)))
   }
 
   // This is how every song was played before there was rhythm.
