@@ -66,8 +66,11 @@ These are **proved** of the moves, for any call that returns:
 - **A drag,** however long, removes no chord, changes no pin and erases no melody note. The only chord that it may swap for another is the latest, while that's the one that it added, in the same place. Each move of the pointer redraws only the melody notes in the columns that it spans, and every chord that it leaves behind has a melody note.
 - **Setting or erasing one melody note** changes no chord's pad, no pin and no other melody note. An arrow key never sends the note the wrong way.
 - **Removing a chord** leaves those before it as they were. The later ones keep their pads, pins and melody notes.
-- **A song's code,** which is what's saved or put in a link, reads back as the same song. No song has over 128 chords, and a full song's hint begins by saying that it's full.
-- **Clear, or an edit of a shared song,** makes your song the previous one, exactly as it was, unless it has no chords. No other edit changes the previous song, and there's never an empty one.
+- **No press, pin, drag, melody note or removal** changes the speed, or the length or rest of a chord that stays. A chord that one of them adds has one beat and no rest.
+- **Setting a length or a rest,** or the tapped ones, changes only those, and no chord, note or pin.
+- **A tap** is rounded to the nearest half beat from the first, ties going later. It gives the chord before it the differences as its length and rest, within their limits, and leaves the earlier ones alone. A second Rest changes nothing.
+- **A song's code,** which is what's saved or put in a link, reads back as the same song, with its rhythm and speed. It's refused if it's cut short anywhere. One in the old form opens with the same notes, at speed 60, with two beats on its last chord. No song has over 128 chords, and a full song's hint begins by saying that it's full.
+- **Clear, or an edit of a shared song,** makes your song the previous one, exactly as it was, unless it has no chords. A new length or rest is such an edit, and a new key or speed isn't. No other edit changes the previous song, and there's never an empty one. Clear keeps the speed.
 - **Bringing back the previous song** swaps the two, and shows the one that came back. It leaves no previous song if yours was empty.
 - **The saved text** reads back as the same two songs, and one from before there was a previous song reads as the song that it holds.
 
@@ -83,15 +86,23 @@ The proofs stop at the song's own values, so these are **only tested**:
 - A note follows the pointer all over the column where its drag began, and that leaves no trace once the drag goes on to another.
 - After an edit or a removal, the later chords find short paths again.
 - Each control makes the right move. The page dims the pads that would be refused, and draws and sings the song's own notes.
+- That a new key or speed changes nothing else, how wide the stage draws a chord or a rest, and which column the pointer is in.
+- When a tap is timed, what it sounds, the click, and what abandons the tapping.
+- That the playback and the MIDI file follow the rhythm, and that the playback doesn't drift.
 - Holding, Undo, playback, when a song is saved or a link is opened, Back and Forward, how tabs follow each other, and MIDI.
 - The phone layout, that messages cover and shift nothing, and that the latest chord stays in view.
-- The sound. test/listen.mjs renders the built page, and follows each voice's pitch. It tries each voice pinned through changes of chord, both ends of every range, quick presses, and presses during and after a fade. Nothing may clip, and everything has to fade. test/hold.mjs holds every note of the bass's range: after two seconds, its level has to stay within 3 dB and its fundamental within 6. Nobody has judged it by ear yet.
+- The sound. test/listen.mjs renders the built page, and follows each voice's pitch. It tries each voice pinned through changes of chord, both ends of every range, quick presses, and presses during and after a fade. Nothing may clip, and everything has to fade. The click has to be short, and softer than a chord. test/hold.mjs holds every note of the bass's range: after two seconds, its level has to stay within 3 dB and its fundamental within 6. Nobody has judged it by ear yet.
 
 To check it all, run `stet prove --thorough` and `stet test --thorough --scripts`, which needs Chromium.
 
 ## Other things you may notice
 
 - Once a song is full, the pencil adds no more.
+- Each half beat adds a fifth of a one-beat chord's width, so widths show which chord is longer, but aren't in proportion. A chord's beads and name are at its start.
+- A new speed, length or rest is heard from the next half beat. If the page is held up, the playback skips what it missed, and stays on the beat.
+- The stage doesn't follow the playback while a chord's menu is open. A new length or rest ends a drag.
+- An arrow key that's held on the speed is one slide. An example plays at your speed.
+- While you tap the rhythm, the pads shrink to make room, and Space taps wherever the focus is. A new key or speed changes the song, so it abandons the tapping. A dimmed pad, Share and Help don't. "Tap the rhythm" starts again from the first chord.
 - Undo goes back 200 steps, until the tab is closed or reloaded.
 - Each chord keeps the pins that it was played with, and the next one takes over the latest chord's. So the pin buttons change only the latest chord, and removing that brings back the pins of the one before.
 - A melody has one note for each chord, and can't move a pinned soprano.
@@ -112,11 +123,12 @@ To check it all, run `stet prove --thorough` and `stet test --thorough --scripts
 |-|-|
 | music/ | The rules, with no vars or views. Start with step.stet, and then arrange.stet, taste.stet and song.stet |
 | sound/ | The synthesizer, and how long a chord lasts |
-| views/ | The pads and the stage, each with its style sheet |
-| session, playback, saving and commands | The page's state, and what changes it |
+| views/ | The pads, the stage and the buttons for tapping, each with its style sheet |
+| session, playback, tapping, saving and commands | The page's state, and what changes it |
 
 It uses Stet's look, icons, menus, dialog, tooltips, shortcuts and extra/undo. These parts were left:
 
 - widgets/toasts and the notice of a failed save float over the page, and warnings pile up. A phone has no corner that they wouldn't cover.
 - widgets/shortcuts isn't used for the pads' letters, which go by a key's position and have to hear its release.
+- Nor is it used for Space in tapping, which has to come before whichever button has the focus.
 - extra/sortable could reorder the chords, and extra/zoomable could pan the stage, but a drag there already draws the melody.
