@@ -10,7 +10,11 @@ const channels = new ChannelMergerNode(context, { numberOfInputs: piece.channels
 channels.connect(context.destination);
 const speakers = new ChannelSplitterNode(context, { numberOfOutputs: 2 });
 for (const side of [0, 1]) speakers.connect(channels, side, side);
-Object.defineProperty(context, "destination", { value: speakers });
+
+// Like real speakers, and unlike a splitter, this sends a sound with one channel to both sides.
+const destination = new GainNode(context, { channelCount: 2, channelCountMode: "explicit" });
+destination.connect(speakers);
+Object.defineProperty(context, "destination", { value: destination });
 
 // In the mix, one voice's overtone can pass for another's note. So each singer also gets a channel
 // of its own, from its panner. The page makes them from the bass up.

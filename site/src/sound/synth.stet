@@ -1,6 +1,7 @@
 // Four singers in a hall, built from Web Audio nodes. Their oscillators never stop, so a voice that
 // keeps its note from one chord to the next really does hold it, while the others glide.
 import browser
+import math { tau }
 import random
 import ../music/pitch { Note }
 import ../music/voices { Voice, Voicing }
@@ -26,12 +27,13 @@ table timbre_of(voice: Voice) -> Timbre {
 // `cents` is the singer's pitch, measured from the A above middle C.
 data Singer { cents: AudioParam, loudness: AudioParam }
 
-pub type Synth { pub readonly context: AudioContext, singers: List<Singer> }
+pub type Synth { pub readonly context: AudioContext, singers: List<Singer>, tick: AudioBuffer }
 
 pub fn Synth.new() -> Synth {
   context = AudioContext()
   hall = new_hall(context)
-  Synth { context, singers: Voice.all.map(voice => new_singer(context, timbre_of(voice), hall)) }
+  singers = Voice.all.map(voice => new_singer(context, timbre_of(voice), hall))
+  Synth { context, singers, tick: new_tick(context) }
 }
 
 pub fn Synth.sing(self, voicing: Voicing) {
@@ -63,16 +65,25 @@ pub fn Synth.rest(self) {
   }
 }
 
-// A soft tick, above the voices. It stays out of the hall, whose echo would blur the beat.
+// The click stays out of the hall, whose echo would blur the beat.
 pub fn Synth.click(self) {
-  now = @context.current_time
-  tone = OscillatorNode(@context, frequency: 1760.0)
-  loudness = GainNode(@context, gain: 0.0)
-  loudness.gain.set_target_at_time(0.12, now, 0.001)
-  loudness.gain.set_target_at_time(0.0, now + 0.004, 0.012)
-  chain([tone, loudness, @context.destination])
-  tone.start(now)
-  tone.stop(now + 0.1)
+  source = AudioBufferSourceNode(@context, buffer: @tick)
+  source.connect(@context.destination)
+  source.start()
+}
+
+// A soft tick, above the voices. It's recorded, since an envelope this short could be over before
+// the browser got to it.
+fn new_tick(context: AudioContext) -> AudioBuffer {
+  size = (context.sample_rate * 0.08).to_int() else panic("a sample rate is finite")
+  samples = List.filled_by(size, at => {
+    seconds = F64(at) / context.sample_rate
+    F32(0.12 * (tau * 1760.0 * seconds).sin() * (-seconds / 0.012).exp())
+  })
+
+  buffer = context.create_buffer(1, size, context.sample_rate)
+  buffer.copy_to_channel(Float32Array(samples), 0)
+  buffer
 }
 
 fn cents_of(note: Note) -> F64 { F64((note - 69) * 100) }
