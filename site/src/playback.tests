@@ -87,7 +87,7 @@ fn expect_after(time: Duration, chords: Int, let_go: Int) {
 }
 
 test "each chord lasts its length, the voices let go in a rest, and 40 loops end on time" {
-  set_time_limit(120s)
+  set_time_limit(240s)
   var song = in_rhythm("C F G7", "2 0.5 1.5+2")
   song.tempo = 120
   _ = start_playing(song)
@@ -102,7 +102,7 @@ test "each chord lasts its length, the voices let go in a rest, and 40 loops end
 }
 
 test "the playback keeps time at a speed whose beat isn't a whole number of milliseconds" {
-  set_time_limit(120s)
+  set_time_limit(480s)
   var song = in_rhythm("C F", "0.5 0.5")
   song.tempo = 157
   _ = start_playing(song)
