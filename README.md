@@ -14,6 +14,7 @@ It's written in Stet, whose pages are experimental. It has been tried only in Ch
 - **Pin a voice** with its button on the right, or slide its knob to pin it to another note. Pads that don't fit go dim, and say why.
 - **Click a chord's name** to set its length and its rest, to remove it, or to release its pins or its melody note.
 - **Tap the rhythm** to play the chords in with Tap or Space, one tap each, and one more where the loop comes round.
+- **Higher and Lower** move the whole song a semitone, to where you can sing it.
 - **With the keyboard,** Tab to a melody note, a knob or the pencil, and use the up and down arrows. Enter on a melody note sounds its chord.
 - **Bring back my previous song** returns the song that Clear, or an edit of a shared song, replaced.
 - **Play** loops the song, and **Share** gives a link or a MIDI file. `?` lists the shortcuts.
@@ -45,6 +46,23 @@ These must always hold:
 - Rhythm and notes never disturb each other. A new length, rest or speed changes no chord, note or pin, and no other edit changes the length or rest of a chord that stays.
 - What you hear is what a reload, a link and the MIDI file give, beat for beat. Playback doesn't drift, and each voice's MIDI track ends where the loop does.
 - Every link and saved song that opened before there was rhythm still opens, with the same notes.
+
+## Higher and Lower
+
+- Each moves the chords, the melody notes, the pins and the board's key by a semitone. Each chord moves from its own key, and is spelled as the new key's board spells it. Above B comes C, and the mode stays.
+- The top voice moves by exactly that semitone, and the others go with it.
+- The playback carries on, and has the new pitch from its next chord. If nothing is playing, the latest chord sounds briefly.
+- A move is one Undo, and an edit of a shared song. It abandons the tapping, ends a drag, and doesn't move the previous song. An empty song can't be moved.
+
+The ticket doesn't say what happens at the end of a voice's range, and the ranges have to hold. So these are **open for the owner**:
+
+- If an unpinned bass, tenor or alto would leave its range, that chord alone is rearranged under the same top note. As few voices as possible take another note, and among those ways, the bass keeps its note in another octave if it can. Refusing instead would let C F G7 C go down only one semitone. Moving back doesn't return such a voice to its old note, but Undo does.
+- If the top voice or a pin would leave its range, or no arrangement is left for a chord, the move is refused, and a message names the first such chord. Nothing changes, and the playback or the tapping goes on.
+
+These must always hold:
+
+- A moved song has the same chords in their new key, the same tune, the same rhythm and speed, and every pin and melody note.
+- After a move, what you hear is what a reload, a link and the MIDI file give.
 
 ## The rules
 
