@@ -5,6 +5,7 @@ import ./pitch { Note }
 import ./rhythm { Rhythm, Tempo }
 import ./song { Song }
 import ./stroke { Spot, Stroke }
+import ./transpose { Direction }
 import ./voices { Voice, Voicing }
 
 const class_names: List<Text> = ["C", "C#", "D", "Eb", "E", "F", "F#", "G", "G#", "A", "Bb", "B"]
@@ -80,6 +81,8 @@ pub fn chords_of(song: Song) -> Text {
   song.steps.map(step => step.request.pad.chord().name()).join(" ")
 }
 
+pub fn notes_of(song: Song) -> Text { song.steps.map(step => spelled(step.voicing)).join(", ") }
+
 pub fn tune(song: Song) -> Text {
   song.steps.map(step => name_of(step.voicing.soprano)).join(" ")
 }
@@ -94,6 +97,7 @@ pub type Move =
   | unpin(Voice)
   | drag(from: u8, to: u8, note: Note)
   | remove(at: u8)
+  | transpose(Direction, times: u8)
 
 pub fn played(moves: [Move]) -> Song {
   var song = song_of("C G")
@@ -107,6 +111,9 @@ pub fn played(moves: [Move]) -> Song {
       :pin(voice, wanted) => song.pin_toward(voice, :near(wanted))
       :unpin(voice) => if size > 0 { song.unpin(size - 1, voice) }
       :remove(at) => if size > 0 { song.remove(Int(at) % size) }
+      :transpose(direction, times) => for _ in 0..=times % 12 {
+        song.transpose(direction) catch _ { break }
+      }
       :drag(from, to, wanted) => {
         var stroke = Stroke.start(edit song, Spot { time: F64(from) / 20.0 - 1.0, note: 72 })
         stroke.move_to(edit song, Spot { time: F64(to) / 20.0 - 1.0, note: wanted })

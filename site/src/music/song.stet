@@ -6,6 +6,7 @@ import ./melody
 import ./pitch { Note }
 import ./rhythm { Rhythm, Tempo, one_beat, usual_tempo }
 import ./step { Request, Step, suits }
+import ./transpose { Direction, moved_key, moved_step }
 import ./voices { Aim, Pins, Voice, Voicing, no_pins }
 
 // Past this many, each new chord pushes out the oldest, so the pads never stop working.
@@ -130,6 +131,20 @@ pub fn Song.remove(edit self, at: Int) {
 
   _ = (@steps.remove(at), @rhythms.remove(at))
   @lead_on_from(at)
+}
+
+// The chord in this place is the first that can't be moved.
+pub data Stuck { at: Int }
+
+// Moves the whole song and the board by a semitone, or else none of it.
+pub fn Song.transpose(edit self, direction: Direction) {
+  var steps = List<Step>()
+  for at, step in @steps {
+    steps.push(moved_step(step, direction) else fail Stuck { at })
+  }
+
+  @steps = steps
+  @music_key = moved_key(@music_key, direction)
 }
 
 // Pins a voice of the latest chord to a note. If it has to move there, the others make room.
