@@ -30,7 +30,7 @@ pub spec fn is_best(step: Step, from: Voicing?) -> Bool {
   }
 }
 
-fn allowed_voicings(request: Request, chord: Chord) -> List<Voicing> {
+pub fn allowed_voicings(request: Request, chord: Chord) -> List<Voicing> {
   claim every voicing: Voicing { result.has(voicing) == request.allows(chord, voicing) }
 
   lower = rising_pairs(choices(request, chord, :bass), choices(request, chord, :tenor))

@@ -140,7 +140,7 @@ pub data Stuck { at: Int }
 pub fn Song.transpose(edit self, direction: Direction) {
   var steps = List<Step>()
   for at, step in @steps {
-    steps.push(moved_step(step, direction) else fail Stuck { at })
+    steps.push(moved_step(step, direction, steps.last()?.voicing) else fail Stuck { at })
   }
 
   @steps = steps

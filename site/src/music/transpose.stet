@@ -1,8 +1,11 @@
 // Moves one chord of a song up or down by a semitone.
+import ./arrange { allowed_voicings }
 import ./board { Pad }
 import ./keys { MusicKey }
+import ./pitch { class_of }
 import ./step { Request, Step }
-import ./voices { Pins, Voicing }
+import ./taste { cost }
+import ./voices { Pins, Voice, Voicing }
 
 pub table Direction | label: Str | semitones: Int {
   higher            | "Higher"   | 1
@@ -13,8 +16,28 @@ pub fn moved_key(music_key: MusicKey, direction: Direction) -> MusicKey {
   MusicKey { ..music_key, tonic: (music_key.tonic + direction.semitones).floor_mod(12) }
 }
 
-pub fn moved_step(step: Step, direction: Direction) -> Step? {
-  Step.checked(moved_request(step, direction), moved_voicing(step, direction))
+// `from` is the arrangement before this one, which has been moved already.
+pub fn moved_step(step: Step, direction: Direction, from: Voicing?) -> Step? {
+  request = moved_request(step, direction)
+  wanted = moved_voicing(step, direction)
+  Step.checked(request, wanted) else nearest_to(wanted, request, from)
+}
+
+// A voice would leave its range, so the chord is rearranged under the same top note. The bass
+// decides how a chord stands, so it would rather change its octave than its note.
+fn nearest_to(wanted: Voicing, request: Request, from: Voicing?) -> Step? {
+  chord = request.pad.chord()
+  options = allowed_voicings(request, chord).filter(voicing => voicing.soprano == wanted.soprano)
+  best = try options.min_by(voicing => {
+    has_new_bass = class_of(voicing.bass) != class_of(wanted.bass)
+    (strays(wanted, voicing), has_new_bass, cost(chord, from, voicing))
+  })
+
+  Step.checked(request, best)
+}
+
+fn strays(wanted: Voicing, voicing: Voicing) -> Int {
+  Voice.all.count(voice => voicing.get(voice) != wanted.get(voice))
 }
 
 fn moved_request(step: Step, direction: Direction) -> Request {

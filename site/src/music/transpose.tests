@@ -1,7 +1,10 @@
 import ./board { pad_count }
-import ./helpers { chords_of, note, notes_of, song_of, tune }
+import ./examples { Example }
+import ./helpers { Move, chords_of, note, notes_of, played, song_of, spelled, tune, voicing_of }
 import ./keys { Mode }
+import ./rhythm { one_beat }
 import ./song { Song, Stuck }
+import ./voices { no_pins }
 
 fn moved(take song: Song, direction: Direction, times: Int = 1) -> Song {
   for _ in 0..times { song.transpose(direction) }
@@ -42,8 +45,8 @@ test "pins and melody notes move in every chord, even a pin on a note outside th
   song.unpin(1, :soprano)
   song.transpose(:higher)
   expect song.steps.map(step => step.request.melody) == [some(note("Eb5")), none]
-  expect song.steps[0].request.pins == Pins { ..voices.no_pins, soprano: note("Eb5") }
-  expect song.steps[1].request.pins == Pins { ..voices.no_pins, tenor: note("G#3") }
+  expect song.steps[0].request.pins == Pins { ..no_pins, soprano: note("Eb5") }
+  expect song.steps[1].request.pins == Pins { ..no_pins, tenor: note("G#3") }
 }
 
 test "a tune that would leave the soprano's range stops the whole move, pinned or not" {
@@ -63,4 +66,90 @@ test "so does a pin that would leave its voice's range, even in an earlier chord
   song.unpin(2, :bass)
   song.transpose(:lower)
   expect song.transpose(:lower) fails Stuck { at: 1 }
+}
+
+test "a bass that would go below E2 goes up an octave, and every other note moves by the semitone" {
+  song = moved(song_of("C F G7 C"), :lower, times: 2)
+  expect notes_of(song) == "Bb2 F3 D4 Bb4, Eb3 G3 Eb4 Bb4, F2 F3 Eb4 A4, Bb2 F3 D4 Bb4"
+}
+
+test "if the tenor has that octave, the bass takes another of the chord's notes" {
+  song = moved(song_of("C F G7 C"), :lower, times: 4)
+  expect spelled(song.steps[2].voicing) == "Bb2 Eb3 C#4 G4"
+}
+
+fn one_chord(name: Str, notes: Str, pins: Pins = no_pins) -> Song {
+  step = Step.checked(Request { pad: helpers.pad_named(name), pins }, voicing_of(notes))
+  Song.checked(MusicKey {}, 60, [step else panic("that isn't allowed")], [one_beat])
+    else panic("one chord is a song")
+}
+
+test "an inner voice that would leave its range makes way alone, if it can" {
+  expect notes_of(moved(one_chord("C", "C3 G4 C5 E5"), :higher)) == "C#3 C#4 C#5 F5"
+  expect notes_of(moved(one_chord("C", "C3 E3 G3 C5"), :lower)) == "B2 Eb3 F#4 B4"
+}
+
+test "two voices make way if one can't, and if the pins leave no way, the move is refused" {
+  // The tenor has the only root, and can't go above G4 or below the pinned bass.
+  pins = Pins { ..no_pins, bass: note("B3") }
+  expect notes_of(moved(one_chord("G", "B3 G4 B4 D5", pins: pins), :higher)) == "C4 Eb4 G#4 Eb5"
+  var song = one_chord("G", "B3 G4 B4 D5", pins: Pins { ..pins, alto: note("B4") })
+  expect song.transpose(:higher) fails Stuck { at: 0 }
+}
+
+test "every example can go four semitones either way, with the same tune" {
+  (example, direction) =
+    (each(Example.canon, Example.sevenths, Example.pedal), each(Direction.higher, Direction.lower))
+  song = example.song(MusicKey {})
+  expect moved(song, direction, times: 4).steps.map(step => step.voicing.soprano)
+    == song.steps.map(step => step.voicing.soprano + 4 * direction.semitones)
+}
+
+// The fewest voices that have to leave the semitone's path, found by trying every three notes.
+fn fewest_astray(step: Step, rise: Int) -> Int? {
+  was = step.request
+  pad = Pad {
+    ..was.pad,
+    music_key: MusicKey { ..was.pad.music_key, tonic: (was.pad.music_key.tonic + 12 + rise) % 12 },
+  }
+
+  var request = Request { pad, melody: was.melody.map(it => it + rise) }
+  for voice in Voice.all {
+    request.pins.set(voice, was.pins.get(voice).map(it => it + rise))
+  }
+
+  (chord, soprano) = (pad.chord(), step.voicing.soprano + rise)
+  var counts = List<Int>()
+  for bass in 40..=60 {
+    for tenor in 48..=67 {
+      for alto in 55..=74 {
+        if not request.allows(chord, Voicing { bass, tenor, alto, soprano }) { continue }
+        rises = [bass - step.voicing.bass, tenor - step.voicing.tenor, alto - step.voicing.alto]
+        counts.push(rises.count(it => it != rise))
+      }
+    }
+  }
+
+  counts.min()
+}
+
+test "any song moves as a slow model says" (moves: List<Move>, direction: Direction) {
+  set_time_limit(120s)
+  before = played(moves)
+  rise = if direction == :higher { 1 } else { -1 }
+  fewest = before.steps.map(step => fewest_astray(step, rise))
+  var song = copy before
+  if fewest.find(none) is some(first) {
+    expect song.transpose(direction) fails Stuck { at: first }
+    expect song == before
+    return
+  }
+
+  song.transpose(direction)
+  expect song.rhythms == before.rhythms and song.tempo == before.tempo
+  for at, step in song.steps {
+    was = before.steps[at].voicing
+    expect step.voicing.soprano == was.soprano + rise
+    expect Voice.all.count(voice => step.voicing.get(voice) != was.get(voice) + rise) == fewest[at]
+  }
 }
