@@ -34,13 +34,16 @@ html, body { background: var(--night) }
 
 main {
   display: grid;
-  grid-template: auto minmax(250px, 1fr) auto clamp(190px, 31dvh, 360px) / minmax(0, 1fr);
+  grid-template: auto minmax(250px, 1fr) auto clamp(190px, 31dvh, 360px) / minmax(0, 1fr) auto;
   gap: 12px;
   max-width: 1700px;
   min-height: 100dvh;
   margin-inline: auto;
   padding: 12px 20px 20px;
 }
+
+/* The second column is for Higher and Lower, beside the stage. */
+main > header, .between, .below { grid-column: 1 / -1 }
 
 main > header { display: flex; flex-wrap: wrap; align-items: center; justify-content: space-between; gap: 6px 16px }
 
@@ -103,7 +106,8 @@ h1 em { color: #ffcb6b }
 }
 
 @media (width < 640px) {
-  main { gap: 6px; padding: 8px 8px 12px }
+  main { grid-template-columns: minmax(0, 1fr); gap: 6px; padding: 8px 8px 12px }
+  .between { grid-row: 3 }
   main > header { column-gap: 6px }
   .hint { font-size: 0.8rem }
   .message { padding-inline: 4px; font-size: 0.74rem; line-height: 1.1 }

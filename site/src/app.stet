@@ -12,6 +12,7 @@ import ./views/pads { Board }
 import ./views/stage { Stage }
 import ./views/tapper { Tapper }
 import ./views/toolbar { Toolbar }
+import ./views/transposer { Transposer }
 
 with Speaker = BrowserSpeaker {}
 
@@ -50,6 +51,7 @@ view Page() {
       <Toolbar/>
     </header>
     <Stage/>
+    <Transposer/>
     <div class="between">
       <KeyPicker/>
       <Hint/>

@@ -7,6 +7,7 @@ import ./music/keys { MusicKey }
 import ./music/rhythm { Rhythm, Tempo }
 import ./music/song { Song }
 import ./music/stroke { Spot, Stroke }
+import ./music/transpose { Direction, voice_at_limit }
 import ./music/version { Version }
 import ./music/voices { Aim, Voice }
 import ./playback
@@ -123,6 +124,32 @@ fn sound_latest(holder: Holder) { sound(@song.steps.size - 1, holder) }
 
 pub fn choose_key(music_key: MusicKey) {
   change(it => { it.music_key = music_key })
+}
+
+pub fn transpose(direction: Direction) {
+  var moved = copy @song
+  moved.transpose(direction) catch stuck {
+    messages.show("Can't go {direction.name}: {obstacle(stuck.at, direction)}.")
+    return
+  }
+
+  change(it => { it = copy moved })
+
+  // A drag would go on to put its note back at the old pitch.
+  @interruptions += 1
+  if not playback.is_playing { sound_latest(:tap) }
+}
+
+// Says why this chord can't be moved.
+fn obstacle(at: Int, direction: Direction) -> Text {
+  step = @song.steps[at]
+  reason = match voice_at_limit(step, direction) {
+    some(:soprano) => "the soprano is at its limit"
+    some(voice) => "the pinned {voice.name} is at its limit"
+    none => "the voices have no room"
+  }
+
+  "{reason} in chord {at + 1} ({step.request.pad.chord().name()})"
 }
 
 pub fn slide_tempo(tempo: Tempo) {

@@ -40,6 +40,15 @@ fn strays(wanted: Voicing, voicing: Voicing) -> Int {
   Voice.all.count(voice => voicing.get(voice) != wanted.get(voice))
 }
 
+// The highest voice that has to move by the semitone, and would leave its range.
+pub fn voice_at_limit(step: Step, direction: Direction) -> Voice? {
+  wanted = moved_voicing(step, direction)
+  Voice.all.last_where(voice => {
+    is_bound = voice == :soprano or step.request.pins.get(voice) is not none
+    is_bound and not voice.reaches(wanted.get(voice))
+  })
+}
+
 fn moved_request(step: Step, direction: Direction) -> Request {
   Request { pad, pins, melody } = step.request
   rise = direction.semitones

@@ -13,7 +13,7 @@ test "a full song says that it will lose its oldest chord, even while a voice is
 
 // Where everything is that a message has to leave alone.
 fn layout_of(tab: BrowserTab) -> List<BoundingBox> {
-  tab.bounding_boxes(css("header, .stage, .key-picker, .board"))
+  tab.bounding_boxes(css("header, .stage, .transposer, .key-picker, .board"))
 }
 
 fn expect_readable(tab: BrowserTab, words: Str) {
