@@ -118,3 +118,32 @@ test "a new speed is heard within half a beat, even in a long chord" {
   tab.hide()
   expect_after(3100ms, 2, 0)
 }
+
+test "a move keeps the beat, and is heard from the next chord" {
+  set_time_limit(120s)
+  var song = in_rhythm("C F G7", "2 0.5 1.5+2")
+  song.tempo = 120
+  tab = start_playing(song)
+  wait(505ms)
+  tab.show()
+  tab.click("Higher")
+  tab.hide()
+  expect_after(500ms, 2, 0)
+  expect_after(250ms, 3, 0)
+  expect_after(750ms, 3, 1)
+  expect_after(1s, 4, 1)
+  expect sung() == ["C3 G3 E4 C5", "F#2 Bb3 F#4 C#5", "G#2 G#3 F#4 C5", "C#3 G#3 F4 C#5"]
+}
+
+test "a move in a rest makes no sound, and one that's refused doesn't stop the playback" {
+  var song = in_rhythm("F", "1+2")
+  expect song.pin(:bass, 41)
+  tab = start_playing(song)
+  wait(1505ms)
+  tab.show()
+  for _ in 0..2 { tab.click("Lower") }
+  expect tab.has_text(css(".message"), "Can't go lower")
+  tab.hide()
+  expect_after(1500ms, 2, 1)
+  expect sung()[1].starts_with("E2 ")
+}

@@ -475,3 +475,51 @@ test "the longest song comes back from its link, and keeps its rhythms as it dro
   play(tab, "G")
   expect rhythm_of(song_saved(tab)) == "3+8 {"8+8 ".repeat(126)}1"
 }
+
+test "a moved song is the same after a reload, in its link and in its MIDI file" {
+  set_time_limit(120s)
+  tab = open_tab(address_in_rhythm("C F G7", "2 0.5 1.5+2"))
+  tab.type("Speed", "120")
+
+  // Going lower takes the bass of F out of its range.
+  (button, times, chords, bass) =
+    each(("Higher", 1, "D♭ G♭ A♭7", "C#3 F#2 G#2"), ("Lower", 2, "B♭ E♭ F7", "Bb2 Eb3 F2"))
+  for _ in 0..times { tab.click(button) }
+  (song, ribbons) = (song_saved(tab), Voice.all.map(voice => ribbon(tab, voice)))
+  expect rhythm_of(song) == "2 0.5 1.5+2" and ribbons[0] == bass
+  expect midi_from(tab) == midi.file_of(song)
+  friend = open_tab(link_from(tab), browser: "friend")
+  tab.reload()
+  for opened in [tab, friend] {
+    expect chords_shown(opened) == chords and speed_shown(opened) == "120"
+    expect Voice.all.map(voice => ribbon(opened, voice)) == ribbons
+    expect link_from(opened) == "/#{song_code.encode(song)}"
+  }
+}
+
+test "a move is an edit of a shared song, and doesn't move the previous one" {
+  set_time_limit(120s)
+  tab = open_tab("/")
+  play(tab, "Am Dm")
+  tab.visit("/#AAAAMDdASAADKTlBSAALKzdBRwAAMDdASA")
+  tab.click("Higher")
+  expect tab.has_text(css(".message"), "This song has replaced your own")
+  tab.click("Higher")
+  tab.reload()
+  expect chords_shown(tab) == "D G A7 D" and rhythm_of(song_saved(tab)) == "1 1 1 2"
+  tab.click("Bring back my previous song")
+  expect chords_shown(tab) == "Am Dm"
+  expect music_helpers.notes_of(song_saved(tab)) == "A2 A3 E4 C5, D3 A3 F4 D5"
+  expect song_saved(tab).music_key.name() == "C major"
+}
+
+test "a move that's refused isn't an edit of a shared song" {
+  var shared = music_helpers.song_of("C Em")
+  expect shared.pin(:bass, 40)
+  tab = open_tab("/")
+  play(tab, "Am Dm")
+  tab.visit("/#{song_code.encode(shared)}")
+  tab.click("Lower")
+  expect tab.has_text(css(".message"), "Can't go lower")
+  expect song_saved(tab) == music_helpers.song_of("Am Dm")
+}

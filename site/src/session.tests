@@ -94,8 +94,9 @@ test "no drag goes on once its song has been pulled from under it" {
   play(tab, "C F")
   tab.hover(each("Melody note 1", "Draw more melody", "Soprano's note"))
   tab.pointer_down()
-  match each("undo", "link", "another tab") {
+  match each("undo", "move", "link", "another tab") {
     "undo" => tab.press("ctrl+z")
+    "move" => tab.press_in("Higher", "enter")
     "link" => tab.visit("/#{other}")
     else => tab.store(:local, "song", json.encode(other))
   }

@@ -187,3 +187,24 @@ test "the buttons, the pads and the sounding chord are all in view, and the stag
   tab.tap("Tap")
   expect chords_shown(tab) == "C G C" and rhythm_of(song_saved(tab)) == "0.5 0.5 0.5"
 }
+
+test "a move abandons the tapping, and is one Undo" {
+  set_time_limit(120s)
+  tab = open_song("C G Am", "1 1 1")
+  perform(tab, [(0, "Tap"), (2000, "Tap"), (2100, "Higher")])
+  expect tab.count(css(".tapper")) == 0 and chords_shown(tab) == "D♭ A♭ B♭m"
+  expect rhythm_of(song_saved(tab)) == "1 1 1" and tab.texts(css(".sounding .chord")) == ["B♭m"]
+  before = clicks()
+  wait(2s)
+  expect clicks() == before and tab.count(css(".sounding")) == 0
+  tab.click("Undo")
+  expect song_saved(tab) == song_of("C G Am")
+}
+
+test "a move that's refused leaves the tapping alone" {
+  set_time_limit(120s)
+  tab = open_song("C F", "1 1")
+  for button in ["Pin the bass", "Lower"] { tab.click(button) }
+  perform(tab, [(0, "Tap"), (1000, "Lower"), (2000, "Tap"), (2500, "Tap")])
+  expect chords_shown(tab) == "B E" and rhythm_of(song_saved(tab)) == "2 0.5"
+}

@@ -88,3 +88,12 @@ test "any song's file has its notes, beat for beat" (moves: List<Move>) {
     expect read_back(file_of(song), voice) == "{expected}end {in_beats(halves)}"
   }
 }
+
+test "a moved song's file has the new notes on the old beats" {
+  var song = in_rhythm("C F G7", "2 0.5 1.5+2")
+  song.tempo = 120
+  song.transpose(:higher)
+  expect read_back(file_of(song), :bass) == "C#3 0-2, F#2 2-2.5, G#2 2.5-4, end 6"
+  expect Voice.all.all(voice => read_back(file_of(song), voice).ends_with(", end 6"))
+  expect codec.hex(file_of(song)).contains("ff510307a120")
+}
