@@ -27,7 +27,9 @@ test "help opens and closes, and the pads rest while it's open" {
   tab.press("?")
   tab.press("q")
   expect tab.has_text(css("dialog"), "Draw a melody")
-  for words in ["set its length", "Tap the rhythm", "The speed"] {
+  for words in [
+    "set its length", "Tap the rhythm", "The speed", "Higher and Lower", "only the board",
+  ] {
     expect tab.has_text(css("dialog"), words)
   }
 

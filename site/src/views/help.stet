@@ -44,6 +44,13 @@ pub view Help() {
         "and its MIDI file."
       </p>
       <p>
+        <b>"Higher and Lower "</b>
+        "move your whole song a semitone, with its melody, its pins and the board's key, until you "
+        "can sing it. Choosing a key changes only the board, and leaves your song as it is. A "
+        "lower voice that runs out of range finds another note, but the song stops moving when "
+        "the gold ribbon or a pin can go no further."
+      </p>
+      <p>
         <b>"Bring back your previous song "</b>
         "with the button at the top, after Clear or a shared song has replaced it."
       </p>

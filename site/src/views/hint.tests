@@ -98,3 +98,20 @@ test "no message covers or shifts anything, or hides a full song's warning" with
     expect tab.has_text(css(".hint"), "The song is full") == is_full
   }
 }
+
+test "the longest refusal of a move fits beside a full song's warning" with test_tabs {
+  set_time_limit(240s)
+  var song = song_of("C ".repeat(127) + "Bm7♭5")
+  song.transpose(:higher)
+  song.transpose(:higher)
+  expect song.pin(:tenor, note("G4"))
+  tab = open_blank_tab()
+  tab.add_touch_screen()
+  tab.set_reduced_motion(true)
+  tab.visit("/#{song_code.encode(song)}")
+  tab.click("Higher")
+  for (width, height) in windows {
+    tab.resize(width, height)
+    expect_readable(tab, "the pinned tenor is at its limit in chord 128 (C♯m7♭5).")
+  }
+}
