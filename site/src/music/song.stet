@@ -6,7 +6,10 @@ import ./melody
 import ./pitch { Note }
 import ./rhythm { Rhythm, Tempo, one_beat, usual_tempo }
 import ./step { Request, Step, suits }
-import ./transpose { Direction, moved_key, moved_step }
+import ./transpose {
+  Direction, can_move, count_astray, has_room, is_closest, is_moved, is_moved_key, moved_key,
+  moved_step, rise_of,
+}
 import ./voices { Aim, Pins, Voice, Voicing, no_pins }
 
 // Past this many, each new chord pushes out the oldest, so the pads never stop working.
@@ -138,6 +141,33 @@ pub data Stuck { at: Int }
 
 // Moves the whole song and the board by a semitone, or else none of it.
 pub fn Song.transpose(edit self, direction: Direction) {
+  spec rise = rise_of(direction)
+  claim succeeds == every step in old @steps { can_move(step, rise) }
+  claim if fails {
+    identical(self, old self)
+  } else {
+    is_moved_key(old @music_key, @music_key, rise) and every i, was in old @steps {
+      is_moved(was, @steps[i], rise) and is_closest(was, @steps[i], rise)
+    }
+  }
+
+  // Only the end of a range can hold a song back, or keep any voice from going with it.
+  claim if every step in old @steps { has_room(step, rise) } { succeeds }
+  claim if succeeds {
+    every i, was in old @steps {
+      if has_room(was, rise) { count_astray(was, @steps[i].voicing, rise) == 0 }
+    }
+  }
+
+  // It's still the player's song, with the same kinds of chord, each on the next root.
+  claim @steps.size == old @steps.size and @rhythms == old @rhythms and @tempo == old @tempo
+  claim if succeeds {
+    every i, was in old @steps {
+      (before, after) = (was.request.pad.chord(), @steps[i].request.pad.chord())
+      after.quality == before.quality and after.root.class == (before.root.class + 12 + rise) % 12
+    }
+  }
+
   var steps = List<Step>()
   for at, step in @steps {
     steps.push(moved_step(step, direction, steps.last()?.voicing) else fail Stuck { at })

@@ -51,7 +51,7 @@ spec fn is_in_key(music_key: MusicKey, note: Note) -> Bool {
 }
 
 // How many notes up the scale this one is, if it's in the scale.
-spec fn degree_of(music_key: MusicKey, note: Note) -> Int? {
+pub spec fn degree_of(music_key: MusicKey, note: Note) -> Int? {
   match ((note + 12 - music_key.tonic) % 12, music_key.mode) {
     (0, _) => 0
     (2, _) => 1
@@ -65,7 +65,7 @@ spec fn degree_of(music_key: MusicKey, note: Note) -> Int? {
 }
 
 // A note clashes if it's a semitone above one of the chord's, or is written with the same letter.
-spec fn clashes(pad: Pad, note: Note) -> Bool {
+pub spec fn clashes(pad: Pad, note: Note) -> Bool {
   degree = degree_of(pad.music_key, note) else return true
   letter = (Int(pad.music_key.home().letter) + degree) % 7
   chord = pad.chord()
