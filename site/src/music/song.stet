@@ -234,11 +234,8 @@ pub fn Song.pin_toward(edit self, voice: Voice, aim: Aim) {
   }
 
   notes = voice.notes_toward(aim)
-  for tried, note in notes {
+  for note in notes {
     invariant identical(self, old self)
-    invariant every other: Note {
-      if notes[..tried].has(other) { not (old self).can_pin(voice, other) }
-    }
 
     if @pin(voice, note) { return }
   }

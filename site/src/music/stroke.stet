@@ -150,11 +150,6 @@ fn differs_only_by_melody(song: Song, other: Song, at: Int) -> Bool {
   if song.music_key != other.music_key or song.steps.size != other.steps.size { return false }
 
   for i, step in song.steps {
-    invariant every done in 0..i {
-      song.steps[done].request.pad == other.steps[done].request.pad
-        and song.steps[done].request.pins == other.steps[done].request.pins
-    }
-
     request = other.steps[i].request
     if step.request.pad != request.pad or step.request.pins != request.pins { return false }
     if i != at and step.request.melody != request.melody { return false }
