@@ -85,10 +85,11 @@ These are **proved** of the moves, for any call that returns:
 - **Setting or erasing one melody note** changes no chord's pad, no pin and no other melody note. An arrow key never sends the note the wrong way.
 - **Removing a chord** leaves those before it as they were. The later ones keep their pads, pins and melody notes.
 - **No press, pin, drag, melody note or removal** changes the speed, or the length or rest of a chord that stays. A chord that one of them adds has one beat and no rest.
+- **Higher or Lower** moves the board's key, and each chord's key, root, top note, pins and melody note, by exactly a semitone. It keeps the kinds of chord, the modes, the rhythm and the speed, and adds or loses no chord, pin or melody note. In a chord whose four voices stay in range, they all move by the semitone, and in any other, as many as can. It's refused exactly when some chord has no allowed arrangement around its moved top note and pins, and the song is then unchanged.
 - **Setting a length or a rest,** or the tapped ones, changes only those, and no chord, note or pin.
 - **A tap** is rounded to the nearest half beat from the first, ties going later. It gives the chord before it the differences as its length and rest, within their limits, and leaves the earlier ones alone. A second Rest changes nothing.
 - **A song's code,** which is what's saved or put in a link, reads back as the same song, with its rhythm and speed. It's refused if it's cut short anywhere. One in the old form opens with the same notes, at speed 60, with two beats on its last chord. No song has over 128 chords, and a full song's hint begins by saying that it's full.
-- **Clear, or an edit of a shared song,** makes your song the previous one, exactly as it was, unless it has no chords. A new length or rest is such an edit, and a new key or speed isn't. No other edit changes the previous song, and there's never an empty one. Clear keeps the speed.
+- **Clear, or an edit of a shared song,** makes your song the previous one, exactly as it was, unless it has no chords. A new length or rest is such an edit, as is any change to a chord, and a new key or speed isn't. No other edit changes the previous song, and there's never an empty one. Clear keeps the speed.
 - **Bringing back the previous song** swaps the two, and shows the one that came back. It leaves no previous song if yours was empty.
 - **The saved text** reads back as the same two songs, and one from before there was a previous song reads as the song that it holds.
 
@@ -103,6 +104,7 @@ The proofs stop at the song's own values, so these are **only tested**:
 - Which notes a drag or a knob lands on, that an arrow key moves a melody note at all, and whether the pencil adds a chord, and which.
 - A note follows the pointer all over the column where its drag began, and that leaves no trace once the drag goes on to another.
 - After an edit or a removal, the later chords find short paths again.
+- After Higher or Lower, how the chords are spelled, which notes the voices take when one runs out of range, and which chord and reason a refusal names. So is what the page does around a move: its sound, its Undo, and the playback, tapping or drag that it meets.
 - Each control makes the right move. The page dims the pads that would be refused, and draws and sings the song's own notes.
 - That a new key or speed changes nothing else, how wide the stage draws a chord or a rest, and which column the pointer is in.
 - When a tap is timed, what it sounds, the click, and what abandons the tapping.
@@ -121,6 +123,8 @@ To check it all, run `stet prove --thorough` and `stet test --thorough --scripts
 - The stage doesn't follow the playback while a chord's menu is open. A new length or rest ends a drag.
 - An arrow key that's held on the speed is one slide. An example plays at your speed.
 - While you tap the rhythm, the pads shrink to make room, and Space taps wherever the focus is. A new key or speed changes the song, so it abandons the tapping. A dimmed pad, Share and Help don't. "Tap the rhythm" starts again from the first chord.
+- Higher and Lower are beside the stage, or on an upright phone, beside the key. They stay lit when a move would be refused, and say why when pressed.
+- A move doesn't turn the top voice into melody notes. So, as in any song, a later edit can send the chords after it down new paths, wherever you haven't drawn or pinned a note.
 - Undo goes back 200 steps, until the tab is closed or reloaded.
 - Each chord keeps the pins that it was played with, and the next one takes over the latest chord's. So the pin buttons change only the latest chord, and removing that brings back the pins of the one before.
 - A melody has one note for each chord, and can't move a pinned soprano.
@@ -139,9 +143,9 @@ To check it all, run `stet prove --thorough` and `stet test --thorough --scripts
 
 | In site/src | What it has |
 |-|-|
-| music/ | The rules, with no vars or views. Start with step.stet, and then arrange.stet, taste.stet and song.stet |
+| music/ | The rules, with no vars or views. Start with step.stet, and then arrange.stet, taste.stet and song.stet. Higher and Lower are in transpose.stet |
 | sound/ | The synthesizer, and how long a chord lasts |
-| views/ | The pads, the stage and the buttons for tapping, each with its style sheet |
+| views/ | The pads, the stage, Higher and Lower, and the buttons for tapping, each with its style sheet |
 | session, playback, tapping, saving and commands | The page's state, and what changes it |
 
 It uses Stet's look, icons, menus, dialog, tooltips, shortcuts and extra/undo. These parts were left:
@@ -149,4 +153,5 @@ It uses Stet's look, icons, menus, dialog, tooltips, shortcuts and extra/undo. T
 - widgets/toasts and the notice of a failed save float over the page, and warnings pile up. A phone has no corner that they wouldn't cover.
 - widgets/shortcuts isn't used for the pads' letters, which go by a key's position and have to hear its release.
 - Nor is it used for Space in tapping, which has to come before whichever button has the focus.
+- widgets/menus could tuck Higher and Lower away, but there's room for them, and a popover would cover the stage, the hint or the pads.
 - extra/sortable could reorder the chords, and extra/zoomable could pan the stage, but a drag there already draws the melody.

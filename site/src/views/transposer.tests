@@ -1,3 +1,4 @@
+import codec
 import test_tabs { BrowserTab, css, open_blank_tab, open_tab, wait }
 import ../helpers { SilentSpeaker, chords_shown, play, point_to, rests, ribbon, song_saved, sung }
 import ../music/helpers as music_helpers { name_of, notes_of }
@@ -99,6 +100,13 @@ test "a move that's refused says why, and is neither heard nor a step for Undo" 
   expect tab.texts(css(".message"))
     == ["Can't go higher: the soprano is at its limit in chord 1 (A)."]
   expect ribbon(tab, :soprano) == "A5 A5" and key_shown(tab) == "A major"
+}
+
+test "a chord whose pins leave the others no room is named too" {
+  // It's G on B3 G4 B4 D5, with the bass and the alto pinned.
+  tab = open_tab("/#{codec.base64_url([0, 0, 4, 128 + 59, 67, 128 + 71, 74])}")
+  tab.click("Higher")
+  expect tab.texts(css(".message")) == ["Can't go higher: the voices have no room in chord 1 (G)."]
 }
 
 test "each semitone is one press by finger, mouse or keyboard, with the stage in view" {
