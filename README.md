@@ -66,6 +66,8 @@ These must always hold:
 
 ## The rules
 
+A **melody note** is a top note that you've drawn. Where you haven't drawn or pinned one, the page chooses the top note, and may choose again when you edit that chord or an earlier one. So a rule below that keeps your melody notes doesn't keep the rest of the gold ribbon.
+
 These are **proved** of every chord in a song, whether it came from a pad, a drag, a link or storage:
 
 - The voices stay in their ranges: bass E2 to C4, tenor C3 to G4, alto G3 to D5, and soprano C4 to A5.
@@ -74,38 +76,42 @@ These are **proved** of every chord in a song, whether it came from a pad, a dra
 - A pinned voice is on exactly its pinned note, and the soprano is on its melody note.
 - A melody note outside the chord is in the key that the chord was played in, and doesn't clash. It clashes if it's a semitone above one of the chord's notes, or has the same letter as one, as G has in E7.
 
-These are **proved** of the moves, for any call that returns:
+These are **proved** of what you can do to a song:
 
 - **A pad is refused** exactly when no four notes are allowed around the pins, and a refused press changes nothing. "Allowed" means the rules above and just two more: every note but a melody note is in the chord, and only a plain fifth is left out.
-- **A press** adds the pad's chord, in the allowed arrangement with the lowest cost from the latest one. It moves no pinned voice and loses no pin. The earlier chords stay just as they were, except that a song of 128 loses its oldest.
-- **Pinning** keeps the earlier chords, the latest chord's pad and the other pins. It keeps the melody note too, unless the soprano is pinned to another. It's refused only if there's no chord yet or nothing is allowed around the new pin, and pinning a voice where it stands moves nobody.
+- **A press** adds the pad's chord, in the allowed arrangement that the page scores best after the latest one. It moves no pinned voice and loses no pin. The earlier chords stay just as they were, except that a song of 128 loses its oldest.
+- **Pinning** keeps the earlier chords and the other pins, and may rearrange the latest chord but never replaces it. It keeps the melody note too, unless the soprano is pinned to another. It's refused only if there's no chord yet or nothing is allowed around the new pin, and pinning a voice where it stands moves nobody.
 - **Sliding a knob** keeps the same things. An arrow key never sends the pin the wrong way, and moves it if any note that way will do.
 - **Unpinning** removes that one pin, and changes nothing else.
-- **A drag,** however long, removes no chord, changes no pin and erases no melody note. The only chord that it may swap for another is the latest, while that's the one that it added, in the same place. Each move of the pointer redraws only the melody notes in the columns that it spans, and every chord that it leaves behind has a melody note.
-- **Setting or erasing one melody note** changes no chord's pad, no pin and no other melody note. An arrow key never sends the note the wrong way.
-- **Removing a chord** leaves those before it as they were. The later ones keep their pads, pins and melody notes.
+- **A drag,** however long, removes no chord, changes no pin and erases no melody note. It replaces no chord, except one that it has just added at the end. It redraws only the melody notes in the columns that pass under the pointer, and every chord that it leaves behind has a melody note.
+- **Setting or erasing one melody note** replaces no chord, and changes no pin and no other melody note. An arrow key never sends the note the wrong way.
+- **Removing a chord** leaves those before it as they were. The later ones may be rearranged, but keep their names, pins and melody notes.
 - **No press, pin, drag, melody note or removal** changes the speed, or the length or rest of a chord that stays. A chord that one of them adds has one beat and no rest.
 - **Higher or Lower** moves the board's key, and each chord's key, root, top note, pins and melody note, by exactly a semitone. It keeps the kinds of chord, the modes, the rhythm and the speed, and adds or loses no chord, pin or melody note. In a chord whose four voices stay in range, they all move by the semitone, and in any other, as many as can. It's refused exactly when some chord has no allowed arrangement around its moved top note and pins, and the song is then unchanged.
 - **Setting a length or a rest,** or the tapped ones, changes only those, and no chord, note or pin.
-- **A tap** is rounded to the nearest half beat from the first, ties going later. It gives the chord before it the differences as its length and rest, within their limits, and leaves the earlier ones alone. A second Rest changes nothing.
-- **A song's code,** which is what's saved or put in a link, reads back as the same song, with its rhythm and speed. It's refused if it's cut short anywhere. One in the old form opens with the same notes, at speed 60, with two beats on its last chord. No song has over 128 chords, and a full song's hint begins by saying that it's full.
-- **Clear, or an edit of a shared song,** makes your song the previous one, exactly as it was, unless it has no chords. A new length or rest is such an edit, as is any change to a chord, and a new key or speed isn't. No other edit changes the previous song, and there's never an empty one. Clear keeps the speed.
+- **A tap** is rounded to the nearest half beat from the first, ties going later. The chord before it lasts until Rest or this tap, and any time after Rest is its rest, each within its limits. Earlier chords keep what was tapped for them. A second Rest changes nothing.
+- **A song's code,** which is what's saved or put in a link, reads back as the same song, with its rhythm and speed. It's refused if it's cut short anywhere.
+- **An old code,** from before there was rhythm, opens at speed 60, with two beats on its last chord. That it has the same chords and notes as it had in an older build is only tested.
+- **No song has over 128 chords,** and a full song's hint begins by saying that it's full.
+- **Clear, or an edit of a shared song,** keeps your song exactly, in place of any older previous song, unless yours has no chords. A new length or rest is such an edit, as is any change to a chord, and a new key or speed isn't. No other edit changes the previous song, and there's never an empty one. Clear keeps the speed.
 - **Bringing back the previous song** swaps the two, and shows the one that came back. It leaves no previous song if yours was empty.
 - **The saved text** reads back as the same two songs, and one from before there was a previous song reads as the song that it holds.
 
-It's also proved that reading a code, previewing a pad, and unpinning a chord that's in the song never panic. So is that the page only gives the speaker notes that are in range and in order, which relies on Stet's experimental model of a page.
+Those proofs cover an action that finishes, and most don't rule out its stopping with an error. Reading a code, previewing a pad and unpinning are proved never to stop that way.
+
+It's also proved that the synthesizer is only given notes that are in range and in order. That relies on Stet's experimental model of a page.
 
 A chord from a link or storage keeps the rules because it's **checked as it's read**, and one bad chord refuses the whole song.
 
 The proofs stop at the song's own values, so these are **only tested**:
 
 - Each pad has the notes that its name says, and none is dimmed while there are no pins. Both are tried for every pad of every key.
-- A low cost means small steps and no parallel fifths or octaves. These are preferences, which a pin or a melody can override. A pad that's pressed twice gets a new arrangement, if the pins leave one.
+- The best score means small steps and no parallel fifths or octaves. These are preferences, which a pin or a melody can override, and so can Higher or Lower at the end of a range. A pad that's pressed twice gets a new arrangement, if the pins leave one.
 - Which notes a drag or a knob lands on, that an arrow key moves a melody note at all, and whether the pencil adds a chord, and which.
 - A note follows the pointer all over the column where its drag began, and that leaves no trace once the drag goes on to another.
 - After an edit or a removal, the later chords find short paths again.
 - After Higher or Lower, how the chords are spelled, which notes the voices take when one runs out of range, and which chord and reason a refusal names. So is what the page does around a move: its sound, its Undo, and the playback, tapping or drag that it meets.
-- Each control makes the right move. The page dims the pads that would be refused, and draws and sings the song's own notes.
+- Each control does the right thing to the song. The page dims the pads that would be refused, and draws and sings the song's own notes.
 - That a new key or speed changes nothing else, how wide the stage draws a chord or a rest, and which column the pointer is in.
 - When a tap is timed, what it sounds, the click, and what abandons the tapping.
 - That the playback and the MIDI file follow the rhythm, and that the playback doesn't drift.
