@@ -523,3 +523,23 @@ test "a move that's refused isn't an edit of a shared song" {
   expect tab.has_text(css(".message"), "Can't go lower")
   expect song_saved(tab) == music_helpers.song_of("Am Dm")
 }
+
+// This is C F G7 C.
+const old_link = "/#AAAAMDdASAADKTlBSAALKzdBRwAAMDdASA"
+
+test "a shared song that Undo or Redo returns to has its link in the address, and outlasts a reload" {
+  set_time_limit(120s)
+  tab = open_tab("/")
+  play(tab, "Am Dm")
+  tab.visit(old_link)
+  first = each("Key of D major", "Speed", "Higher", "Undo")
+  if first == "Speed" { tab.type("Speed", "95") } else { tab.click(first) }
+  tab.click(if first == "Undo" { "Redo" } else { "Undo" })
+  expect tab.address() == old_link
+  tab.reload()
+  expect chords_shown(tab) == "C F G7 C" and chords_shown(open_tab("/")) == "Am Dm"
+
+  // Neither Undo nor Redo has added a step for Back.
+  tab.back()
+  expect tab.address() == "/" and chords_shown(tab) == "Am Dm"
+}
