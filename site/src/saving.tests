@@ -543,3 +543,23 @@ test "a shared song that Undo or Redo returns to has its link in the address, an
   tab.back()
   expect tab.address() == "/" and chords_shown(tab) == "Am Dm"
 }
+
+// A reload has only the address and the storage to go by.
+fn song_after_reload(tab: BrowserTab) -> Song {
+  song_code.decode(tab.address().cut('#').1 else "") else song_saved(tab)
+}
+
+test "whatever is done to a shared song, undone or redone, a reload would give what's showing" {
+  set_time_limit(480s)
+  (tab, other) = (open_tab("/"), open_tab("/"))
+  for letter in ["q", "r"] { tab.press(letter) }
+  actor = each(tab, other)
+  for act in Act.all {
+    for at, step in [Act.open_link, act, :undo, :undo, :redo, :redo] {
+      perform(if at == 1 { actor } else { tab }, step)
+      song = song_after_reload(tab)
+      expect chords_shown(tab) == music_helpers.chords_of(song)
+      if not song.steps.is_empty() { expect ribbon(tab, :soprano) == music_helpers.tune(song) }
+    }
+  }
+}
