@@ -140,7 +140,7 @@ To check it all, run `stet prove --thorough` and `stet test --thorough --scripts
 - The browser keeps your song and one previous song. When Clear or an edit of a shared song replaces yours, yours becomes the previous one, unless it has no chords. "Bring back my previous song" swaps the two, even while a shared song is showing, and leaves no previous song if yours was empty. Undo and Redo put both back. A link to your own song counts as a shared one, though editing it gives no warning.
 - Every tab has the same two songs. Another tab's change stops the playback, and is a step that Undo can take back. A tab that's showing a shared song carries on, but its Undo then leads only to your newest song.
 - A shared song is shown in place of yours, and replaces it only once you change its chords, pins, melody or rhythm.
-- Back and Forward show the song that's in the address, or your own if it has none or a broken one. Each is a step that Undo can take back. An edit takes the link out of the address, since the song is then yours.
+- Back and Forward show the song that's in the address, or your own if it has none or a broken one. Each is a step that Undo can take back. An edit takes the link out of the address, since the song is then yours. Whenever an unedited shared song is showing, even by Undo or Redo, its link is in the address. Undo and Redo add no steps for Back.
 - A message takes the hint's place for 5 seconds, or 15 if it's a warning, and a newer one replaces it. A full song's warning stays in front of it. A failed save is reported there until a save works.
 - Both songs are saved as one text. If either can't be read, the page says so and starts afresh. The old text is kept in the browser's storage, under `song.unread`.
 - Anything that makes a sound of its own stops the playback, and so do Undo, Redo, Clear, bringing back a song and removing a chord.

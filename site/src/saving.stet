@@ -6,7 +6,7 @@ import storage
 import ./messages
 import ./music/midi
 import ./music/song_code
-import ./music/version { Version }
+import ./music/version { Shared, Version }
 import ./session
 
 live saved = storage.slot(
@@ -38,12 +38,14 @@ pub fn keep(songs: Version) {
   @saved.set(songs.encode())
   if @has_failed { messages.dismiss() }
 
-  // The song is no longer the one in the link, which a reload would otherwise bring back.
-  if not router.fragment().is_empty() { router.replace("/") }
+  // A reload shows the address's song, so that has a link for just as long as one is borrowed.
+  fragment = songs.fragment()
+  if router.fragment() != fragment {
+    router.replace(if fragment.is_empty() { "/" } else { "/#{fragment}" })
+  }
 }
 
-// This can't just watch the fragment. Undo can show a shared song whose link has left the address,
-// and Back has to leave that too.
+// This can't just watch the fragment, since `keep` changes that too.
 task follow_address {
   loop {
     open_link(router.fragment())
@@ -54,7 +56,7 @@ task follow_address {
 // A song from a link isn't saved until it's changed, so listening to one never costs the player
 // their own.
 fn open_link(code: Str) {
-  shared = song_code.decode(code)
+  shared = Shared.open(code)
   session.borrow(shared)
   if shared is not none {
     messages.show("Someone has shared a song with you. Press Play to hear it.")

@@ -56,9 +56,8 @@ test "coming back to a shared song by Undo or Redo doesn't replace your own eith
   for chords in ["Am E7", "Dm G"] { tab.visit(address_of(chords)) }
 
   for button in each("Undo", "Undo Undo Redo").split(' ') { tab.click(button) }
-  expect chords_shown(tab) == "Am E7"
   tab.reload()
-  expect chords_shown(tab) == "C F"
+  expect chords_shown(tab) == "Am E7" and chords_shown(open_tab("/")) == "C F"
 }
 
 test "once a shared song has been changed, each Undo and Redo is saved" {
@@ -84,9 +83,8 @@ test "a pad that's tried on a shared song and then undone leaves your own song s
   tab = open_tab(link_to("Am E7"))
   play(tab, "G")
   tab.click("Undo")
-  expect chords_shown(tab) == "Am E7"
   tab.reload()
-  expect chords_shown(tab) == "C F"
+  expect chords_shown(tab) == "Am E7" and chords_shown(open_tab("/")) == "C F"
 }
 
 test "looking at another key's pads doesn't put a shared song in place of your own" {

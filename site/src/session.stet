@@ -8,7 +8,7 @@ import ./music/rhythm { Rhythm, Tempo }
 import ./music/song { Song }
 import ./music/stroke { Spot, Stroke }
 import ./music/transpose { Direction, voice_at_limit }
-import ./music/version { Version }
+import ./music/version { Shared, Version }
 import ./music/voices { Aim, Voice }
 import ./playback
 import ./saving
@@ -82,7 +82,7 @@ fn settle() {
 }
 
 // Shows a shared song, or with none, the player's own again.
-pub fn borrow(shared: Song?) {
+pub fn borrow(shared: Shared?) {
   if shared == @version.borrowed { return }
   messages.dismiss()
   @history.record(@version)

@@ -2,18 +2,27 @@
 import ./song { Song }
 import ./song_code
 
+// A song from a link, and that link's code. Only its key and its speed can differ from the link's.
+pub type Shared { pub readonly code: Text, pub readonly song: Song }
+  claim song_code.decode(@code) is some(linked) and linked.has_same_music(@song)
+
+pub fn Shared.open(code: Str) -> Shared? { Shared { code, song: try song_code.decode(code) } }
+
 // `own` and `previous` are saved, and only the moves in this file can replace them. A song from a
 // link is shown in place of `own`, and is only borrowed until the player changes its music.
 pub type Version {
   pub readonly own: Song,
   pub readonly previous: Song? = none,
-  pub borrowed: Song? = none,
+  pub borrowed: Shared? = none,
 }
   claim if @previous is some(song) { not song.steps.is_empty() }
 
 pub fn Version.new() -> Version { Version { own: Song() } }
 
-pub fn Version.shown(self) -> Song { @borrowed else @own }
+pub fn Version.shown(self) -> Song { @borrowed?.song else @own }
+
+// What belongs after the address's `#`.
+pub fn Version.fragment(self) -> Text { @borrowed?.code else "" }
 
 // The player's song has become the previous one, unless it had no chords.
 spec fn sets_aside(before: Version, after: Version) -> Bool {
@@ -24,8 +33,8 @@ spec fn sets_aside(before: Version, after: Version) -> Bool {
 pub fn Version.change(edit self, take changed: Song) {
   claim @shown() == changed
   spec only_browses = old @borrowed is some(shared)
-    and shared.steps == (old changed).steps
-    and shared.rhythms == (old changed).rhythms
+    and shared.song.steps == (old changed).steps
+    and shared.song.rhythms == (old changed).rhythms
   claim if old @borrowed is not none and not only_browses {
     sets_aside(old self, self)
   } else {
@@ -35,10 +44,13 @@ pub fn Version.change(edit self, take changed: Song) {
   // Another key or speed isn't an edit of a shared song. Any other change is the player's own.
   claim if only_browses { @own == old @own } else { @borrowed is none }
 
-  if @borrowed is none {
+  shared = @borrowed else {
     @own = changed
-  } else if @shown().has_same_music(changed) {
-    @borrowed = changed
+    return
+  }
+
+  if shared.song.has_same_music(changed) {
+    @borrowed = Shared { ..shared, song: changed }
   } else {
     @replace_own(changed)
   }
@@ -77,6 +89,16 @@ pub fn Version.bring_back(edit self) {
 // A reload brings back both of the player's songs, exactly.
 pub proof fn reads_back(version: Version) {
   claim Version.decode(version.encode()) == Version { ..version, borrowed: none }
+}
+
+// With the fragment in the address, it also shows the same chords, in the same rhythm.
+pub proof fn reopens(version: Version) {
+  claim Version.decode(version.encode()) is some(saved)
+    and Version { ..saved, borrowed: Shared.open(version.fragment()) }
+      .shown()
+      .has_same_music(version.shown())
+
+  reads_back(version)
 }
 
 // Both songs are kept in one text, so that no failed save and no other tab can have half of a swap.
