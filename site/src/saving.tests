@@ -561,3 +561,45 @@ test "whatever is done to a shared song, undone or redone, a reload would give w
     }
   }
 }
+
+test "hearing one example after another keeps the previous song" {
+  set_time_limit(120s)
+  tab = open_tab("/")
+  play(tab, "Am Dm")
+  tab.click("Clear")
+  if each(true, false) {
+    for button in ["A melody", "Clear", "Slow jazz"] { tab.click(button) }
+    tab.reload()
+    tab.click("Key of D major")
+    tab.type("Speed", "90")
+    tab.click("Clear")
+    tab.reload()
+  } else {
+    tab.click("A pinned bass")
+    tab.visit(old_link)
+    tab.click("Higher")
+    expect not tab.has_text(css(".hint"), "has replaced your own")
+  }
+
+  tab.click(bring_back)
+  expect chords_shown(tab) == "Am Dm"
+  expect music_helpers.notes_of(song_saved(tab)) == "A2 A3 E4 C5, D3 A3 F4 D5"
+}
+
+test "an example that you've edited is your song" {
+  tab = open_tab("/")
+  play(tab, "Am Dm")
+  for button in ["Clear", "A melody", "Play C", "Clear", bring_back] { tab.click(button) }
+  expect chords_shown(tab) == "C G Am Em F C F G C"
+}
+
+test "an example that's played from a link with no chords costs neither of your songs" {
+  set_time_limit(120s)
+  tab = open_tab("/")
+  for button in ["Play Am", "Clear", "Play Dm"] { tab.click(button) }
+  before = version_saved(tab)
+  tab.visit("/#{song_code.encode(Song())}")
+  tab.click("A melody")
+  tab.reload()
+  expect chords_shown(tab) == "C G Am Em F C F G" and version_saved(tab) == before
+}
