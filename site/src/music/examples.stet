@@ -37,6 +37,15 @@ pub fn Example.song(self, music_key: MusicKey, tempo: Tempo = usual_tempo) -> So
   song
 }
 
+// Whether this is an example as it was made, whatever the board's key and the speed are now.
+pub fn is_example(song: Song) -> Bool {
+  first = song.steps.first() else return false
+  Example.all.any(example => {
+    song.steps.size == places(example).size
+      and example.song(first.request.pad.music_key).has_same_music(song)
+  })
+}
+
 fn tune_note(music_key: MusicKey, at: Int) -> Int {
   // With its home note between F♯4 and F5, the whole tune is in the soprano's range.
   home = 66 + (music_key.tonic + 6) % 12

@@ -1,5 +1,7 @@
-import ./helpers { chords_of, rhythm_of, tune }
+import ./helpers { chords_of, rhythm_of, song_of, tune }
 import ./keys { Mode }
+import ./rhythm { Rhythm }
+import ./song_code
 
 test "every example can be played in every key" {
   music_key = MusicKey { tonic: each(0..12), mode: each(Mode.major, Mode.minor) }
@@ -16,3 +18,30 @@ test "every example lingers on its last chord" {
     expect rhythm_of(example.song(MusicKey {})) == "1 1 1 1 1 1 1 2"
   }
 }
+
+test "every example is known for one, after a reload, a new key or a new speed" {
+  music_key = MusicKey { tonic: each(0..12), mode: each(Mode.major, Mode.minor) }
+  for example in Example.all {
+    var song = song_code.decode(song_code.encode(example.song(music_key, tempo: 45)))
+      else panic("it reads back")
+    expect is_example(song)
+    (song.music_key, song.tempo) = (MusicKey { tonic: 2 }, 90)
+    expect is_example(song)
+  }
+}
+
+test "any edit makes an example the player's own" {
+  var song = each(Example.canon, Example.sevenths, Example.pedal).song(MusicKey {})
+  match each("press", "remove", "pin", "melody", "length", "rest") {
+    "press" => expect song.press(0)
+    "remove" => song.remove(7)
+    "pin" => expect song.pin(:alto, song.steps[7].voicing.alto)
+    "melody" => song.bend_melody(3, :above(song.steps[3].voicing.soprano))
+    "length" => song.set_rhythm(0, Rhythm { length: 3 })
+    else => song.set_rhythm(0, Rhythm { length: 2, rest: 1 })
+  }
+
+  expect not is_example(song)
+}
+
+expect not is_example(Song()) and not is_example(song_of("C G Am Em F C F G"))

@@ -1,4 +1,5 @@
 // The songs that the player has at one moment, which Undo puts back together.
+import ./examples { is_example }
 import ./song { Song }
 import ./song_code
 
@@ -24,9 +25,10 @@ pub fn Version.shown(self) -> Song { @borrowed?.song else @own }
 // What belongs after the address's `#`.
 pub fn Version.fragment(self) -> Text { @borrowed?.code else "" }
 
-// The player's song has become the previous one, unless it had no chords.
+// The player's song has become the previous one, unless it had no chords or was only an example.
 spec fn sets_aside(before: Version, after: Version) -> Bool {
-  after.previous == if before.own.steps.is_empty() { before.previous } else { some(before.own) }
+  is_nothing_to_lose = before.own.steps.is_empty() or is_example(before.own)
+  after.previous == if is_nothing_to_lose { before.previous } else { some(before.own) }
 }
 
 // `changed` is the shown song, after an edit.
