@@ -93,7 +93,8 @@ These are **proved** of what you can do to a song:
 - **A song's code,** which is what's saved or put in a link, reads back as the same song, with its rhythm and speed. It's refused if it's cut short anywhere.
 - **An old code,** from before there was rhythm, opens at speed 60, with two beats on its last chord. That it has the same chords and notes as it had in an older build is only tested.
 - **No song has over 128 chords,** and a full song's hint begins by saying that it's full.
-- **Clear, or an edit of a shared song,** keeps your song exactly, in place of any older previous song, unless yours has no chords. A new length or rest is such an edit, as is any change to a chord, and a new key or speed isn't. No other edit changes the previous song, and there's never an empty one. Clear keeps the speed.
+- **Clear, or an edit of a shared song,** keeps your song exactly, in place of any older previous song, unless yours has no chords or is an unedited example. Telling an example from another song is only tested. A new length or rest is such an edit, as is any change to a chord, and a new key or speed isn't. No other edit changes the previous song, and there's never an empty one. Clear keeps the speed.
+- **Playing an example** never changes the previous song, or a song of yours that has chords.
 - **Bringing back the previous song** swaps the two, and shows the one that came back. It leaves no previous song if yours was empty.
 - **The saved text** reads back as the same two songs, and one from before there was a previous song reads as the song that it holds.
 
@@ -137,7 +138,7 @@ To check it all, run `stet prove --thorough` and `stet test --thorough --scripts
 - A dragged melody note follows the pointer's height anywhere in the column where the drag began, and the margin on the left counts as the first column. If the drag goes on to another, that note goes back to where the pointer left its bead, so a tune keeps its first note and its peaks.
 - If the latest chord is in view, it stays in view when the window changes size. That ends a drag if the stage has to scroll.
 - A white key always has its plain name, so E♯ is shown as F.
-- The browser keeps your song and one previous song. When Clear or an edit of a shared song replaces yours, yours becomes the previous one, unless it has no chords. "Bring back my previous song" swaps the two, even while a shared song is showing, and leaves no previous song if yours was empty. Undo and Redo put both back. A link to your own song counts as a shared one, though editing it gives no warning.
+- The browser keeps your song and one previous song. When Clear or an edit of a shared song replaces yours, yours becomes the previous one, unless it has no chords or is an example that you haven't edited. A new key, a new speed or a reload isn't an edit, and any song with just an example's chords, notes, pins and rhythm counts as one. "Bring back my previous song" swaps the two, even if yours is an example or a shared song is showing, and leaves no previous song if yours was empty. Undo and Redo put both back. A link to your own song counts as a shared one, though editing it gives no warning.
 - Every tab has the same two songs. Another tab's change stops the playback, and is a step that Undo can take back. A tab that's showing a shared song carries on, but its Undo then leads only to your newest song.
 - A shared song is shown in place of yours, and replaces it only once you change its chords, pins, melody or rhythm.
 - Back and Forward show the song that's in the address, or your own if it has none or a broken one. Each is a step that Undo can take back. An edit takes the link out of the address, since the song is then yours. Whenever an unedited shared song is showing, even by Undo or Redo, its link is in the address. Undo and Redo add no steps for Back.

@@ -37,15 +37,18 @@ task catch_up {
 pub fn keep(songs: Version) {
   @saved.set(songs.encode())
   if @has_failed { messages.dismiss() }
+  update_address(songs)
+}
 
-  // A reload shows the address's song, so that has a link for just as long as one is borrowed.
+// A reload shows the address's song, so that has a link for just as long as one is borrowed.
+pub fn update_address(songs: Version) {
   fragment = songs.fragment()
   if router.fragment() != fragment {
     router.replace(if fragment.is_empty() { "/" } else { "/#{fragment}" })
   }
 }
 
-// This can't just watch the fragment, since `keep` changes that too.
+// This can't just watch the fragment, since `update_address` changes that too.
 task follow_address {
   loop {
     open_link(router.fragment())

@@ -53,11 +53,11 @@ fn revise(make_change: fn(edit Version), holder: Holder = :tap) {
   if holder == :tap or holder != @recorded_drag { @history.record(@version) }
   @recorded_drag = holder
   make_change(edit @version)
-  if @version.borrowed is none { saving.keep(@version) }
+  if @version.borrowed is none { saving.keep(@version) } else { saving.update_address(@version) }
 }
 
 fn warn_if_replacing_own() {
-  if not @version.own.has_same_music(@song) and not @version.own.steps.is_empty() {
+  if not @version.own.has_same_music(@song) and @version.is_worth_keeping() {
     messages.show(
       "This song has replaced your own. For yours, press “Bring back my previous song”.",
       kind: :warning,
@@ -161,7 +161,7 @@ pub fn press(place: Place, holder: Holder) {
 }
 
 pub fn play_example(example: Example) {
-  change(it => { it = example.song(it.music_key, tempo: it.tempo) })
+  revise(it => it.open_example(example))
   playback.start()
 }
 

@@ -1,5 +1,5 @@
 // The songs that the player has at one moment, which Undo puts back together.
-import ./examples { is_example }
+import ./examples { Example, is_example }
 import ./song { Song }
 import ./song_code
 
@@ -24,6 +24,9 @@ pub fn Version.shown(self) -> Song { @borrowed?.song else @own }
 
 // What belongs after the address's `#`.
 pub fn Version.fragment(self) -> Text { @borrowed?.code else "" }
+
+// Whether the player would miss their own song. An example can be had again at any time.
+pub fn Version.is_worth_keeping(self) -> Bool { not @own.steps.is_empty() and not is_example(@own) }
 
 // The player's song has become the previous one, unless it had no chords or was only an example.
 spec fn sets_aside(before: Version, after: Version) -> Bool {
@@ -58,6 +61,15 @@ pub fn Version.change(edit self, take changed: Song) {
   }
 }
 
+// The example takes an empty song's place. If that was borrowed from a link, so is the example.
+pub fn Version.open_example(edit self, example: Example) {
+  require @shown().steps.is_empty()
+  claim @previous == old @previous and (old @own.steps.is_empty() or @own == old @own)
+
+  song = example.song(@shown().music_key, tempo: @shown().tempo)
+  if @borrowed is none { @own = song } else { @borrowed = Shared.open(song_code.encode(song)) }
+}
+
 pub fn Version.clear(edit self) {
   claim sets_aside(old self, self)
   claim @borrowed is none and @own.steps.is_empty()
@@ -67,7 +79,7 @@ pub fn Version.clear(edit self) {
 }
 
 fn Version.replace_own(edit self, take own: Song) {
-  self = Version { own, previous: if_played(@own) else @previous }
+  self = Version { own, previous: if @is_worth_keeping() { some(@own) } else { @previous } }
 }
 
 fn if_played(song: Song) -> Song? {
