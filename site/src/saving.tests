@@ -603,3 +603,30 @@ test "an example that's played from a link with no chords costs neither of your 
   tab.reload()
   expect chords_shown(tab) == "C G Am Em F C F G" and version_saved(tab) == before
 }
+
+test "a tab that couldn't save follows another's save, says so, and keeps its changes for Undo" {
+  set_time_limit(120s)
+  first = open_tab("/")
+  play(first, "C G")
+  second = open_tab("/")
+  first.set_storage_full(true)
+  play(first, "Am Em")
+  expect first.has_text(css(".message"), "couldn't be saved")
+  first.set_storage_full(false)
+  play(second, "F Dm G7 C")
+
+  // The player may be a long time in the other tab.
+  wait(1m)
+  expect chords_shown(first) == "C G F Dm G7 C"
+  expect first.has_text(css(".message"), "unsaved changes were set aside")
+  first.click("Key of D major")
+  expect first.count(css(".message")) == 0 and chords_shown(second) == "C G F Dm G7 C"
+  second.reload()
+  expect chords_shown(first) == "C G F Dm G7 C" and chords_shown(second) == "C G F Dm G7 C"
+  for chords in ["C G F Dm G7 C", "C G F Dm G7", "C G F Dm", "C G F", "C G Am Em"] {
+    first.click("Undo")
+    expect chords_shown(first) == chords
+  }
+
+  expect chords_saved(second) == "C G Am Em"
+}
