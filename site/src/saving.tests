@@ -630,3 +630,38 @@ test "a tab that couldn't save follows another's save, says so, and keeps its ch
 
   expect chords_saved(second) == "C G Am Em"
 }
+
+type Whereabouts = watching | asleep | on_a_link
+
+test "whatever a tab failed to save, a later save stands, and Undo leads to the unsaved songs" {
+  set_time_limit(480s)
+  (whereabouts, failing) = (
+    each(Whereabouts.watching, Whereabouts.asleep, Whereabouts.on_a_link),
+    each([Act.press, :press], [Act.clear, :press], [Act.swap, :choose_key], [Act.undo, :undo]),
+  )
+
+  tab = open_tab("/")
+  for button in ["Play Am", "Clear", "Play C", "Play F", "Play G"] { tab.click(button) }
+  tab.set_storage_full(true)
+  for act in failing { perform(tab, act) }
+  unsaved = chords_shown(tab)
+  expect tab.has_text(css(".message"), "couldn't be saved")
+  tab.set_storage_full(false)
+  if whereabouts == :on_a_link { perform(tab, :open_link) }
+
+  for chords in ["Dm", "Dm G7"] {
+    code = json.encode(song_code.encode(music_helpers.song_of(chords)))
+    if whereabouts == :asleep { tab.hide() }
+    tab.store(:local, "song", code, is_heard: whereabouts != :asleep)
+    if whereabouts == :asleep { tab.show() }
+    expect tab.stored(:local, "song") == code
+    expect chords_shown(tab) == if whereabouts == :on_a_link { "Am E7" } else { chords }
+    expect tab.has_text(css(".message"), "unsaved changes were set aside")
+  }
+
+  perform(tab, :choose_key)
+  expect both_saved(tab) == ("Dm G7", none)
+  for _ in 0..3 { perform(tab, :undo) }
+  expect chords_shown(tab) == unsaved and chords_saved(tab) == unsaved
+  expect tab.is_enabled(bring_back) and tab.count(css(".message")) == 0
+}
