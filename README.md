@@ -139,7 +139,8 @@ To check it all, run `stet prove --thorough` and `stet test --thorough --scripts
 - If the latest chord is in view, it stays in view when the window changes size. That ends a drag if the stage has to scroll.
 - A white key always has its plain name, so E♯ is shown as F.
 - The browser keeps your song and one previous song. When Clear or an edit of a shared song replaces yours, yours becomes the previous one, unless it has no chords or is an example that you haven't edited. A new key, a new speed or a reload isn't an edit, and any song with just an example's chords, notes, pins and rhythm counts as one. "Bring back my previous song" swaps the two, even if yours is an example or a shared song is showing, and leaves no previous song if yours was empty. Undo and Redo put both back. A link to your own song counts as a shared one, though editing it gives no warning.
-- Every tab has the same two songs. Another tab's change stops the playback, and is a step that Undo can take back. A tab that's showing a shared song carries on, but its Undo then leads only to your newest song.
+- Every tab has the same two songs. Another tab's change stops the playback, and is a step that Undo can take back. A tab that's showing a shared song carries on, but its Undo then leads only to your newest song, and to any changes that have just been set aside.
+- A tab that couldn't save follows another's save all the same. Its unsaved changes are set aside, which it says until it next saves, and Undo leads back to them.
 - A shared song is shown in place of yours, and replaces it only once you change its chords, pins, melody or rhythm.
 - Back and Forward show the song that's in the address, or your own if it has none or a broken one. Each is a step that Undo can take back. An edit takes the link out of the address, since the song is then yours. Whenever an unedited shared song is showing, even by Undo or Redo, its link is in the address. Undo and Redo add no steps for Back.
 - A message takes the hint's place for 5 seconds, or 15 if it's a warning, and a newer one replaces it. A full song's warning stays in front of it. A failed save is reported there until a save works.

@@ -329,8 +329,8 @@ test "a saved song that can't be read is reported, and set aside before it's sav
   tab = open_blank_tab()
   tab.store(:local, "song", unreadable)
   tab.visit("/")
-  play(tab, "G")
-  expect chords_saved(tab) == "G" and tab.stored(:local, "song.unread") == unreadable
+  play(tab, "G C")
+  expect chords_saved(tab) == "G C" and tab.stored(:local, "song.unread") == unreadable
   expect tab.has_text(css(".message"), "Your saved song couldn't be read")
   tab.reload()
   expect tab.count(css(".message")) == 0
@@ -664,4 +664,34 @@ test "whatever a tab failed to save, a later save stands, and Undo leads to the 
   for _ in 0..3 { perform(tab, :undo) }
   expect chords_shown(tab) == unsaved and chords_saved(tab) == unsaved
   expect tab.is_enabled(bring_back) and tab.count(css(".message")) == 0
+}
+
+test "a tab never saves over a song that it hasn't heard of" {
+  tab = open_tab("/")
+  tab.press("q")
+  code = json.encode(song_code.encode(music_helpers.song_of("Dm G7")))
+  tab.store(:local, "song", code, is_heard: false)
+  tab.press("t")
+  expect chords_shown(tab) == "Dm G7" and chords_saved(tab) == "Dm G7"
+  expect tab.has_text(css(".message"), "unsaved changes were set aside")
+  tab.click("Undo")
+  expect chords_shown(tab) == "C G"
+}
+
+test "a tab follows another that takes back its change" {
+  set_time_limit(120s)
+  first = open_tab("/")
+  first.press("q")
+  second = open_tab("/")
+  first.press("t")
+  second.click("Undo")
+  expect chords_shown(first) == "C" and first.count(css(".message")) == 0
+}
+
+test "a tab keeps its song when another saves text that can't be read, and copies that text" {
+  tab = open_tab("/")
+  tab.press("q")
+  tab.store(:local, "song", "?", is_heard: each(true, false))
+  tab.press("t")
+  expect chords_saved(tab) == "C G" and tab.stored(:local, "song.unread") == "?"
 }

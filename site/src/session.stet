@@ -21,6 +21,10 @@ pub var history = undo.History<Version>.new(max_steps: 200)
 pub live song = @version.shown()
 pub live has_previous = @version.previous is not none
 
+// What this tab couldn't save before another tab did. It's here until this tab next saves.
+var set_aside: Version? = none
+pub live has_set_aside = @set_aside is not none
+
 // The drag whose first change is the newest step in the history. The rest of its changes join that
 // step, so that one Undo takes back the whole drag.
 var recorded_drag: Holder? = none
@@ -53,7 +57,12 @@ fn revise(make_change: fn(edit Version), holder: Holder = :tap) {
   if holder == :tap or holder != @recorded_drag { @history.record(@version) }
   @recorded_drag = holder
   make_change(edit @version)
-  if @version.borrowed is none { saving.keep(@version) } else { saving.update_address(@version) }
+  if @version.borrowed is none { save() } else { saving.update_address(@version) }
+}
+
+fn save() {
+  @set_aside = none
+  saving.keep(@version)
 }
 
 fn warn_if_replacing_own() {
@@ -77,7 +86,7 @@ pub fn go_forward() {
 
 fn settle() {
   messages.dismiss()
-  saving.keep(@version)
+  save()
   interrupt()
 }
 
@@ -91,8 +100,13 @@ pub fn borrow(shared: Shared?) {
 }
 
 // Every tab has the same two songs, or a stale one would be saved over the newest.
-pub fn follow_other_tab() {
+pub fn follow_other_tab(has_unsaved_changes: Bool) {
   var newest = saving.saved_version()
+  if has_unsaved_changes {
+    messages.dismiss()
+    @set_aside = @version.without_link()
+  }
+
   if @version.borrowed is none {
     // Clearing the history here could lose a song that only Undo still has.
     @history.record(@version)
@@ -100,6 +114,7 @@ pub fn follow_other_tab() {
   } else {
     // The change can't be seen, so Undo mustn't take it back. It leads to the newest song instead.
     @history.clear()
+    if @set_aside is some(unsaved) { @history.record(unsaved) }
     @history.record(newest)
   }
 

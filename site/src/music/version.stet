@@ -22,6 +22,8 @@ pub fn Version.new() -> Version { Version { own: Song() } }
 
 pub fn Version.shown(self) -> Song { @borrowed?.song else @own }
 
+pub fn Version.without_link(self) -> Version { Version { ..self, borrowed: none } }
+
 // What belongs after the address's `#`.
 pub fn Version.fragment(self) -> Text { @borrowed?.code else "" }
 
@@ -108,8 +110,7 @@ pub proof fn reads_back(version: Version) {
 // With the fragment in the address, it also shows the same chords, in the same rhythm.
 pub proof fn reopens(version: Version) {
   claim Version.decode(version.encode()) is some(saved)
-    and Version { ..saved, borrowed: Shared.open(version.fragment()) }
-      .shown()
+    and Version { ..saved, borrowed: Shared.open(version.fragment()) }.shown()
       .has_same_music(version.shown())
 
   reads_back(version)

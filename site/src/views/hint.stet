@@ -7,13 +7,23 @@ import ../tapping
 
 const unsaved = Message { text: "Your changes couldn't be saved on this device.", kind: :warning }
 
+const set_aside = Message {
+  text: "Another tab saved. Your unsaved changes were set aside, and Undo leads to them.",
+  kind: :warning,
+}
+
+// This lasts for as long as it's true, since the player may be looking at another tab.
+live standing_warning = if saving.is_unsaved {
+  some(unsaved)
+} else if session.has_set_aside {
+  some(set_aside)
+} else {
+  none
+}
+
 pub view Hint() {
   live open_pads = session.previews.count(preview => preview is not none)
-  live message = if messages.latest is none and saving.has_failed {
-    some(unsaved)
-  } else {
-    messages.latest
-  }
+  live message = if messages.latest is none { @standing_warning } else { messages.latest }
 
   <p class="hint" role="status">
     <span class.message={@message is not none} data-kind={@message?.kind.name}>

@@ -49,6 +49,7 @@ table Occasion | words: Str {
   copied       | "is copied"
   unreadable   | "couldn't be read"
   unsaved      | "couldn't be saved"
+  set_aside    | "were set aside"
 }
 
 // These are phones both ways up, and the tightest window for each of the page's layouts.
@@ -83,6 +84,7 @@ test "no message covers or shifts anything, or hides a full song's warning" with
         tab.press("q")
         tab.set_storage_full(false)
       }
+      :set_aside => tab.store(:local, "song", json.encode(song_code.encode(song)))
     }
 
     for at, (width, height) in windows {
