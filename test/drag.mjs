@@ -1,0 +1,65 @@
+#!/usr/bin/env node
+// Drags on a stage that's sliding. In a page test it never is, since a scroll there takes no time.
+import assert from "node:assert";
+import { describe, test } from "node:test";
+import { setTimeout as sleep } from "node:timers/promises";
+import { withTab } from "./drag/tab.mjs";
+
+const phone = { width: 390, height: 844, isTouch: true };
+const desktop = { width: 1280, height: 800, isTouch: false };
+const [a4, d5] = [69, 74];
+
+// This also has the page note which chord each press comes down on.
+async function playSixteen(tab) {
+  for (const chord of "C G Am F ".repeat(4).trim().split(" ")) await tab.click(`Play ${chord}`);
+  await tab.run(() => {
+    window.numberOf = part => [...document.querySelectorAll(".column")].findIndex(
+      column => column.contains(part),
+    ) + 1;
+    addEventListener("pointerdown", event => (window.pressed = numberOf(event.target)), true);
+  });
+  await sleep(1000);
+}
+
+const untilSounding = (tab, number) =>
+  tab.until(number => numberOf(document.querySelector(".sounding")) === number, number);
+
+// Where a note is, in the middle of the stage.
+const placeOf = (tab, note) =>
+  tab.run(note => {
+    const frame = document.querySelector("#scroller").getBoundingClientRect();
+    const sheet = document.querySelector("#sheet").getBoundingClientRect();
+    return { x: frame.x + frame.width / 2, y: sheet.y + (sheet.height * (83 - note)) / 45 };
+  }, note);
+
+const drawn = tab => tab.run(() => [...document.querySelectorAll(".drawn")].map(numberOf));
+
+// Takes the gold ribbon as soon as `setMoving` is done, and slides it straight up in half a second.
+async function expectOneNote(tab, setMoving) {
+  const [from, to] = [await placeOf(tab, a4), await placeOf(tab, d5)];
+  await setMoving();
+  await tab.down(from);
+  for (let step = 1; step <= 10; step++) {
+    await sleep(50);
+    await tab.move({ x: from.x, y: from.y + ((to.y - from.y) * step) / 10 });
+  }
+  await tab.up(to);
+  assert.deepEqual(await drawn(tab), [await tab.run(() => pressed)]);
+}
+
+describe("only the chord that was pressed gets a melody note", { concurrency: 2 }, () => {
+  for (const [name, device, numbers, delay] of [
+    ["by a finger, just after the loop comes round", phone, [16, 1], 100],
+    ["by a mouse, just after chord 11 begins", desktop, [1, 11], 30],
+  ]) {
+    test(name, () =>
+      withTab(device, async tab => {
+        await playSixteen(tab);
+        await expectOneNote(tab, async () => {
+          await tab.click("Play");
+          for (const number of numbers) await untilSounding(tab, number);
+          await sleep(delay);
+        });
+      }));
+  }
+});
