@@ -1,5 +1,5 @@
 #!/usr/bin/env node
-// Drags on a stage that's sliding. In a page test it never is, since a scroll there takes no time.
+// Drags that a page test can't make, since its scrolls take no time and its releases all arrive.
 import assert from "node:assert";
 import { describe, test } from "node:test";
 import { setTimeout as sleep } from "node:timers/promises";
@@ -62,4 +62,46 @@ describe("only the chord that was pressed gets a melody note", { concurrency: 2 
         });
       }));
   }
+
+  test("whatever else has set the stage moving", () =>
+    withTab(phone, async tab => {
+      await playSixteen(tab);
+      for (const [scrolled, button] of [
+        [0, "Higher"],
+        [0, "Play F"],
+        [9000, "Tap the rhythm"],
+        [9000, "Play"],
+      ]) {
+        await tab.run(
+          left => document.querySelector("#scroller").scrollTo({ left, behavior: "instant" }),
+          scrolled,
+        );
+        await expectOneNote(tab, async () => {
+          await tab.click(button);
+          await sleep(100);
+        });
+        await tab.click("Undo");
+        if (button === "Higher") await tab.click("Undo");
+      }
+    }));
+
+  test("or a mouse that was let go elsewhere goes on to hover", () =>
+    withTab(desktop, async tab => {
+      await playSixteen(tab);
+      const saved = () => tab.run(() => localStorage.song);
+      const { x, y } = await placeOf(tab, d5);
+      const lane = await tab.run(() => document.querySelector(".track").getBoundingClientRect().x);
+      for (const [from, to] of [
+        [{ x, y }, { x: x - 300, y: y - 20 }],
+        [{ x: lane + 10, y: y + 200 }, { x: lane + 10, y: y + 300 }],
+      ]) {
+        await tab.down(from);
+        const before = await saved();
+        for (const place of [from, to]) {
+          await tab.send("Input.dispatchMouseEvent", { type: "mouseMoved", ...place });
+        }
+        assert.equal(await saved(), before);
+        await tab.up(to);
+      }
+    }));
 });

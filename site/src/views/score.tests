@@ -1,7 +1,8 @@
 import random
 import test_tabs { BrowserTab, css, open_tab, wait }
 import ../helpers {
-  SilentSpeaker, address_of, chords_shown, depth_of, middle_of, play, point_to, rests, ribbon, sung,
+  SilentSpeaker, address_of, chords_shown, depth_of, middle_of, play, point_to, rests, ribbon,
+  song_saved, sung,
 }
 import ../sound/speaker { Speaker }
 
@@ -179,4 +180,35 @@ test "Undo in the middle of a drag ends it, even if it takes away the chord that
   tab.pointer_up()
   point_to(tab, 0, "G5")
   expect ribbon(tab, :soprano) == "C5"
+}
+
+type Shift = wheel | other_finger | focus | resize | pad_on_a_full_song
+
+test "whatever shifts the song under a finger, it draws only on the chord that it came down on" {
+  set_time_limit(240s)
+  shift = each(Shift.wheel, Shift.other_finger, Shift.focus, Shift.resize, Shift.pad_on_a_full_song)
+  size = if shift == :pad_on_a_full_song { 128 } else { 16 }
+  tab = open_tab(address_of("C F ".repeat(size / 2).trim()))
+  tab.set_reduced_motion(true)
+  scroller = css("#scroller")
+  tab.finger_down(scroller, 700.0, depth_of(tab, "C5"))
+  tab.finger_move(scroller, 700.0, depth_of(tab, "G5"))
+  held = song_saved(tab).steps.find_where(step => step.request.melody is not none)
+    else panic("nothing was drawn")
+  match shift {
+    :wheel => tab.scroll_by(scroller, -400.0, 0.0)
+    :other_finger => {
+      tab.finger_down(scroller, 100.0, depth_of(tab, "C3"), finger: 2)
+      tab.finger_move(scroller, 500.0, depth_of(tab, "C3"), finger: 2)
+    }
+    :focus => tab.focus("Melody note 1")
+    :resize => tab.resize(1700, 800)
+    :pad_on_a_full_song => tab.press("q")
+  }
+
+  tab.finger_move(scroller, 700.0, depth_of(tab, "A5"))
+  still_held = if shift == :pad_on_a_full_song { held - 1 } else { held }
+  for at, step in song_saved(tab).steps {
+    expect (step.request.melody is not none) == (at == still_held)
+  }
 }
