@@ -136,7 +136,8 @@ To check it all, run `stet prove --thorough` and `stet test --thorough --scripts
 - Each chord keeps the pins that it was played with, and the next one takes over the latest chord's. So the pin buttons change only the latest chord, and removing that brings back the pins of the one before.
 - A melody has one note for each chord, and can't move a pinned soprano.
 - A dragged melody note follows the pointer's height anywhere in the column where the drag began, and the margin on the left counts as the first column. If the drag goes on to another, that note goes back to where the pointer left its bead, so a tune keeps its first note and its peaks.
-- If the latest chord is in view, it stays in view when the window changes size. That ends a drag if the stage has to scroll.
+- If the latest chord is in view, it stays in view when the window changes size.
+- The stage stands still from the moment that a drag begins. The drag ends if the window changes size, a full song drops its oldest chord, or the mouse comes back with its button up.
 - A white key always has its plain name, so E♯ is shown as F.
 - The browser keeps your song and one previous song. When Clear or an edit of a shared song replaces yours, yours becomes the previous one, unless it has no chords or is an example that you haven't edited. A new key, a new speed or a reload isn't an edit, and any song with just an example's chords, notes, pins and rhythm counts as one. "Bring back my previous song" swaps the two, even if yours is an example or a shared song is showing, and leaves no previous song if yours was empty. Undo and Redo put both back. A link to your own song counts as a shared one, though editing it gives no warning.
 - Every tab has the same two songs. Another tab's change stops the playback, and is a step that Undo can take back. A tab that's showing a shared song carries on, but its Undo then leads only to your newest song, and to any changes that have just been set aside.

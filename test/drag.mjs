@@ -43,8 +43,11 @@ async function expectOneNote(tab, setMoving) {
     await sleep(50);
     await tab.move({ x: from.x, y: from.y + ((to.y - from.y) * step) / 10 });
   }
+  const stillUnder = await tab.run(({ x, y }) => numberOf(document.elementFromPoint(x, y)), to);
   await tab.up(to);
-  assert.deepEqual(await drawn(tab), [await tab.run(() => pressed)]);
+  const number = await tab.run(() => pressed);
+  assert.deepEqual(await drawn(tab), [number]);
+  assert.equal(stillUnder, number);
 }
 
 describe("only the chord that was pressed gets a melody note", { concurrency: 2 }, () => {

@@ -5,7 +5,7 @@ import ./music/board { Place, pad_count }
 import ./music/examples { Example }
 import ./music/keys { MusicKey }
 import ./music/rhythm { Rhythm, Tempo }
-import ./music/song { Song }
+import ./music/song { Song, max_steps }
 import ./music/stroke { Spot, Stroke }
 import ./music/transpose { Direction, voice_at_limit }
 import ./music/version { Shared, Version }
@@ -172,7 +172,12 @@ pub fn slide_tempo(tempo: Tempo) {
 }
 
 pub fn press(place: Place, holder: Holder) {
-  if change(it => it.press(place)) { sound_latest(holder) }
+  was_full = @song.steps.size == max_steps
+  if not change(it => it.press(place)) { return }
+
+  // The oldest chord has gone, so the others have shifted under any drag.
+  if was_full { @interruptions += 1 }
+  sound_latest(holder)
 }
 
 pub fn play_example(example: Example) {

@@ -35,6 +35,11 @@ view Lane(voice: Voice) {
 
   fn follow(event: PointerEvent) {
     if @dragging_pointer != event.id { return }
+    if not aiming.is_held(event) {
+      @dragging_pointer = none
+      return
+    }
+
     note = aiming.note_under(PointerEvent { ..event, y: event.y - @offset })
     session.pin_toward(voice, :near(note), :pointer(event.id))
   }

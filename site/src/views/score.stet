@@ -15,11 +15,20 @@ import ./ribbons { Ribbons, Sketch, Tails }
 import ./shapes { percent_down }
 import ./spacing { full_width, head_width, in_columns, spot_at, width_of }
 
-// `column_width` is in pixels.
-data Drag { pointer: Int, column_width: F64, stroke: Stroke }
+// Where the sheet was when a drag began, in pixels. `left` is from the window's edge.
+data Placing { left: F64, column_width: F64, scrolled: F64 }
 
-fn spot_under(event: PointerEvent, column_width: F64) -> Spot {
-  spot_at(session.song.rhythms, event.x / column_width, aiming.note_under(event))
+data Drag { pointer: Int, placing: Placing, stroke: Stroke }
+
+// This goes by where the sheet was, so only the pointer's own movement can reach another chord.
+fn spot_under(event: PointerEvent, placing: Placing) -> Spot {
+  x = (event.client_x - placing.left) / placing.column_width
+  spot_at(session.song.rhythms, x, aiming.note_under(event))
+}
+
+// Stops any scrolling that's under way, and keeps the sheet where the drag found it.
+fn hold_still(placing: Placing) {
+  document.element("div#scroller").scroll_to(left: placing.scrolled, behavior: :instant)
 }
 
 pub view Score(latest: Step) {
@@ -34,14 +43,21 @@ pub view Score(latest: Step) {
 
   fn grab(event: PointerEvent) {
     if @gripping_pointer.take() != event.id or event.button != 0 { return }
-    column_width = event.width / @columns
-    stroke = session.start_stroke(spot_under(event, column_width), :pointer(event.id))
-    @drag = Drag { pointer: event.id, column_width, stroke }
+    placing = Placing {
+      left: event.client_x - event.x,
+      column_width: event.width / @columns,
+      scrolled: document.element("div#scroller").scroll_left,
+    }
+
+    hold_still(placing)
+    stroke = session.start_stroke(spot_under(event, placing), :pointer(event.id))
+    @drag = Drag { pointer: event.id, placing, stroke }
   }
 
   fn follow(event: PointerEvent) {
+    if not aiming.is_held(event) { drop(event) }
     if @drag is some(drag) and drag.pointer == event.id {
-      spot = spot_under(event, drag.column_width)
+      spot = spot_under(event, drag.placing)
       stroke = session.continue_stroke(drag.stroke, spot, :pointer(event.id))
       @drag = Drag { ..drag, stroke }
     }
@@ -57,7 +73,7 @@ pub view Score(latest: Step) {
     @drag = none
   }
 
-  // Scrolling during a drag would pull the song along under the pointer, and draw on it.
+  // Scrolling during a drag would pull the song along under the pointer.
   task keep_up {
     run while @drag is none
     restart on @steps.size, choir.sounding
@@ -81,6 +97,7 @@ pub view Score(latest: Step) {
   var scrolled = 0.0
 
   fn note_scroll(event: ScrollEvent) {
+    if @drag is some(drag) { hold_still(drag.placing) }
     if event.left < @scrolled or not @is_at_latest { @is_at_latest = latest_shown(@rhythms) > 0.0 }
 
     @scrolled = event.left
@@ -96,8 +113,10 @@ pub view Score(latest: Step) {
   task keep_place {
     loop {
       await Window.wait_for(["resize"])
+
+      // The columns are no longer where a drag found them.
+      @drag = none
       if @is_at_latest and latest_shown(@rhythms) < 1.0 {
-        @drag = none
         scroll_to(@steps.size - 1, @rhythms, behavior: :instant)
       }
 
