@@ -1,5 +1,5 @@
 import json
-import test_tabs { BrowserTab, css, open_blank_tab, open_tab, wait }
+import test_tabs { BoundingBox, BrowserTab, css, open_blank_tab, open_tab, wait }
 import ./helpers {
   SilentSpeaker, address_in_rhythm, address_of, chords_shown, play, rests, set_beats, song_saved,
   speed_shown, sung,
@@ -207,4 +207,40 @@ test "a move that's refused leaves the tapping alone" {
   for button in ["Pin the bass", "Lower"] { tab.click(button) }
   perform(tab, [(0, "Tap"), (1000, "Lower"), (2000, "Tap"), (2500, "Tap")])
   expect chords_shown(tab) == "B E" and rhythm_of(song_saved(tab)) == "2 0.5"
+}
+
+fn open_on_phone(width: Int, height: Int) -> BrowserTab {
+  tab = open_blank_tab()
+  tab.add_touch_screen()
+  tab.resize(width, height)
+  tab.visit("/")
+  play(tab, "C G")
+  tab.tap("Tap the rhythm")
+  tab
+}
+
+// Touches whatever is now in the middle of this box.
+fn touch(tab: BrowserTab, box: BoundingBox) {
+  tab.finger_down(css("main"), box.x + box.width / 2.0, box.y + box.height / 2.0)
+  tab.finger_up()
+}
+
+test "one tap too many adds no chord, and the pads are back two seconds after the last that counts" {
+  set_time_limit(120s)
+  tab = open_on_phone(390, 844)
+  spot = tab.bounding_box("Tap")
+  for pause in [2s, 1s, 1s, 500ms, 0s] {
+    touch(tab, spot)
+    wait(pause)
+  }
+
+  expect chords_shown(tab) == "C G" and rhythm_of(song_saved(tab)) == "2 1"
+  wait(300ms)
+  expect tab.count(css(".tapper")) == 1
+  wait(300ms)
+  expect tab.count(css(".tapper, .cramped")) == 0
+  tab.tap("Play Em")
+  expect chords_shown(tab) == "C G Em"
+  for _ in 0..2 { tab.tap("Undo") }
+  expect song_saved(tab) == song_of("C G")
 }
