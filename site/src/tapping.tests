@@ -244,3 +244,48 @@ test "one tap too many adds no chord, and the pads are back two seconds after th
   for _ in 0..2 { tab.tap("Undo") }
   expect song_saved(tab) == song_of("C G")
 }
+
+fn tap_to_the_finish(tab: BrowserTab) {
+  for pause in [2s, 500ms, 0s] {
+    tab.tap("Tap")
+    wait(pause)
+  }
+}
+
+test "after the finish, no late touch or key is heard or changes the song, in any window" {
+  set_time_limit(240s)
+  (width, height) = each((1280, 800), (390, 844), (667, 375), (360, 640), (640, 360))
+  tab = open_on_phone(width, height)
+  spots = [tab.bounding_box("Tap"), tab.bounding_box("Rest")]
+  layout = tab.bounding_boxes(css(".tapper button, .board"))
+  tap_to_the_finish(tab)
+  heard = (sung(), clicks())
+  for spot in spots {
+    touch(tab, spot)
+    expect song_saved(tab) == in_rhythm("C G", "2 0.5")
+  }
+
+  for target in ["Tap", "Rest"] { tab.press_in(target, "enter") }
+  for target in ["Tap", "Done", "Play Em", "Melody note 2"] { tab.press_in(target, "space") }
+  wait(1500ms)
+  expect song_saved(tab) == in_rhythm("C G", "2 0.5") and (sung(), clicks()) == heard
+  expect tab.bounding_boxes(css(".tapper button, .board")) == layout
+  expect tab.texts(css(".tapper [aria-disabled=true]")) == ["Finished", "Rest"]
+  expect tab.has_text(css(".hint"), "That's your rhythm")
+}
+
+test "Done, or whatever would abandon the tapping, closes the finished buttons and keeps the rhythm" {
+  set_time_limit(240s)
+  tab = open_on_phone(1280, 800)
+  tap_to_the_finish(tab)
+  tab.click(each("Done", "Play Em", "minor", "Play", "Higher", "Pin the bass"))
+  expect tab.count(css(".tapper")) == 0 and rhythm_of(song_saved(tab)).starts_with("2 0.5")
+}
+
+test "tapping that begins again just after a finish isn't closed when the two seconds are up" {
+  set_time_limit(120s)
+  tab = open_on_phone(1280, 800)
+  tap_to_the_finish(tab)
+  perform(tab, [(0, "Tap"), (3000, "Tap"), (4000, "Tap")])
+  expect song_saved(tab) == in_rhythm("C G", "3 1")
+}
