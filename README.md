@@ -40,6 +40,7 @@ The owner has settled these.
 - The speed, from 30 to 160, belongs to the song. Clear keeps it, and one slide is one Undo. A new speed isn't an edit of a shared song, but a new length or rest is. None of them stops the playback.
 - In tapping, the first tap is beat 0, and each later moment is rounded to the nearest half beat from there, ties going later. A chord lasts until Rest or the next tap, and its rest runs from Rest to that tap. Each is then brought within its limits.
 - Done finishes the tapping early, and a chord whose next tap hasn't come keeps its old rhythm. The song changes only at the finish, as one Undo. Anything else that changes the song, or would stop the playback, abandons the tapping.
+- After the tap that finishes, the buttons stay for two seconds, looking finished, while Tap, Rest and Space do nothing. More taps don't lengthen that, so one that comes over two seconds late presses the pad that's back under it. Done, or anything that would abandon the tapping, closes them at once and keeps the new rhythm.
 
 These must always hold:
 

@@ -8,7 +8,15 @@ import ./sound/speaker { Speaker }
 
 data Attempt { began: MonotonicTime, taps: Taps }
 
-pub var is_on = false
+// After the tap that finishes, the buttons stay this long, so that one tap too many hits no pad.
+const lingering = 2s
+
+pub type Phase = off | listening | finished
+
+pub var phase = Phase.off
+
+// Whether the buttons are showing.
+pub live is_on = @phase != :off
 
 // This is none until the first tap.
 var attempt: Attempt? = none
@@ -18,7 +26,7 @@ pub live next = if @attempt is some(attempt) { attempt.taps.rhythms.size + 1 } e
 
 pub fn begin() {
   playback.stop()
-  @is_on = true
+  @phase = :listening
   give_beat()
 }
 
@@ -39,7 +47,7 @@ action give_beat() {
 }
 
 pub fn tap() {
-  if not @is_on { return }
+  if @phase != :listening { return }
 
   at = @next
   if edit @attempt is some(attempt) {
@@ -53,7 +61,16 @@ pub fn tap() {
     choir.sing(at, step.voicing, :playback)
   } else {
     finish()
+    linger()
   }
+}
+
+action linger() {
+  restart if running
+
+  @phase = :finished
+  await sleep(lingering)
+  @phase = :off
 }
 
 // Space taps wherever the focus is, even on Rest. This returns false for any other key.
@@ -79,8 +96,9 @@ pub fn finish() {
 
 pub fn abandon() {
   if not @is_on { return }
-  @is_on = false
+  @phase = :off
   @attempt = none
+  linger.stop()
   give_beat.stop()
   choir.hush()
 }

@@ -40,7 +40,9 @@ test "taps and rests set the rhythm, and one Undo takes it all back" {
   perform(tab, [
     (0, "Tap"), (700, "Tap"), (1050, "Tap"), (2100, "Tap"), (3050, "Rest"), (3950, "Tap"),
   ])
-  expect rhythm_of(song_saved(tab)) == "1.5 0.5 2 2+2" and tab.count(css(".tapper")) == 0
+  expect rhythm_of(song_saved(tab)) == "1.5 0.5 2 2+2"
+  wait(2100ms)
+  expect tab.count(css(".tapper")) == 0
   expect sung()[4..] == sung()[..4] and song_saved(tab).steps == song_of("C G Am F").steps
   tab.click("Undo")
   expect rhythm_of(song_saved(tab)) == "1 1 1 1" and speed_shown(tab) == "120"
@@ -184,7 +186,9 @@ test "the buttons, the pads and the sounding chord are all in view, and the stag
   }
 
   // The pads come back under the finger, which mustn't press one as it lifts.
-  tab.tap("Tap")
+  tab.finger_down("Tap", 20.0, 20.0)
+  wait(2100ms)
+  tab.finger_up()
   expect chords_shown(tab) == "C G C" and rhythm_of(song_saved(tab)) == "0.5 0.5 0.5"
 }
 

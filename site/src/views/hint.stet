@@ -3,7 +3,7 @@ import ../music/song { Song, max_steps }
 import ../music/voices { Voice }
 import ../saving
 import ../session
-import ../tapping
+import ../tapping { Phase }
 
 const unsaved = Message { text: "Your changes couldn't be saved on this device.", kind: :warning }
 
@@ -27,14 +27,14 @@ pub view Hint() {
 
   <p class="hint" role="status">
     <span class.message={@message is not none} data-kind={@message?.kind.name}>
-      {hint(session.song, @open_pads, message: @message?.text, is_tapping: tapping.is_on)}
+      {hint(session.song, @open_pads, message: @message?.text, phase: tapping.phase)}
     </span>
   </p>
 }
 
 // Gives the message if there is one. Otherwise it explains whatever is holding the player back, or
 // suggests the next thing to try.
-fn hint(song: Song, open_pads: Int, message: Text? = none, is_tapping: Bool = false) -> Text {
+fn hint(song: Song, open_pads: Int, message: Text? = none, phase: Phase = :off) -> Text {
   // Whatever else there is to say, the player is warned before a press costs them a chord.
   claim if song.steps.size == 128 { result.starts_with("The song is full") }
   claim if message is some(text) { result.ends_with(text) }
@@ -47,9 +47,8 @@ fn hint(song: Song, open_pads: Int, message: Text? = none, is_tapping: Bool = fa
   }
 
   if message is some(text) { return text }
-  if is_tapping {
-    return "Tap or press Space for each chord. Rest ends one early."
-  }
+  if phase == :listening { return "Tap or press Space for each chord. Rest ends one early." }
+  if phase == :finished { return "That's your rhythm. Press Play to hear it." }
 
   if pins_held(song) is some(pins) { return "{pins} {pads_fit}. Unpin to get the rest back." }
 

@@ -86,7 +86,7 @@ pub view Score(latest: Step) {
   }
 
   task go_to_first_tap {
-    run while tapping.is_on and tapping.next == 0
+    run while tapping.phase == :listening and tapping.next == 0
 
     scroll_to(0, @rhythms)
   }

@@ -17,6 +17,9 @@ button:active { filter: brightness(1.25) }
 .tap { flex-direction: column; gap: 2px }
 .tap b { font: 600 1.9rem/1 var(--font-heading) }
 .tap span { font-size: 0.78rem; line-height: 1.1; white-space: normal }
+.tap :global(svg) { width: 1.9rem; height: 1.9rem }
+
+button[aria-disabled="true"] { border-color: var(--border); background: var(--panel); color: var(--muted-foreground); filter: none; opacity: 1 }
 
 @media (height < 560px) and (width >= 640px) {
   .tapper { grid-template: 1fr 1fr / 2fr 1fr; gap: 4px }
