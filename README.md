@@ -55,9 +55,9 @@ These must always hold:
 - The playback carries on, and has the new pitch from its next chord. If nothing is playing, the latest chord sounds briefly.
 - A move is one Undo, and an edit of a shared song. It abandons the tapping, ends a drag, and doesn't move the previous song. An empty song can't be moved.
 
-The ticket doesn't say what happens at the end of a voice's range, and the ranges have to hold. So these are **open for the owner**:
+The ranges have to hold, so the owner has settled what happens at their ends:
 
-- If an unpinned bass, tenor or alto would leave its range, that chord alone is rearranged under the same top note. As few voices as possible take another note, and among those ways, the bass keeps its note in another octave if it can. Refusing instead would let C F G7 C go down only one semitone. Moving back doesn't return such a voice to its old note, but Undo does.
+- If an unpinned bass, tenor or alto would leave its range, that chord alone is rearranged under the same top note. The bass keeps its moved note, in any octave, if any allowed arrangement does. Only then do as few voices as possible take another note or octave. Moving back doesn't return such a voice to its old note, but Undo does.
 - If the top voice or a pin would leave its range, or no arrangement is left for a chord, the move is refused, and a message names the first such chord. Nothing changes, and the playback or the tapping goes on.
 
 These must always hold:
@@ -88,7 +88,7 @@ These are **proved** of what you can do to a song:
 - **Setting or erasing one melody note** replaces no chord, and changes no pin and no other melody note. An arrow key never sends the note the wrong way.
 - **Removing a chord** leaves those before it as they were. The later ones may be rearranged, but keep their names, pins and melody notes.
 - **No press, pin, drag, melody note or removal** changes the speed, or the length or rest of a chord that stays. A chord that one of them adds has one beat and no rest.
-- **Higher or Lower** moves the board's key, and each chord's key, root, top note, pins and melody note, by exactly a semitone. It keeps the kinds of chord, the modes, the rhythm and the speed, and adds or loses no chord, pin or melody note. In a chord whose four voices stay in range, they all move by the semitone, and in any other, as many as can. It's refused exactly when some chord has no allowed arrangement around its moved top note and pins, and the song is then unchanged.
+- **Higher or Lower** moves the board's key, and each chord's key, root, top note, pins and melody note, by exactly a semitone. It keeps the kinds of chord, the modes, the rhythm and the speed, and adds or loses no chord, pin or melody note. In a chord whose four voices stay in range, they all move by the semitone. In any other, the bass keeps its moved note, in some octave, if any allowed arrangement does, and as many voices move by the semitone as then can. It's refused exactly when some chord has no allowed arrangement around its moved top note and pins, and the song is then unchanged.
 - **Setting a length or a rest,** or the tapped ones, changes only those, and no chord, note or pin.
 - **A tap** is rounded to the nearest half beat from the first, ties going later. The chord before it lasts until Rest or this tap, and any time after Rest is its rest, each within its limits. Earlier chords keep what was tapped for them. A second Rest changes nothing.
 - **A song's code,** which is what's saved or put in a link, reads back as the same song, with its rhythm and speed. It's refused if it's cut short anywhere.
@@ -112,7 +112,7 @@ The proofs stop at the song's own values, so these are **only tested**:
 - Which notes a drag or a knob lands on, that an arrow key moves a melody note at all, and whether the pencil adds a chord, and which.
 - A note follows the pointer all over the column where its drag began, and that leaves no trace once the drag goes on to another.
 - After an edit or a removal, the later chords find short paths again.
-- After Higher or Lower, how the chords are spelled, which notes the voices take when one runs out of range, and which chord and reason a refusal names. So is what the page does around a move: its sound, its Undo, and the playback, tapping or drag that it meets.
+- After Higher or Lower, how the chords are spelled, which of the equally close arrangements a chord gets when a voice runs out of range, and which chord and reason a refusal names. So is what the page does around a move: its sound, its Undo, and the playback, tapping or drag that it meets.
 - Each control does the right thing to the song. The page dims the pads that would be refused, and draws and sings the song's own notes.
 - That a new key or speed changes nothing else, how wide the stage draws a chord or a rest, and which column the pointer is in.
 - When a tap is timed, what it sounds, the click, and what abandons the tapping.

@@ -58,11 +58,21 @@ pub spec fn can_move(was: Step, rise: Int) -> Bool {
   any now: Step { is_moved(was, now, rise) }
 }
 
-// No way to move the chord would take more voices along.
+// The bass has its moved note, in some octave.
+spec fn keeps_bass(was: Step, now: Voicing, rise: Int) -> Bool {
+  now.bass % 12 == (was.voicing.bass + rise) % 12
+}
+
+// No way to move the chord keeps a bass that this one loses, or does as well by the bass and takes
+// more voices along.
 pub spec fn is_closest(was: Step, now: Step, rise: Int) -> Bool {
   every other: Step {
     if is_moved(was, other, rise) {
-      count_astray(was, now.voicing, rise) <= count_astray(was, other.voicing, rise)
+      if keeps_bass(was, now.voicing, rise) == keeps_bass(was, other.voicing, rise) {
+        count_astray(was, now.voicing, rise) <= count_astray(was, other.voicing, rise)
+      } else {
+        keeps_bass(was, now.voicing, rise)
+      }
     }
   }
 }
@@ -88,7 +98,7 @@ pub fn moved_step(step: Step, direction: Direction, from: Voicing?) -> Step? {
 }
 
 // A voice would leave its range, so the chord is rearranged under the same top note. The bass
-// decides how a chord stands, so it would rather change its octave than its note.
+// decides how a chord stands, so keeping its note comes before sparing the other voices.
 fn nearest_to(wanted: Voicing, request: Request, from: Voicing?) -> Step? {
   claim never panics
   claim if result is some(step) {
@@ -97,22 +107,20 @@ fn nearest_to(wanted: Voicing, request: Request, from: Voicing?) -> Step? {
 
   claim every other: Step {
     if other.request == request and other.voicing.soprano == wanted.soprano {
-      result is some(step) and strays(wanted, step.voicing) <= strays(wanted, other.voicing)
+      result is some(step) and distance(wanted, step.voicing) <= distance(wanted, other.voicing)
     }
   }
 
   chord = request.pad.chord()
   options = allowed_voicings(request, chord).filter(voicing => voicing.soprano == wanted.soprano)
-  best = try options.min_by(voicing => {
-    has_new_bass = class_of(voicing.bass) != class_of(wanted.bass)
-    (strays(wanted, voicing), has_new_bass, cost(chord, from, voicing))
-  })
-
+  best = try options.min_by(voicing => (distance(wanted, voicing), cost(chord, from, voicing)))
   Step.checked(request, best)
 }
 
-fn strays(wanted: Voicing, voicing: Voicing) -> Int {
-  Voice.all.count(voice => voicing.get(voice) != wanted.get(voice))
+// Whether the bass has a new note, and then how many voices aren't where they were wanted.
+fn distance(wanted: Voicing, voicing: Voicing) -> (Bool, Int) {
+  has_new_bass = class_of(voicing.bass) != class_of(wanted.bass)
+  (has_new_bass, Voice.all.count(voice => voicing.get(voice) != wanted.get(voice)))
 }
 
 // The highest voice that has to move by the semitone, and would leave its range.

@@ -73,9 +73,14 @@ test "a bass that would go below E2 goes up an octave, and every other note move
   expect notes_of(song) == "Bb2 F3 D4 Bb4, Eb3 G3 Eb4 Bb4, F2 F3 Eb4 A4, Bb2 F3 D4 Bb4"
 }
 
-test "if the tenor has that octave, the bass takes another of the chord's notes" {
+test "if the tenor has that octave, it makes way for the bass" {
   song = moved(song_of("C F G7 C"), :lower, times: 4)
-  expect spelled(song.steps[2].voicing) == "Bb2 Eb3 C#4 G4"
+  expect spelled(song.steps[2].voicing) == "Eb3 Bb3 C#4 G4"
+}
+
+test "the bass takes another note only if no arrangement has its own" {
+  song = one_chord("Em", "E2 E3 G4 B4", pins: Pins { ..no_pins, tenor: note("E3") })
+  expect notes_of(moved(song, :lower)) == "F#2 Eb3 F#4 Bb4"
 }
 
 fn one_chord(name: Str, notes: Str, pins: Pins = no_pins) -> Song {
@@ -105,8 +110,9 @@ test "every example can go four semitones either way, with the same tune" {
     == song.steps.map(step => step.voicing.soprano + 4 * direction.semitones)
 }
 
-// The fewest voices that have to leave the semitone's path, found by trying every three notes.
-fn fewest_astray(step: Step, rise: Int) -> Int? {
+// Whether the bass has to lose its note, and the fewest voices that then have to leave the
+// semitone's path, found by trying every three notes.
+fn fewest_astray(step: Step, rise: Int) -> (Bool, Int)? {
   was = step.request
   pad = Pad {
     ..was.pad,
@@ -119,18 +125,19 @@ fn fewest_astray(step: Step, rise: Int) -> Int? {
   }
 
   (chord, soprano) = (pad.chord(), step.voicing.soprano + rise)
-  var counts = List<Int>()
+  var with_bass = List<Int>(), without_bass = List<Int>()
   for bass in 40..=60 {
     for tenor in 48..=67 {
       for alto in 55..=74 {
         if not request.allows(chord, Voicing { bass, tenor, alto, soprano }) { continue }
         rises = [bass - step.voicing.bass, tenor - step.voicing.tenor, alto - step.voicing.alto]
-        counts.push(rises.count(it => it != rise))
+        count = rises.count(it => it != rise)
+        if (rises[0] - rise) % 12 == 0 { with_bass.push(count) } else { without_bass.push(count) }
       }
     }
   }
 
-  counts.min()
+  if with_bass.min() is some(count) { (false, count) } else { (true, try without_bass.min()) }
 }
 
 test "any song moves as a slow model says" (moves: List<Move>, direction: Direction) {
@@ -150,6 +157,7 @@ test "any song moves as a slow model says" (moves: List<Move>, direction: Direct
   for at, step in song.steps {
     was = before.steps[at].voicing
     expect step.voicing.soprano == was.soprano + rise
-    expect Voice.all.count(voice => step.voicing.get(voice) != was.get(voice) + rise) == fewest[at]
+    astray = Voice.all.count(voice => step.voicing.get(voice) != was.get(voice) + rise)
+    expect ((step.voicing.bass - was.bass - rise) % 12 != 0, astray) == fewest[at]
   }
 }

@@ -145,3 +145,15 @@ test "each semitone is one press by finger, mouse or keyboard, with the stage in
     if means == "finger" { expect box.width >= 44.0 and box.height >= 44.0 }
   }
 }
+
+test "the bass line survives four semitones down, and four back up" {
+  set_time_limit(120s)
+  tab = open_tab("/")
+  play(tab, "C G Am F")
+  for _ in 0..4 { tab.click("Lower") }
+  expect chords_shown(tab) == "A♭ E♭ Fm D♭"
+  expect_notes(tab, "G#2 Eb3 C4 G#4, Eb3 G3 Bb3 G4, F2 C3 G#3 F4, C#3 F3 G#3 F4")
+  for _ in 0..4 { tab.click("Higher") }
+  expect chords_shown(tab) == "C G Am F"
+  expect_notes(tab, "C3 G3 E4 C5, G3 B3 D4 B4, A2 E3 C4 A4, F3 A3 C4 A4")
+}
