@@ -9,7 +9,7 @@ It's written in Stet, whose pages are experimental. It has been tried only in Ch
 
 ## Playing it
 
-- **Choose a key, and press pads,** or type Q to U, A to J and Z to M. A chord rings for as long as it's held.
+- **Choose a key, and press pads,** or type Q to U, A to J and Z to M, as they lie on a QWERTY keyboard. A chord rings for as long as it's held.
 - **Drag the gold ribbon** into a melody. Pull the pencil at its end to go further, and chords are chosen for you.
 - **Pin a voice** with its button on the right, or slide its knob to pin it to another note. Pads that don't fit go dim, and say why.
 - **Click a chord's name** to set its length and its rest, to remove it, or to release its pins or its melody note.
@@ -33,11 +33,17 @@ The owner has settled these.
 - A new link that's cut short anywhere is refused. An old one that's cut exactly between two chords can still open as a shorter song.
 - Old links and saved songs open at speed 60, with two beats on their last chord. An older build needn't read what this one saves.
 
+These must always hold:
+
+- No saved song is lost to an unedited example, or to another tab's failed save.
+- A drag draws only on the chords that the pointer moves across while it's held.
+- A reload gives the chords that were showing, unless the page has said that it couldn't save.
+
 ## Rhythm
 
 - Each chord has a length of ½ to 8 beats, and a rest after it of 0 to 8, in half beats. One from a pad or the pencil has one beat and no rest. An example's last chord has two.
 - In a rest the voices let go, and the ribbons have a gap. The next chord is still led from the one before. For a drag, a rest is part of its chord's column.
-- The speed, from 30 to 160, belongs to the song. Clear keeps it, and one slide is one Undo. A new speed isn't an edit of a shared song, but a new length or rest is. None of them stops the playback.
+- The speed, from 30 to 160, belongs to the song. Clear keeps it, and one slide is one Undo in the tab where it was made. A new speed isn't an edit of a shared song, but a new length or rest is. None of them stops the playback.
 - In tapping, the first tap is beat 0, and each later moment is rounded to the nearest half beat from there, ties going later. A chord lasts until Rest or the next tap, and its rest runs from Rest to that tap. Each is then brought within its limits.
 - Done finishes the tapping early, and a chord whose next tap hasn't come keeps its old rhythm. The song changes only at the finish, as one Undo. Anything else that changes the song, or would stop the playback, abandons the tapping.
 - After the tap that finishes, the buttons stay for two seconds, looking finished, while Tap, Rest and Space do nothing. More taps don't lengthen that, so one that comes over two seconds late presses the pad that's back under it. Done, or anything that would abandon the tapping, closes them at once and keeps the new rhythm.
@@ -45,7 +51,7 @@ The owner has settled these.
 These must always hold:
 
 - Rhythm and notes never disturb each other. A new length, rest or speed changes no chord, note or pin, and no other edit changes the length or rest of a chord that stays.
-- What you hear is what a reload, a link and the MIDI file give, beat for beat. Playback doesn't drift, and each voice's MIDI track ends where the loop does.
+- What you hear is what a reload, a link and the MIDI file give, beat for beat, except that a reload forgets a new speed on an unedited shared song. Playback doesn't drift, and each voice's MIDI track ends where the loop does.
 - Every link and saved song that opened before there was rhythm still opens, with the same notes.
 
 ## Higher and Lower
@@ -98,6 +104,7 @@ These are **proved** of what you can do to a song:
 - **Playing an example** never changes the previous song, or a song of yours that has chords.
 - **Bringing back the previous song** swaps the two, and shows the one that came back. It leaves no previous song if yours was empty.
 - **The saved text** reads back as the same two songs, and one from before there was a previous song reads as the song that it holds.
+- **The saved text and a shared song's link** together read back as the chords and rhythm that were showing. That the page keeps them in the storage and the address is only tested.
 
 Those proofs cover an action that finishes, and most don't rule out its stopping with an error. Reading a code, previewing a pad and unpinning are proved never to stop that way.
 
@@ -108,17 +115,18 @@ A chord from a link or storage keeps the rules because it's **checked as it's re
 The proofs stop at the song's own values, so these are **only tested**:
 
 - Each pad has the notes that its name says, and none is dimmed while there are no pins. Both are tried for every pad of every key.
-- The best score means small steps and no parallel fifths or octaves. These are preferences, which a pin or a melody can override, and so can Higher or Lower at the end of a range. A pad that's pressed twice gets a new arrangement, if the pins leave one.
+- The best score means small steps and no parallel fifths or octaves, from the first chord to the last. These are preferences, which a pin or a melody can override, and so can Higher or Lower at the end of a range. A pad that's pressed twice gets a new arrangement, if the pins leave one.
 - Which notes a drag or a knob lands on, that an arrow key moves a melody note at all, and whether the pencil adds a chord, and which.
 - A note follows the pointer all over the column where its drag began, and that leaves no trace once the drag goes on to another.
 - After an edit or a removal, the later chords find short paths again.
 - After Higher or Lower, how the chords are spelled, which of the equally close arrangements a chord gets when a voice runs out of range, and which chord and reason a refusal names. So is what the page does around a move: its sound, its Undo, and the playback, tapping or drag that it meets.
 - Each control does the right thing to the song. The page dims the pads that would be refused, and draws and sings the song's own notes.
 - That a new key or speed changes nothing else, how wide the stage draws a chord or a rest, and which column the pointer is in.
-- When a tap is timed, what it sounds, the click, and what abandons the tapping.
+- That the stage stands still under a drag, and what ends one. test/drag.mjs tries that on the built page, in real time.
+- When a tap is timed, what it sounds, the click, what abandons the tapping, and the two seconds after its finish.
 - That the playback and the MIDI file follow the rhythm, and that the playback doesn't drift.
-- Holding, Undo, playback, when a song is saved or a link is opened, Back and Forward, how tabs follow each other, and MIDI.
-- The phone layout, that messages cover and shift nothing, and that the latest chord stays in view.
+- Holding, Undo, playback, when a song is saved or a link is opened, Back and Forward, how tabs follow each other, even after a failed save, and MIDI.
+- The phone layout, that messages cover and shift nothing, and that the latest chord stays in view, all at the usual size of text.
 - The sound. test/listen.mjs renders the built page, and follows each voice's pitch. It tries each voice pinned through changes of chord, both ends of every range, quick presses, and presses during and after a fade. Nothing may clip, and everything has to fade. The click has to be short, and softer than a chord. test/hold.mjs holds every note of the bass's range: after two seconds, its level has to stay within 3 dB and its fundamental within 6. Nobody has judged it by ear yet.
 
 To check it all, run `stet prove --thorough` and `stet test --thorough --scripts`, which needs Chromium.
@@ -140,14 +148,31 @@ To check it all, run `stet prove --thorough` and `stet test --thorough --scripts
 - If the latest chord is in view, it stays in view when the window changes size.
 - The stage stands still from the moment that a drag begins. The drag ends if the window changes size, a full song drops its oldest chord, or the mouse comes back with its button up.
 - A white key always has its plain name, so E♯ is shown as F.
-- The browser keeps your song and one previous song. When Clear or an edit of a shared song replaces yours, yours becomes the previous one, unless it has no chords or is an example that you haven't edited. A new key, a new speed or a reload isn't an edit, and any song with just an example's chords, notes, pins and rhythm counts as one. "Bring back my previous song" swaps the two, even if yours is an example or a shared song is showing, and leaves no previous song if yours was empty. Undo and Redo put both back. A link to your own song counts as a shared one, though editing it gives no warning.
+- The browser keeps your song and one previous song. When Clear or an edit of a shared song replaces yours, yours becomes the previous one, unless it has no chords or is an example that you haven't edited. A new key, a new speed or a reload isn't an edit, and any song with just an example's chords, notes, pins and rhythm counts as one. "Bring back my previous song" swaps the two, even if yours is an example or a shared song is showing, and leaves no previous song if yours was empty. Undo and Redo put both back.
 - Every tab has the same two songs. Another tab's change stops the playback, and is a step that Undo can take back. A tab that's showing a shared song carries on, but its Undo then leads only to your newest song, and to any changes that have just been set aside.
 - A tab that couldn't save follows another's save all the same. Its unsaved changes are set aside, which it says until it next saves, and Undo leads back to them.
-- A shared song is shown in place of yours, and replaces it only once you change its chords, pins, melody or rhythm.
+- A shared song is shown in place of yours, and replaces it only once you change its chords, pins, melody or rhythm. An example that's played from a link with no chords is such a song too.
 - Back and Forward show the song that's in the address, or your own if it has none or a broken one. Each is a step that Undo can take back. An edit takes the link out of the address, since the song is then yours. Whenever an unedited shared song is showing, even by Undo or Redo, its link is in the address. Undo and Redo add no steps for Back.
-- A message takes the hint's place for 5 seconds, or 15 if it's a warning, and a newer one replaces it. A full song's warning stays in front of it. A failed save is reported there until a save works.
+- A message takes the hint's place for 5 seconds, or 15 if it's a warning, and a newer one replaces it. A full song's warning stays in front of it. A failed save is reported there until a save works, or another tab's takes its place.
 - Both songs are saved as one text. If either can't be read, the page says so and starts afresh. The old text is kept in the browser's storage, under `song.unread`.
 - Anything that makes a sound of its own stops the playback, and so do Undo, Redo, Clear, bringing back a song and removing a chord.
+
+## Limits
+
+Reviews found these, and they remain. REVIEWS.md has the steps.
+
+- A link to your own song counts as a shared one. Editing it replaces the previous song, with no warning.
+- A new speed or key on an unedited shared song is gone after a reload.
+- One slide of the speed can be dozens of Undos in another tab, which count toward its 200.
+- The columns go on past the stage's edges, so a drag that overshoots draws on chords that can't be seen.
+- A small slip on the soprano's knob pins it to a note of the chord, and erases a melody note that was outside it.
+- If no chord fits the pins and a note of the key, the pencil adds nothing, and doesn't say why.
+- A song whose tune or pin is at the end of its range can't move that way at all. Lower and then Higher may not give the same lower voices back, and an edit can send a moved tune back up.
+- In a long, fast song, the stage can be seconds behind the playback when the loop comes round. A move there can skip a chord.
+- The last chord isn't led into the first, so there may be parallel fifths or octaves where the loop comes round.
+- A short rest is heard as a dip, and not as silence.
+- The pads' letters are right only on QWERTY. On Dvorak, P plays a pad and not the song.
+- With larger text, a phone scrolls sideways, and Help and Share may be off its screen.
 
 ## The code
 

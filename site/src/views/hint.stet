@@ -47,7 +47,10 @@ fn hint(song: Song, open_pads: Int, message: Text? = none, phase: Phase = :off) 
   }
 
   if message is some(text) { return text }
-  if phase == :listening { return "Tap or press Space for each chord. Rest ends one early." }
+  if phase == :listening {
+    return "Tap or press Space for each chord. Rest ends one early."
+  }
+
   if phase == :finished { return "That's your rhythm. Press Play to hear it." }
 
   if pins_held(song) is some(pins) { return "{pins} {pads_fit}. Unpin to get the rest back." }
