@@ -1,5 +1,5 @@
-import test_tabs { css, open_blank_tab, open_tab }
-import ./helpers { chords_shown, notes_along, play, ribbon }
+import test_tabs { css, open_tab }
+import ./helpers { chords_shown, notes_along, open_device, play, ribbon }
 import ./music/helpers as music_helpers
 import ./music/song_code
 
@@ -71,10 +71,7 @@ test "the stage, the hint and every pad fit on a phone, either way up" {
   set_time_limit(120s)
   (short, long) = each((360, 640), (375, 667), (360, 700), (360, 780), (390, 844))
   (width, height) = each((short, long), (long, short))
-  tab = open_blank_tab()
-  tab.add_touch_screen()
-  tab.resize(width, height)
-  tab.visit("/")
+  tab = open_device("/", size: (width, height), has_touch: true)
   tab.tap("Play Bm7♭5")
   corner = tab.bounding_box("Play B♭")
   expect chords_shown(tab) == "Bm7♭5" and not tab.overflows_horizontally(css("html"))
@@ -98,9 +95,7 @@ test "nothing that's pressed at random breaks the page" {
 test "a full song says so, and can still be drawn on and added to" {
   set_time_limit(120s)
   full = music_helpers.song_of("C Am Dm7 G7 ".repeat(32).trim())
-  tab = open_blank_tab()
-  tab.set_reduced_motion(true)
-  tab.visit("/#{song_code.encode(full)}")
+  tab = open_device("/#{song_code.encode(full)}", is_still: true)
   expect tab.has_text(css(".hint"), "The song is full")
   tab.press_in(css(".column:nth-child(127) .grip"), "up")
   expect tab.count(css(".column:nth-child(127) .drawn")) == 1

@@ -1,6 +1,6 @@
 // Ways for a page test to play the page, and to read back what it draws.
 import json
-import test_tabs { BrowserTab, css, role }
+import test_tabs { BrowserTab, css, open_blank_tab, role }
 import ./music/helpers { in_rhythm, name_of, note, song_of, spelled }
 import ./music/song { Song }
 import ./music/song_code
@@ -20,6 +20,23 @@ pub SilentSpeaker is Speaker {
 pub fn sung() -> List<Text> { Speaker.sing.calls.map(call => spelled(call.args.voicing)) }
 
 pub fn rests() -> Int { Speaker.rest.calls.size }
+
+// Opens the page on a device that has been set up first. A still one has no glides or slow scrolls.
+pub fn open_device(
+  address: Str,
+  size: (Int, Int)? = none,
+  has_touch: Bool = false,
+  is_still: Bool = false,
+  saved: Song? = none,
+) -> BrowserTab {
+  tab = open_blank_tab()
+  if has_touch { tab.add_touch_screen() }
+  if is_still { tab.set_reduced_motion(true) }
+  if size is some((width, height)) { tab.resize(width, height) }
+  if saved is some(song) { store_song(tab, song) }
+  tab.visit(address)
+  tab
+}
 
 pub fn play(tab: BrowserTab, chords: Str) {
   for name in chords.split(' ') { tab.click("Play {name}") }
@@ -76,8 +93,18 @@ pub fn set_beats(tab: BrowserTab, at: Int, title: Str, beats: Str) {
   tab.click(role(:menuitemradio, beats))
 }
 
-// What the page has saved as the player's own song.
-pub fn song_saved(tab: BrowserTab) -> Song {
-  code = json.decode<Text>(tab.stored(:local, "song") else panic("nothing is saved"))
-  Version.decode(code)?.own else panic("what's saved isn't a song")
+// What the storage holds for this song, if there's no previous one.
+pub fn stored_text(song: Song) -> Text { json.encode(song_code.encode(song)) }
+
+// Saves a song as another tab would. A tab that's asleep doesn't hear of it.
+pub fn store_song(tab: BrowserTab, song: Song, is_heard: Bool = true) {
+  tab.store(:local, "song", stored_text(song), is_heard: is_heard)
 }
+
+pub fn version_saved(tab: BrowserTab) -> Version {
+  code = json.decode<Text>(tab.stored(:local, "song") else panic("nothing is saved"))
+  Version.decode(code) else panic("what's saved isn't a song")
+}
+
+// What the page has saved as the player's own song.
+pub fn song_saved(tab: BrowserTab) -> Song { version_saved(tab).own }

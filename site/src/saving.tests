@@ -2,8 +2,8 @@ import json
 import random
 import test_tabs { BrowserTab, css, open_blank_tab, open_tab, wait }
 import ./helpers {
-  SilentSpeaker, address_in_rhythm, address_of, chords_shown, depth_of, play, ribbon, set_beats,
-  song_saved, speed_shown,
+  SilentSpeaker, address_in_rhythm, address_of, chords_shown, depth_of, open_device, play, ribbon,
+  set_beats, song_saved, speed_shown, store_song, stored_text, version_saved,
 }
 import ./music/helpers as music_helpers { in_rhythm, rhythm_of, spelled }
 import ./music/song { Song }
@@ -124,12 +124,7 @@ test "a tab that was left open doesn't save over the song that was made in anoth
 test "nor does one that was asleep when the song was saved" {
   tab = open_tab("/")
   tab.hide()
-  tab.store(
-    :local,
-    "song",
-    json.encode(song_code.encode(music_helpers.song_of("C F"))),
-    is_heard: false,
-  )
+  store_song(tab, music_helpers.song_of("C F"), is_heard: false)
   tab.show()
   play(tab, "G")
   expect chords_saved(tab) == "C F G"
@@ -213,7 +208,7 @@ test "clearing a shared song sets aside your own, and says how to get it back, i
 
 type Act = open_link | choose_key | press | clear | swap | undo | redo
 
-fn perform(tab: BrowserTab, act: Act) {
+fn carry_out(tab: BrowserTab, act: Act) {
   match act {
     :open_link => tab.visit(address_of("Am E7"))
     :choose_key => tab.click(css(".modes [aria-pressed=false]"))
@@ -225,12 +220,7 @@ fn perform(tab: BrowserTab, act: Act) {
   }
 }
 
-fn version_saved(tab: BrowserTab) -> Version {
-  code = json.decode<Text>(tab.stored(:local, "song") else panic("nothing is saved"))
-  Version.decode(code) else panic("what's saved isn't a song")
-}
-
-fn chords_saved(tab: BrowserTab) -> Text { music_helpers.chords_of(version_saved(tab).own) }
+fn chords_saved(tab: BrowserTab) -> Text { music_helpers.chords_of(song_saved(tab)) }
 
 fn both_saved(tab: BrowserTab) -> (Text, Song?) {
   songs = version_saved(tab)
@@ -247,16 +237,16 @@ test "in either tab, only an edit changes the saved chords, and one step takes t
     tab = tabs[dice.below(2)]
     act = Act.all[dice.below(Act.all.size)]
     before = both_saved(tab)
-    perform(tab, act)
+    carry_out(tab, act)
     after = both_saved(tab)
     expect tab.is_enabled(bring_back) == (after.1 is not none)
     if act is :open_link | :choose_key { expect after == before }
     if act == :press { expect after.0 == chords_shown(tab) }
     if after == before { continue }
 
-    perform(tab, if act == :undo { :redo } else { :undo })
+    carry_out(tab, if act == :undo { :redo } else { :undo })
     expect both_saved(tab) == before
-    perform(tab, if act == :undo { :undo } else { :redo })
+    carry_out(tab, if act == :undo { :undo } else { :redo })
     expect both_saved(tab) == after
   }
 }
@@ -295,7 +285,7 @@ test "whatever came before, Back and Forward show the address's song, and save n
   acts: List<Act> =
     each([], [:choose_key], [:undo], [:press], [:press, :undo], [:clear, :swap, :undo])
   for is_back in [true, true, true, true, false, false, false, false] {
-    for act in acts { perform(tab, act) }
+    for act in acts { carry_out(tab, act) }
     before = version_saved(tab)
     if is_back { tab.back() } else { tab.forward() }
     linked = song_code.decode(tab.address().cut('#').1 else "")
@@ -465,9 +455,7 @@ test "both songs that an older build saved still open, and linger on their last 
 test "the longest song comes back from its link, and keeps its rhythms as it drops a chord" {
   set_time_limit(240s)
   song = in_rhythm("C ".repeat(128).trim(), "8+8 ".repeat(128).trim())
-  tab = open_blank_tab()
-  tab.set_reduced_motion(true)
-  tab.visit("/#{song_code.encode(song)}")
+  tab = open_device("/#{song_code.encode(song)}", is_still: true)
   expect song_shown(tab) == song and midi_from(tab) == midi.file_of(song)
   set_beats(tab, 1, "Length", "3")
   play(tab, "G")
@@ -554,7 +542,7 @@ test "whatever is done to a shared song, undone or redone, a reload would give w
   actor = each(tab, other)
   for act in Act.all {
     for at, step in [Act.open_link, act, :undo, :undo, :redo, :redo] {
-      perform(if at == 1 { actor } else { tab }, step)
+      carry_out(if at == 1 { actor } else { tab }, step)
       song = song_after_reload(tab)
       expect chords_shown(tab) == music_helpers.chords_of(song)
       if not song.steps.is_empty() { expect ribbon(tab, :soprano) == music_helpers.tune(song) }
@@ -643,25 +631,25 @@ test "whatever a tab failed to save, a later save stands, and Undo leads to the 
   tab = open_tab("/")
   for button in ["Play Am", "Clear", "Play C", "Play F", "Play G"] { tab.click(button) }
   tab.set_storage_full(true)
-  for act in failing { perform(tab, act) }
+  for act in failing { carry_out(tab, act) }
   unsaved = chords_shown(tab)
   expect tab.has_text(css(".message"), "couldn't be saved")
   tab.set_storage_full(false)
-  if whereabouts == :on_a_link { perform(tab, :open_link) }
+  if whereabouts == :on_a_link { carry_out(tab, :open_link) }
 
   for chords in ["Dm", "Dm G7"] {
-    code = json.encode(song_code.encode(music_helpers.song_of(chords)))
+    song = music_helpers.song_of(chords)
     if whereabouts == :asleep { tab.hide() }
-    tab.store(:local, "song", code, is_heard: whereabouts != :asleep)
+    store_song(tab, song, is_heard: whereabouts != :asleep)
     if whereabouts == :asleep { tab.show() }
-    expect tab.stored(:local, "song") == code
+    expect tab.stored(:local, "song") == stored_text(song)
     expect chords_shown(tab) == if whereabouts == :on_a_link { "Am E7" } else { chords }
     expect tab.has_text(css(".message"), "unsaved changes were set aside")
   }
 
-  perform(tab, :choose_key)
+  carry_out(tab, :choose_key)
   expect both_saved(tab) == ("Dm G7", none)
-  for _ in 0..3 { perform(tab, :undo) }
+  for _ in 0..3 { carry_out(tab, :undo) }
   expect chords_shown(tab) == unsaved and chords_saved(tab) == unsaved
   expect tab.is_enabled(bring_back) and tab.count(css(".message")) == 0
 }
@@ -669,8 +657,7 @@ test "whatever a tab failed to save, a later save stands, and Undo leads to the 
 test "a tab never saves over a song that it hasn't heard of" {
   tab = open_tab("/")
   tab.press("q")
-  code = json.encode(song_code.encode(music_helpers.song_of("Dm G7")))
-  tab.store(:local, "song", code, is_heard: false)
+  store_song(tab, music_helpers.song_of("Dm G7"), is_heard: false)
   tab.press("t")
   expect chords_shown(tab) == "Dm G7" and chords_saved(tab) == "Dm G7"
   expect tab.has_text(css(".message"), "unsaved changes were set aside")

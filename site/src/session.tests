@@ -1,6 +1,8 @@
-import json
 import test_tabs { css, open_tab, role, wait }
-import ./helpers { SilentSpeaker, chords_shown, depth_of, play, point_to, rests, ribbon, sung }
+import ./helpers {
+  SilentSpeaker, address_of, chords_shown, depth_of, play, point_to, rests, ribbon, store_song,
+  sung,
+}
 import ./music/helpers as music_helpers
 import ./music/song_code
 import ./sound/speaker { Speaker }
@@ -88,7 +90,6 @@ test "pads that are typed in the middle of a drag are kept, and can be drawn on"
 
 test "no drag goes on once its song has been pulled from under it" {
   set_time_limit(120s)
-  other = song_code.encode(music_helpers.song_of("Am E7"))
   tab = open_tab("/")
   tab.set_reduced_motion(true)
   play(tab, "C F")
@@ -97,8 +98,8 @@ test "no drag goes on once its song has been pulled from under it" {
   match each("undo", "move", "link", "another tab") {
     "undo" => tab.press("ctrl+z")
     "move" => tab.press_in("Higher", "enter")
-    "link" => tab.visit("/#{other}")
-    else => tab.store(:local, "song", json.encode(other))
+    "link" => tab.visit(address_of("Am E7"))
+    else => store_song(tab, music_helpers.song_of("Am E7"))
   }
 
   before = (ribbon(tab, :soprano), tab.stored(:local, "song"))

@@ -1,24 +1,18 @@
-import json
-import test_tabs { BoundingBox, BrowserTab, css, open_blank_tab, open_tab, wait }
+import test_tabs { BoundingBox, BrowserTab, css, open_tab, wait }
 import ./helpers {
-  SilentSpeaker, address_in_rhythm, address_of, chords_shown, play, rests, set_beats, song_saved,
-  speed_shown, sung,
+  SilentSpeaker, address_in_rhythm, address_of, chords_shown, open_device, play, rests, set_beats,
+  song_saved, speed_shown, store_song, sung,
 }
 import ./music/helpers as music_helpers { in_rhythm, rhythm_of, song_of }
-import ./music/song_code
 
 with test_tabs, Speaker = SilentSpeaker {}
 
 fn open_song(chords: Str, beats: Str) -> BrowserTab {
-  tab = open_blank_tab()
-  tab.set_reduced_motion(true)
-  tab.store(:local, "song", json.encode(song_code.encode(in_rhythm(chords, beats))))
-  tab.visit("/")
-  tab
+  open_device("/", is_still: true, saved: in_rhythm(chords, beats))
 }
 
 // Begins the tapping, and presses each button at its time, in milliseconds.
-fn perform(tab: BrowserTab, presses: [(Int, Str)]) {
+fn tap_out(tab: BrowserTab, presses: [(Int, Str)]) {
   tab.click("Tap the rhythm")
   wait(300ms)
   var now = 0
@@ -37,7 +31,7 @@ test "taps and rests set the rhythm, and one Undo takes it all back" {
   expect tab.is_disabled("Tap the rhythm")
   play(tab, "C G Am F")
   tab.type("Speed", "120")
-  perform(tab, [
+  tap_out(tab, [
     (0, "Tap"), (700, "Tap"), (1050, "Tap"), (2100, "Tap"), (3050, "Rest"), (3950, "Tap"),
   ])
   expect rhythm_of(song_saved(tab)) == "1.5 0.5 2 2+2"
@@ -47,7 +41,7 @@ test "taps and rests set the rhythm, and one Undo takes it all back" {
   tab.click("Undo")
   expect rhythm_of(song_saved(tab)) == "1 1 1 1" and speed_shown(tab) == "120"
   tab.type("Speed", "60")
-  perform(tab, [(0, "Tap"), (1800, "Tap"), (4200, "Tap"), (5800, "Tap"), (8200, "Tap")])
+  tap_out(tab, [(0, "Tap"), (1800, "Tap"), (4200, "Tap"), (5800, "Tap"), (8200, "Tap")])
   expect rhythm_of(song_saved(tab)) == "2 2 2 2" and tab.count(css(".sounding")) == 0
 }
 
@@ -58,10 +52,10 @@ test "Done keeps the rhythm of the chords that weren't finished, and a pad aband
   play(tab, "C G Am F")
   set_beats(tab, 2, "Length", "3")
   set_beats(tab, 2, "Rest", "1")
-  perform(tab, [(0, "Tap"), (100, "Tap"), (12000, "Tap"), (13000, "Done")])
+  tap_out(tab, [(0, "Tap"), (100, "Tap"), (12000, "Tap"), (13000, "Done")])
   expect rhythm_of(song_saved(tab)) == "0.5 8 3+1 1"
   tab.click("Undo")
-  perform(tab, [(0, "Tap"), (100, "Tap"), (12000, "Tap"), (13000, "Play Em")])
+  tap_out(tab, [(0, "Tap"), (100, "Tap"), (12000, "Tap"), (13000, "Play Em")])
   expect song_saved(tab) == in_rhythm("C G Am F Em", "1 1 3+1 1 1")
   expect tab.count(css(".tapper")) == 0 and tab.texts(css(".sounding .chord")) == ["Em"]
 }
@@ -127,7 +121,7 @@ test "whatever changes the song or would stop the playback abandons the tapping"
   for upset in Upset.all {
     // Two taps mustn't finish the song, even after Clear.
     for _ in 0..2 { tab.press("q") }
-    perform(tab, [(0, "Tap"), (100, "Tap")])
+    tap_out(tab, [(0, "Tap"), (100, "Tap")])
     match upset {
       :key => tab.click("minor")
       :speed => tab.type("Speed", "90")
@@ -138,7 +132,7 @@ test "whatever changes the song or would stop the playback abandons the tapping"
       :undo => tab.click("Undo")
       :clear => tab.click("Clear")
       :link => tab.visit(address_of("Am E7"))
-      :other_tab => tab.store(:local, "song", json.encode(song_code.encode(song_of("Dm"))))
+      :other_tab => store_song(tab, song_of("Dm"))
     }
 
     before = clicks()
@@ -153,7 +147,7 @@ test "a shared song becomes yours only when the tapping finishes" {
   set_time_limit(120s)
   tab = open_song("Am Dm", "1 1")
   tab.visit(address_of("C F"))
-  perform(tab, [(0, "Tap"), (500, "Tap")])
+  tap_out(tab, [(0, "Tap"), (500, "Tap")])
   expect song_saved(tab) == song_of("Am Dm")
   tab.click("Done")
   expect song_saved(tab) == in_rhythm("C F", "0.5 1")
@@ -163,11 +157,8 @@ test "a shared song becomes yours only when the tapping finishes" {
 test "the buttons, the pads and the sounding chord are all in view, and the stage stays put" {
   set_time_limit(240s)
   (width, height) = each((1280, 800), (390, 844), (667, 375), (360, 640), (640, 360))
-  tab = open_blank_tab()
-  tab.add_touch_screen()
-  tab.set_reduced_motion(true)
-  tab.resize(width, height)
-  tab.visit(address_in_rhythm("C G C", "8 0.5+1 1"))
+  address = address_in_rhythm("C G C", "8 0.5+1 1")
+  tab = open_device(address, size: (width, height), has_touch: true, is_still: true)
   stage = tab.bounding_box(css(".stage"))
   tab.tap("Tap the rhythm")
   expect tab.bounding_box(css(".stage")) == stage and tab.bounding_box("Tap").height >= 70.0
@@ -195,7 +186,7 @@ test "the buttons, the pads and the sounding chord are all in view, and the stag
 test "a move abandons the tapping, and is one Undo" {
   set_time_limit(120s)
   tab = open_song("C G Am", "1 1 1")
-  perform(tab, [(0, "Tap"), (2000, "Tap"), (2100, "Higher")])
+  tap_out(tab, [(0, "Tap"), (2000, "Tap"), (2100, "Higher")])
   expect tab.count(css(".tapper")) == 0 and chords_shown(tab) == "D♭ A♭ B♭m"
   expect rhythm_of(song_saved(tab)) == "1 1 1" and tab.texts(css(".sounding .chord")) == ["B♭m"]
   before = clicks()
@@ -209,15 +200,12 @@ test "a move that's refused leaves the tapping alone" {
   set_time_limit(120s)
   tab = open_song("C F", "1 1")
   for button in ["Pin the bass", "Lower"] { tab.click(button) }
-  perform(tab, [(0, "Tap"), (1000, "Lower"), (2000, "Tap"), (2500, "Tap")])
+  tap_out(tab, [(0, "Tap"), (1000, "Lower"), (2000, "Tap"), (2500, "Tap")])
   expect chords_shown(tab) == "B E" and rhythm_of(song_saved(tab)) == "2 0.5"
 }
 
-fn open_on_phone(width: Int, height: Int) -> BrowserTab {
-  tab = open_blank_tab()
-  tab.add_touch_screen()
-  tab.resize(width, height)
-  tab.visit("/")
+fn begin_by_touch(width: Int, height: Int) -> BrowserTab {
+  tab = open_device("/", size: (width, height), has_touch: true)
   play(tab, "C G")
   tab.tap("Tap the rhythm")
   tab
@@ -231,7 +219,7 @@ fn touch(tab: BrowserTab, box: BoundingBox) {
 
 test "one tap too many adds no chord, and the pads are back two seconds after the last that counts" {
   set_time_limit(120s)
-  tab = open_on_phone(390, 844)
+  tab = begin_by_touch(390, 844)
   spot = tab.bounding_box("Tap")
   for pause in [2s, 1s, 1s, 500ms, 0s] {
     touch(tab, spot)
@@ -259,7 +247,7 @@ fn tap_to_the_finish(tab: BrowserTab) {
 test "after the finish, no late touch or key is heard or changes the song, in any window" {
   set_time_limit(240s)
   (width, height) = each((1280, 800), (390, 844), (667, 375), (360, 640), (640, 360))
-  tab = open_on_phone(width, height)
+  tab = begin_by_touch(width, height)
   spots = [tab.bounding_box("Tap"), tab.bounding_box("Rest")]
   layout = tab.bounding_boxes(css(".tapper button, .board"))
   tap_to_the_finish(tab)
@@ -280,7 +268,7 @@ test "after the finish, no late touch or key is heard or changes the song, in an
 
 test "Done, or whatever would abandon the tapping, closes the finished buttons and keeps the rhythm" {
   set_time_limit(240s)
-  tab = open_on_phone(1280, 800)
+  tab = begin_by_touch(1280, 800)
   tap_to_the_finish(tab)
   tab.click(each("Done", "Play Em", "minor", "Play", "Higher", "Pin the bass"))
   expect tab.count(css(".tapper")) == 0 and rhythm_of(song_saved(tab)).starts_with("2 0.5")
@@ -288,8 +276,8 @@ test "Done, or whatever would abandon the tapping, closes the finished buttons a
 
 test "tapping that begins again just after a finish isn't closed when the two seconds are up" {
   set_time_limit(120s)
-  tab = open_on_phone(1280, 800)
+  tab = begin_by_touch(1280, 800)
   tap_to_the_finish(tab)
-  perform(tab, [(0, "Tap"), (3000, "Tap"), (4000, "Tap")])
+  tap_out(tab, [(0, "Tap"), (3000, "Tap"), (4000, "Tap")])
   expect song_saved(tab) == in_rhythm("C G", "3 1")
 }

@@ -1,5 +1,5 @@
-import test_tabs { css, open_blank_tab, open_tab, role, wait }
-import ../helpers { SilentSpeaker, address_of, play, set_beats, song_saved, sung }
+import test_tabs { css, open_tab, role, wait }
+import ../helpers { SilentSpeaker, address_of, open_device, play, set_beats, song_saved, sung }
 import ../music/helpers as music_helpers { in_rhythm, rhythm_of }
 import ../sound/speaker { Speaker }
 
@@ -34,10 +34,7 @@ test "the keyboard can set a length, and a digit that's typed there pins nothing
 test "a finger can reach every length and rest on a phone, either way up" {
   set_time_limit(120s)
   (width, height) = each((360, 640), (640, 360))
-  tab = open_blank_tab()
-  tab.add_touch_screen()
-  tab.resize(width, height)
-  tab.visit(address_of("C F"))
+  tab = open_device(address_of("C F"), size: (width, height), has_touch: true)
   for row in ["Length: 1 beat", "Rest: none"] {
     for target in ["Chord 2: F", row] { tab.tap(target) }
     for box in tab.bounding_boxes(role(:menuitemradio)) {

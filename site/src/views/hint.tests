@@ -1,6 +1,5 @@
-import json
-import test_tabs { BoundingBox, BrowserTab, css, open_blank_tab }
-import ../helpers { address_of, point_to, ribbon }
+import test_tabs { BoundingBox, BrowserTab, css }
+import ../helpers { address_of, open_device, point_to, ribbon, store_song }
 import ../music/helpers as music_helpers { note, song_of }
 import ../music/song_code
 
@@ -29,10 +28,8 @@ test "a link's greeting leaves the melody in sight, and in reach" with test_tabs
   set_time_limit(120s)
   var song = song_of("C C C")
   for at in 0..3 { expect song.set_melody(at, note("E5")) }
-  (width, height) = each((1280, 800), (390, 844), (667, 375))
-  tab = open_blank_tab()
-  tab.resize(width, height)
-  tab.visit("/#{song_code.encode(song)}")
+  size = each((1280, 800), (390, 844), (667, 375))
+  tab = open_device("/#{song_code.encode(song)}", size: size)
   expect_readable(tab, "Someone has shared a song with you. Press Play to hear it.")
   tab.hover("Draw more melody")
   point_to(tab, 1, "E5")
@@ -62,11 +59,7 @@ test "no message covers or shifts anything, or hides a full song's warning" with
   set_time_limit(480s)
   song = song_of("C ".repeat(each(3, 128)).trim())
   is_full = song.steps.size == 128
-  tab = open_blank_tab()
-  if each(true, false) { tab.add_touch_screen() }
-  tab.set_reduced_motion(true)
-  tab.store(:local, "song", json.encode(song_code.encode(song)))
-  tab.visit("/")
+  tab = open_device("/", has_touch: each(true, false), is_still: true, saved: song)
   layouts = windows.map(((width, height)) => {
     tab.resize(width, height)
     layout_of(tab)
@@ -84,7 +77,7 @@ test "no message covers or shifts anything, or hides a full song's warning" with
         tab.press("q")
         tab.set_storage_full(false)
       }
-      :set_aside => tab.store(:local, "song", json.encode(song_code.encode(song)))
+      :set_aside => store_song(tab, song)
     }
 
     for at, (width, height) in windows {
@@ -107,10 +100,7 @@ test "the longest refusal of a move fits beside a full song's warning" with test
   song.transpose(:higher)
   song.transpose(:higher)
   expect song.pin(:tenor, note("G4"))
-  tab = open_blank_tab()
-  tab.add_touch_screen()
-  tab.set_reduced_motion(true)
-  tab.visit("/#{song_code.encode(song)}")
+  tab = open_device("/#{song_code.encode(song)}", has_touch: true, is_still: true)
   tab.click("Higher")
   for (width, height) in windows {
     tab.resize(width, height)

@@ -1,6 +1,7 @@
-import test_tabs { BoundingBox, BrowserTab, css, open_blank_tab, open_tab, wait }
+import test_tabs { BoundingBox, BrowserTab, css, open_tab, wait }
 import ../helpers {
-  SilentSpeaker, address_in_rhythm, chords_shown, depth_of, play, ribbon, set_beats, song_saved,
+  SilentSpeaker, address_in_rhythm, chords_shown, depth_of, open_device, play, ribbon, set_beats,
+  song_saved,
 }
 import ../music/board { Pad, pad_count }
 import ../music/helpers as music_helpers { rhythm_of }
@@ -24,9 +25,7 @@ fn heights(tab: BrowserTab, selector: Str, part: F64 = 0.5) -> Text {
 }
 
 test "the beads, knobs, ranges and guides are all level with their notes on the ribbons" {
-  tab = open_blank_tab()
-  tab.set_reduced_motion(true)
-  tab.visit("/")
+  tab = open_device("/", is_still: true)
   play(tab, "C F")
   expect heights(tab, ".bead") == "C3 G3 E4 C5 F2 A3 F4 C5"
   expect heights(tab, ".knob") == "F2 A3 F4 C5" and heights(tab, ".tail") == "F2 A3 F4 C5"
@@ -128,10 +127,7 @@ test "a new length ends a drag, since the chords shift under it" {
 
 test "the notes of a chord that's wider than the stage stay in view as a phone turns" {
   set_time_limit(120s)
-  tab = open_blank_tab()
-  tab.set_reduced_motion(true)
-  tab.resize(844, 390)
-  tab.visit(address_in_rhythm("C F G7", "4+1 0.5 8+8"))
+  tab = open_device(address_in_rhythm("C F G7", "4+1 0.5 8+8"), size: (844, 390), is_still: true)
   tab.resize(360, 640)
   wait(100ms)
   frame = tab.bounding_box(css("#scroller"))

@@ -1,6 +1,8 @@
 import codec
-import test_tabs { BrowserTab, css, open_blank_tab, open_tab, wait }
-import ../helpers { SilentSpeaker, chords_shown, play, point_to, rests, ribbon, song_saved, sung }
+import test_tabs { BrowserTab, css, open_tab, wait }
+import ../helpers {
+  SilentSpeaker, chords_shown, open_device, play, point_to, rests, ribbon, song_saved, sung,
+}
 import ../music/helpers as music_helpers { name_of, notes_of }
 import ../music/voices { Voice }
 import ../sound/speaker { Speaker }
@@ -113,11 +115,7 @@ test "each semitone is one press by finger, mouse or keyboard, with the stage in
   set_time_limit(240s)
   (width, height) = each((1280, 800), (390, 844), (667, 375), (360, 640))
   means = each("finger", "mouse", "keyboard")
-  tab = open_blank_tab()
-  if means == "finger" { tab.add_touch_screen() }
-  tab.set_reduced_motion(true)
-  tab.resize(width, height)
-  tab.visit("/")
+  tab = open_device("/", size: (width, height), has_touch: means == "finger", is_still: true)
   expect tab.is_disabled("Higher") and tab.is_disabled("Lower")
   play(tab, "C G Am")
   stage = tab.bounding_box(css(".stage"))
