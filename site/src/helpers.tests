@@ -1,7 +1,7 @@
 // Ways for a page test to play the page, and to read back what it draws.
 import json
-import test_tabs { BrowserTab, css, open_blank_tab, role }
-import ./music/helpers { in_rhythm, name_of, note, song_of, spelled }
+import test_tabs { BrowserTab, css, open_blank_tab, open_tab, role }
+import ./music/helpers { chords_of, in_rhythm, name_of, note, song_of, spelled }
 import ./music/song { Song }
 import ./music/song_code
 import ./music/version { Version }
@@ -108,3 +108,48 @@ pub fn version_saved(tab: BrowserTab) -> Version {
 
 // What the page has saved as the player's own song.
 pub fn song_saved(tab: BrowserTab) -> Song { version_saved(tab).own }
+
+pub fn chords_saved(tab: BrowserTab) -> Text { chords_of(song_saved(tab)) }
+
+pub fn both_saved(tab: BrowserTab) -> (Text, Song?) {
+  songs = version_saved(tab)
+  (chords_of(songs.own), songs.previous)
+}
+
+// This is C F G7 C, in a link from before there was rhythm.
+pub const old_link = "/#AAAAMDdASAADKTlBSAALKzdBRwAAMDdASA"
+
+pub fn link_from(tab: BrowserTab) -> Text {
+  tab.click("Share")
+  tab.click("Copy a link")
+  link = tab.copied() else panic("nothing was copied")
+  "/#{link.cut('#').1 else panic("the link has no song")}"
+}
+
+// Plays these chords in someone else's browser, and gives the address that they'd share.
+pub fn link_to(chords: Str) -> Text {
+  friend = open_tab("/", browser: "friend")
+  play(friend, chords)
+  link_from(friend)
+}
+
+pub fn song_shown(tab: BrowserTab) -> Song {
+  song_code.decode(link_from(tab)[2..]) else panic("the link isn't a song")
+}
+
+pub const bring_back = "Bring back my previous song"
+
+// What a player can do that bears on saving, for tests that try these in many orders.
+pub type Act = open_link | choose_key | press | clear | swap | undo | redo
+
+pub fn carry_out(tab: BrowserTab, act: Act) {
+  match act {
+    :open_link => tab.visit(address_of("Am E7"))
+    :choose_key => tab.click(css(".modes [aria-pressed=false]"))
+    :press => tab.press("t")
+    :clear => if tab.is_enabled("Clear") { tab.click("Clear") }
+    :swap => if tab.is_enabled(bring_back) { tab.click(bring_back) }
+    :undo => tab.press("ctrl+z")
+    :redo => tab.press("ctrl+shift+z")
+  }
+}
