@@ -1,8 +1,9 @@
 // Opening a link, what makes a shared song yours, and how the address follows the song.
 import test_tabs { BrowserTab, css, open_tab }
 import ./helpers {
-  Act, SilentSpeaker, address_in_rhythm, address_of, bring_back, carry_out, chords_shown, link_to,
-  old_link, play, ribbon, set_beats, song_saved, song_shown, speed_shown, version_saved,
+  Act, SilentSpeaker, address_in_rhythm, address_of, bring_back, carry_out, chords_saved,
+  chords_shown, key_shown, link_to, old_link, play, ribbon, set_beats, song_saved, song_shown,
+  speed_shown, version_saved,
 }
 import ./music/helpers as music_helpers { chords_of, in_rhythm, notes_of, rhythm_of, song_of, tune }
 import ./music/song { Song }
@@ -52,6 +53,22 @@ test "looking at another key's pads doesn't put a shared song in place of your o
   tab = open_tab(link_to("Am E7"))
   tab.click("minor")
   expect tab.is_visible("Play Cm") and chords_shown(open_tab("/")) == "C F"
+}
+
+test "a new key and speed on a shared song go into a copied link, but aren't in the address or saved" {
+  set_time_limit(120s)
+  tab = open_tab("/")
+  play(tab, "Am Dm")
+  tab.visit(old_link)
+  tab.click("Key of D major")
+  tab.type("Speed", "95")
+  expect tab.address() == old_link and key_shown(tab) == "D major" and tab.is_visible("Play F♯m")
+  copied = song_shown(tab)
+  expect chords_of(copied) == "C F G7 C" and copied.music_key.name() == "D major"
+  expect copied.tempo == 95
+  tab.reload()
+  expect chords_shown(tab) == "C F G7 C" and key_shown(tab) == "C major"
+  expect speed_shown(tab) == "60" and chords_saved(tab) == "Am Dm"
 }
 
 test "a move that's refused isn't an edit of a shared song" {

@@ -84,6 +84,10 @@ pub fn middle_of(tab: BrowserTab, at: Int) -> F64 {
   tab.bounding_box(css(".column:first-child")).width * (F64(at) + 0.5)
 }
 
+pub fn key_shown(tab: BrowserTab) -> Text {
+  tab.texts(css(".key-picker [aria-pressed=true]")).join(" ")
+}
+
 pub fn speed_shown(tab: BrowserTab) -> Text { tab.texts(css(".speed b")).join("") }
 
 // Sets a chord's "Length" or "Rest" from its name, where the first chord is 0.

@@ -10,8 +10,6 @@ import ./sound/speaker { Speaker }
 
 with test_tabs, Speaker = SilentSpeaker {}
 
-type Whereabouts = watching | asleep | on_a_link
-
 test "a tab that was left open doesn't save over the song that was made in another" {
   set_time_limit(120s)
   (older, newer) = (open_tab("/"), open_tab("/"))
@@ -102,6 +100,29 @@ test "a tab that couldn't save follows another's save, says so, and keeps its ch
 
   expect chords_saved(second) == "C G Am Em"
 }
+
+test "a warning lasts 15 seconds, and the one about changes that were set aside outlasts a message" {
+  set_time_limit(120s)
+  first = open_tab("/")
+  play(first, "C")
+  first.visit("/#AAAAMD")
+  wait(14s)
+  expect first.has_text(css(".message"), "That link doesn't hold a song.")
+  wait(2s)
+  expect first.count(css(".message")) == 0 and first.has_text(css(".hint"), "Press another")
+
+  second = open_tab("/")
+  first.set_storage_full(true)
+  play(first, "G Am F")
+  first.set_storage_full(false)
+  play(second, "F")
+  for button in ["Share", "Copy a link"] { first.click(button) }
+  expect first.texts(css(".message")) == ["The link to your song is copied."]
+  wait(6s)
+  expect first.has_text(css(".message"), "unsaved changes were set aside")
+}
+
+type Whereabouts = watching | asleep | on_a_link
 
 test "whatever a tab failed to save, a later save stands, and Undo leads to the unsaved songs" {
   set_time_limit(480s)

@@ -1,5 +1,5 @@
 import test_tabs { BrowserTab, css, open_tab, wait }
-import ./helpers { SilentSpeaker, play, rests, sung }
+import ./helpers { SilentSpeaker, chords_shown, play, rests, sung }
 import ./music/helpers as music_helpers { in_rhythm }
 import ./music/song { Song }
 import ./music/song_code
@@ -58,6 +58,23 @@ test "a pad, Undo or Clear stops the playback" {
   heard = sung().size
   wait(5s)
   expect sung().size == heard and rests() == 1 and tab.is_visible("Play")
+}
+
+test "the playback goes on through a new key and a pin, but a removal or Redo stops it" {
+  set_time_limit(120s)
+  tab = open_tab("/")
+  play(tab, "C F")
+  for button in ["Play", "minor", "Pin the bass", "Pin the bass"] {
+    tab.click(button)
+    expect tab.is_visible("Stop")
+  }
+
+  for button in ["Chord 2: F", "Remove this chord"] { tab.click(button) }
+  expect chords_shown(tab) == "C" and tab.is_visible("Play")
+  for button in ["Undo", "Play"] { tab.click(button) }
+  expect chords_shown(tab) == "C F" and tab.is_visible("Stop")
+  tab.click("Redo")
+  expect chords_shown(tab) == "C" and tab.is_visible("Play")
 }
 
 test "the playback goes on without gaps while the player is in another tab" {

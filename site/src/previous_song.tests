@@ -99,6 +99,18 @@ test "hearing one example after another keeps the previous song" {
   expect notes_of(song_saved(tab)) == "A2 A3 E4 C5, D3 A3 F4 D5"
 }
 
+test "bringing back a song swaps it with an example too, which Clear then doesn't keep" {
+  set_time_limit(120s)
+  tab = open_tab("/")
+  play(tab, "Am Dm")
+  for button in ["Clear", "A melody", bring_back] { tab.click(button) }
+  expect chords_shown(tab) == "Am Dm"
+  tab.click(bring_back)
+  expect chords_shown(tab) == "C G Am Em F C F G"
+  for button in ["Clear", bring_back] { tab.click(button) }
+  expect chords_shown(tab) == "Am Dm" and tab.is_disabled(bring_back)
+}
+
 test "an example that you've edited is your song" {
   tab = open_tab("/")
   play(tab, "Am Dm")

@@ -1,7 +1,7 @@
 import test_tabs { css, open_tab, role, wait }
 import ./helpers {
-  SilentSpeaker, address_of, chords_shown, depth_of, play, point_to, rests, ribbon, store_song,
-  sung,
+  SilentSpeaker, address_of, chords_shown, depth_of, key_shown, open_device, play, point_to, rests,
+  ribbon, store_song, sung,
 }
 import ./music/helpers as music_helpers
 import ./music/song_code
@@ -55,6 +55,63 @@ test "one Undo takes back one whole drag of a pin" {
 
   tab.click("Undo")
   expect ribbon(tab, :soprano) == "G5"
+}
+
+test "a knob's drag goes on through a resize, and is still one Undo" {
+  tab = open_device("/", size: (1280, 800), is_still: true)
+  play(tab, "C")
+  track = css(".voice-soprano .track")
+  tab.hover("Soprano's note")
+  tab.pointer_down()
+  tab.point_at(track, 20.0, depth_of(tab, "E5"))
+  expect ribbon(tab, :soprano) == "E5"
+  tab.resize(1400, 800)
+  tab.point_at(track, 20.0, depth_of(tab, "G5"))
+  tab.pointer_up()
+  expect ribbon(tab, :soprano) == "G5" and tab.texts(css(".bead.pinned")) == ["G"]
+  tab.click("Undo")
+  expect ribbon(tab, :soprano) == "C5" and tab.count(css(".bead.pinned")) == 0
+}
+
+test "a resize ends a drag of the melody" {
+  tab = open_device("/", size: (1280, 800), is_still: true)
+  play(tab, "C")
+  point_to(tab, 0, "C5")
+  tab.pointer_down()
+  point_to(tab, 0, "E5")
+  tab.resize(1400, 800)
+  point_to(tab, 0, "G5")
+  tab.pointer_up()
+  expect ribbon(tab, :soprano) == "E5" and tab.texts(css(".drawn")) == ["E"]
+}
+
+test "a drag goes on through a new key, and its two parts are an Undo each" {
+  tab = open_device("/", size: (1280, 800), is_still: true)
+  play(tab, "C G")
+  point_to(tab, 0, "C5")
+  tab.pointer_down()
+  point_to(tab, 0, "E5")
+  tab.press_in("minor", "enter")
+  point_to(tab, 0, "G5")
+  tab.pointer_up()
+  expect ribbon(tab, :soprano).starts_with("G5") and tab.texts(css(".drawn")) == ["G"]
+  for mode in ["minor", "major"] {
+    tab.click("Undo")
+    expect ribbon(tab, :soprano).starts_with("E5") and tab.texts(css(".drawn")) == ["E"]
+    expect key_shown(tab) == "C {mode}"
+  }
+
+  tab.click("Undo")
+  expect chords_shown(tab) == "C G" and tab.count(css(".drawn")) == 0
+}
+
+test "Undo goes back exactly 200 steps" {
+  set_time_limit(240s)
+  tab = open_tab("/")
+  play(tab, "C")
+  for _ in 0..205 { tab.click(css(".modes [aria-pressed=false]")) }
+  for _ in 0..200 { tab.click("Undo") }
+  expect tab.is_disabled("Undo") and chords_shown(tab) == "C" and key_shown(tab) == "C minor"
 }
 
 test "a chord's menu unpins it, erases its melody note, and removes it" {

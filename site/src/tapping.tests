@@ -143,6 +143,25 @@ test "whatever changes the song or would stop the playback abandons the tapping"
   }
 }
 
+test "a dimmed pad, Share and Help leave the tapping alone" {
+  set_time_limit(120s)
+  tab = open_device("/", is_still: true)
+  play(tab, "C F")
+  tab.click("Pin the soprano")
+  tap_out(tab, [(0, "Tap")])
+  expect tab.attribute("Play G", "aria-disabled") == "true"
+  tab.hover("Play G")
+  tab.pointer_down()
+  tab.pointer_up()
+  for button in ["Share", "Copy a link", "Help", "Close"] { tab.click(button) }
+  for pause in [3s, 2s] {
+    wait(pause)
+    tab.click("Tap")
+  }
+
+  expect chords_shown(tab) == "C F" and rhythm_of(song_saved(tab)) == "3 2"
+}
+
 test "a shared song becomes yours only when the tapping finishes" {
   set_time_limit(120s)
   tab = open_song("Am Dm", "1 1")

@@ -1,17 +1,14 @@
 import codec
 import test_tabs { BrowserTab, css, open_tab, wait }
 import ../helpers {
-  SilentSpeaker, chords_shown, open_device, play, point_to, rests, ribbon, song_saved, sung,
+  SilentSpeaker, chords_shown, key_shown, open_device, play, point_to, rests, ribbon, song_saved,
+  sung,
 }
 import ../music/helpers as music_helpers { name_of, notes_of }
 import ../music/voices { Voice }
 import ../sound/speaker { Speaker }
 
 with test_tabs, Speaker = SilentSpeaker {}
-
-fn key_shown(tab: BrowserTab) -> Text {
-  tab.texts(css(".key-picker [aria-pressed=true]")).join(" ")
-}
 
 // The saved song has these notes, and the ribbons show them.
 fn expect_notes(tab: BrowserTab, notes: Str) {
