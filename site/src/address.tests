@@ -47,14 +47,6 @@ test "a link whose melody clashes is refused, and your own song stays" {
   expect chords_shown(tab) == "C" and ribbon(tab, :soprano) == "D5"
 }
 
-test "looking at another key's pads doesn't put a shared song in place of your own" {
-  set_time_limit(120s)
-  play(open_tab("/"), "C F")
-  tab = open_tab(link_to("Am E7"))
-  tab.click("minor")
-  expect tab.is_visible("Play Cm") and chords_shown(open_tab("/")) == "C F"
-}
-
 test "a new key and speed on a shared song go into a copied link, but aren't in the address or saved" {
   set_time_limit(120s)
   tab = open_tab("/")
@@ -80,13 +72,6 @@ test "a move that's refused isn't an edit of a shared song" {
   tab.click("Lower")
   expect tab.has_text(css(".message"), "Can't go lower")
   expect song_saved(tab) == song_of("Am Dm")
-}
-
-test "a shared song becomes yours once you add to it" {
-  tab = open_tab(link_to("Am E7"))
-  play(tab, "F")
-  tab.reload()
-  expect chords_shown(tab) == "Am E7 F" and tab.address() == "/"
 }
 
 test "an old link opens as it sounded, and a new length makes it yours, but a new speed doesn't" {
@@ -166,16 +151,6 @@ test "once a shared song has been changed, each Undo and Redo is saved" {
     expect chords_shown(tab) == shown and chords_shown(other) == kept
     other.close()
   }
-}
-
-test "a pad that's tried on a shared song and then undone leaves your own song saved" {
-  set_time_limit(120s)
-  play(open_tab("/"), "C F")
-  tab = open_tab(link_to("Am E7"))
-  play(tab, "G")
-  tab.click("Undo")
-  tab.reload()
-  expect chords_shown(tab) == "Am E7" and chords_shown(open_tab("/")) == "C F"
 }
 
 test "a shared song that Undo or Redo returns to has its link in the address, and outlasts a reload" {

@@ -81,7 +81,7 @@ test "a tab that couldn't save follows another's save, says so, and keeps its ch
   second = open_tab("/")
   first.set_storage_full(true)
   play(first, "Am Em")
-  expect first.has_text(css(".message"), "couldn't be saved")
+  expect chords_shown(first) == "C G Am Em" and first.has_text(css(".message"), "couldn't be saved")
   first.set_storage_full(false)
   play(second, "F Dm G7 C")
 

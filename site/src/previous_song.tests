@@ -33,7 +33,7 @@ test "a song that a shared one replaced can be brought back after a reload, and 
   tab.visit(address_of("C F G7 C"))
   play(tab, "Em")
   tab.reload()
-  expect chords_shown(tab) == "C F G7 C Em"
+  expect chords_shown(tab) == "C F G7 C Em" and tab.address() == "/"
   tab.click(bring_back)
   expect chords_shown(tab) == "Am Dm" and Voice.all.map(voice => ribbon(tab, voice)) == notes
   expect pins.size == 1 and tab.texts(css(".voice-alto.bead.pinned")) == pins

@@ -66,14 +66,6 @@ test "a message gives way to the hint, but a failed save is reported until one w
   expect tab.count(css(".message")) == 0
 }
 
-test "the pads still work when the browser can't save" {
-  tab = open_tab("/")
-  tab.set_storage_full(true)
-  tab.press("q")
-  tab.press("t")
-  expect chords_shown(tab) == "C G"
-}
-
 test "a song that couldn't be saved is still there when you come back to its tab" {
   tab = open_tab("/")
   tab.press("q")
