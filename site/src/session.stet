@@ -1,5 +1,6 @@
 // The song that's open, and everything that the player can do to it.
 import extra/undo
+import ./address
 import ./messages
 import ./music/board { Place, pad_count }
 import ./music/examples { Example }
@@ -57,10 +58,11 @@ fn revise(make_change: fn(edit Version), holder: Holder = :tap) {
   if holder == :tap or holder != @recorded_drag { @history.record(@version) }
   @recorded_drag = holder
   make_change(edit @version)
-  if @version.borrowed is none { save() } else { saving.update_address(@version) }
+  if @version.borrowed is none { save() } else { address.update(@version) }
 }
 
 fn save() {
+  address.update(@version)
   @set_aside = none
   saving.keep(@version)
 }

@@ -25,6 +25,13 @@ pub view Hint() {
   live open_pads = session.previews.count(preview => preview is not none)
   live message = if messages.latest is none { @standing_warning } else { messages.latest }
 
+  // A view's tasks start after those of the files, so a link's greeting doesn't replace this.
+  task report_unreadable {
+    run while saving.is_unreadable
+
+    messages.show("Your saved song couldn't be read, so this is a new one.", kind: :warning)
+  }
+
   <p class="hint" role="status">
     <span class.message={@message is not none} data-kind={@message?.kind.name}>
       {hint(session.song, @open_pads, message: @message?.text, phase: tapping.phase)}

@@ -2,8 +2,8 @@ import icons { Icon }
 import widgets/menus
 import ../music/rhythm { fastest, slowest }
 import ../playback
-import ../saving
 import ../session
+import ../sharing
 import ./help
 
 pub view Toolbar() {
@@ -39,10 +39,10 @@ pub view Toolbar() {
     <button class="ghost" disabled={@is_empty} on.click={session.clear()}>"Clear"</button>
     <menus.Menu class="ghost" disabled={@is_empty}>
       view label() { "Share" }
-      <menus.MenuItem on.click={saving.copy_link()}>
+      <menus.MenuItem on.click={sharing.copy_link()}>
         <Icon name={icons.link}/>"Copy a link"
       </menus.MenuItem>
-      <menus.MenuItem on.click={saving.download_midi()}>
+      <menus.MenuItem on.click={sharing.download_midi()}>
         <Icon name={icons.download}/>"Download as MIDI"
       </menus.MenuItem>
     </menus.Menu>
