@@ -16,15 +16,20 @@ import ./saving
 import ./sound/choir { Holder }
 import ./tapping
 
-var version = saving.saved_version()
+live storage = saving.saved_songs(on.outside_change: catch_up())
+pub live is_storage_unreadable = @storage.is_unreadable
+
+var version = @storage.songs()
 pub var history = undo.History<Version>.new(max_steps: 200)
 
 pub live song = @version.shown()
 pub live has_previous = @version.previous is not none
 
-// What this tab couldn't save before another tab did. It's here until this tab next saves.
-var set_aside: Version? = none
-pub live has_set_aside = @set_aside is not none
+// What became of this tab's latest changes. They're set aside if another tab saved before this one
+// could, and that's remembered until this one next saves.
+pub type SaveState = saved | failed | set_aside(Version)
+
+pub var save_state = SaveState.saved
 
 // The drag whose first change is the newest step in the history. The rest of its changes join that
 // step, so that one Undo takes back the whole drag.
@@ -63,8 +68,46 @@ fn revise(make_change: fn(edit Version), holder: Holder = :tap) {
 
 fn save() {
   address.update(@version)
-  @set_aside = none
-  saving.keep(@version)
+
+  // Another tab's save stands, even one that this tab hasn't been told of.
+  if @storage.take_news() is some(newest) {
+    set_changes_aside()
+    follow_other_tab(newest)
+  } else if @storage.write(@version) {
+    @save_state = :saved
+  } else {
+    // The hint reports the failure, once no message is in its way.
+    messages.dismiss()
+    @save_state = :failed
+  }
+}
+
+// Every tab has the same two songs, or a stale one would be saved over the newest.
+fn catch_up() {
+  newest = @storage.take_news() else return
+  if @save_state == :failed { set_changes_aside() }
+  follow_other_tab(newest)
+}
+
+fn set_changes_aside() {
+  messages.dismiss()
+  @save_state = :set_aside(@version.without_link())
+}
+
+fn follow_other_tab(take newest: Version) {
+  if @version.borrowed is none {
+    // Clearing the history here could lose a song that only Undo still has.
+    @history.record(@version)
+    interrupt()
+  } else {
+    // The change can't be seen, so Undo mustn't take it back. It leads to the newest song instead.
+    @history.clear()
+    if @save_state is :set_aside(unsaved) { @history.record(unsaved) }
+    @history.record(newest)
+  }
+
+  newest.borrowed = @version.borrowed
+  @version = newest
 }
 
 fn warn_if_replacing_own() {
@@ -99,29 +142,6 @@ pub fn borrow(shared: Shared?) {
   @history.record(@version)
   @version.borrowed = shared
   interrupt()
-}
-
-// Every tab has the same two songs, or a stale one would be saved over the newest.
-pub fn follow_other_tab(has_unsaved_changes: Bool) {
-  var newest = saving.saved_version()
-  if has_unsaved_changes {
-    messages.dismiss()
-    @set_aside = @version.without_link()
-  }
-
-  if @version.borrowed is none {
-    // Clearing the history here could lose a song that only Undo still has.
-    @history.record(@version)
-    interrupt()
-  } else {
-    // The change can't be seen, so Undo mustn't take it back. It leads to the newest song instead.
-    @history.clear()
-    if @set_aside is some(unsaved) { @history.record(unsaved) }
-    @history.record(newest)
-  }
-
-  newest.borrowed = @version.borrowed
-  @version = newest
 }
 
 // The chord that was sounding or being dragged may have gone.

@@ -31,7 +31,7 @@ pub fn Version.fragment(self) -> Text { @borrowed?.code else "" }
 pub fn Version.is_worth_keeping(self) -> Bool { not @own.steps.is_empty() and not is_example(@own) }
 
 // The player's song has become the previous one, unless it had no chords or was only an example.
-spec fn sets_aside(before: Version, after: Version) -> Bool {
+spec fn keeps_as_previous(before: Version, after: Version) -> Bool {
   is_nothing_to_lose = before.own.steps.is_empty() or is_example(before.own)
   after.previous == if is_nothing_to_lose { before.previous } else { some(before.own) }
 }
@@ -43,7 +43,7 @@ pub fn Version.change(edit self, take changed: Song) {
     and shared.song.steps == (old changed).steps
     and shared.song.rhythms == (old changed).rhythms
   claim if old @borrowed is not none and not only_browses {
-    sets_aside(old self, self)
+    keeps_as_previous(old self, self)
   } else {
     @previous == old @previous
   }
@@ -73,7 +73,7 @@ pub fn Version.open_example(edit self, example: Example) {
 }
 
 pub fn Version.clear(edit self) {
-  claim sets_aside(old self, self)
+  claim keeps_as_previous(old self, self)
   claim @borrowed is none and @own.steps.is_empty()
   claim @own.music_key == (old self).shown().music_key and @own.tempo == (old self).shown().tempo
 

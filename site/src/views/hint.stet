@@ -1,11 +1,13 @@
 import ../messages { Message }
 import ../music/song { Song, max_steps }
 import ../music/voices { Voice }
-import ../saving
 import ../session
 import ../tapping { Phase }
 
-const unsaved = Message { text: "Your changes couldn't be saved on this device.", kind: :warning }
+const failed_save = Message {
+  text: "Your changes couldn't be saved on this device.",
+  kind: :warning,
+}
 
 const set_aside = Message {
   text: "Another tab saved. Your unsaved changes were set aside, and Undo leads to them.",
@@ -13,12 +15,10 @@ const set_aside = Message {
 }
 
 // This lasts for as long as it's true, since the player may be looking at another tab.
-live standing_warning = if saving.is_unsaved {
-  some(unsaved)
-} else if session.has_set_aside {
-  some(set_aside)
-} else {
-  none
+live standing_warning = match session.save_state {
+  :saved => none
+  :failed => some(failed_save)
+  :set_aside(_) => some(set_aside)
 }
 
 pub view Hint() {
@@ -27,7 +27,7 @@ pub view Hint() {
 
   // A view's tasks start after those of the files, so a link's greeting doesn't replace this.
   task report_unreadable {
-    run while saving.is_unreadable
+    run while session.is_storage_unreadable
 
     messages.show("Your saved song couldn't be read, so this is a new one.", kind: :warning)
   }
