@@ -1,6 +1,7 @@
 // The song that's open, and everything that the player can do to it.
 import extra/undo
 import ./address
+import ./drags { Drag }
 import ./messages
 import ./music/board { Place, pad_count }
 import ./music/examples { Example }
@@ -31,37 +32,27 @@ pub type SaveState = saved | failed | set_aside(Version)
 
 pub var save_state = SaveState.saved
 
-// The drag whose first change is the newest step in the history. The rest of its changes join that
-// step, so that one Undo takes back the whole drag.
-var recorded_drag: Holder? = none
-
-// A slide of the speed counts as a drag, whichever pointer or key makes it.
-const speed_slide = Holder.keyboard("speed")
-
-// This counts the times that the song has been pulled from under the player, as by Undo.
-pub var interruptions = 0
-
 // What each pad would add if it were pressed now.
 pub live previews = List.filled_by(pad_count, place => @song.preview(place))
 
 pub live sounding_step = if choir.sounding is some(at) { @song.steps.get(at) } else { none }
 
-// Every edit goes through here. `holder` is the drag that it's part of, if there is one.
-fn change<R>(make_change: fn(edit Song) -> R, holder: Holder = :tap) -> R {
+// Edits the song that's showing. `drag` is the one that the edit is part of, if any. Clear, an
+// example and bringing back a song put another in its place, so they call `revise` themselves.
+fn change<R>(make_change: fn(edit Song) -> R, drag: Drag? = none) -> R {
   var changed = copy @song
   outcome = make_change(edit changed)
   if changed == @song { return outcome }
 
   if not changed.has_same_music(@song) { warn_if_replacing_own() }
-  revise(it => it.change(changed), holder)
+  revise(it => it.change(changed), drag)
   outcome
 }
 
 // Makes a step that Undo can take back, and saves it unless the song is still borrowed.
-fn revise(make_change: fn(edit Version), holder: Holder = :tap) {
+fn revise(make_change: fn(edit Version), drag: Drag? = none) {
   tapping.abandon()
-  if holder == :tap or holder != @recorded_drag { @history.record(@version) }
-  @recorded_drag = holder
+  if drags.begins_step(drag) { @history.record(@version) }
   make_change(edit @version)
   if @version.borrowed is none { save() } else { address.update(@version) }
 }
@@ -119,8 +110,6 @@ fn warn_if_replacing_own() {
   }
 }
 
-pub fn begin_drag() { @recorded_drag = none }
-
 pub fn go_back() {
   if @history.undo(edit @version) { settle() }
 }
@@ -146,18 +135,18 @@ pub fn borrow(shared: Shared?) {
 
 // The chord that was sounding or being dragged may have gone.
 fn interrupt() {
-  @recorded_drag = none
-  @interruptions += 1
+  drags.close_step()
+  drags.end_on_stage()
   playback.stop()
 }
 
-pub fn sound(at: Int, holder: Holder) {
+pub fn sound(at: Int, holder: Holder = :nothing) {
   step = @song.steps.get(at) else return
   playback.give_way()
   choir.sing(at, step.voicing, holder)
 }
 
-fn sound_latest(holder: Holder) { sound(@song.steps.size - 1, holder) }
+fn sound_latest(holder: Holder = :nothing) { sound(@song.steps.size - 1, holder) }
 
 pub fn choose_key(music_key: MusicKey) {
   change(it => { it.music_key = music_key })
@@ -173,8 +162,8 @@ pub fn transpose(direction: Direction) {
   change(it => { it = copy moved })
 
   // A drag would go on to put its note back at the old pitch.
-  @interruptions += 1
-  if not playback.is_playing { sound_latest(:tap) }
+  drags.end_on_stage()
+  if not playback.is_playing { sound_latest() }
 }
 
 // Says why this chord can't be moved.
@@ -190,15 +179,15 @@ fn obstacle(at: Int, direction: Direction) -> Text {
 }
 
 pub fn slide_tempo(tempo: Tempo) {
-  change(it => { it.tempo = tempo }, speed_slide)
+  change(it => { it.tempo = tempo }, Drag.speed)
 }
 
-pub fn press(place: Place, holder: Holder) {
+pub fn press(place: Place, holder: Holder = :nothing) {
   was_full = @song.steps.size == max_steps
   if not change(it => it.press(place)) { return }
 
   // The oldest chord has gone, so the others have shifted under any drag.
-  if was_full { @interruptions += 1 }
+  if was_full { drags.end_on_stage() }
   sound_latest(holder)
 }
 
@@ -220,7 +209,7 @@ fn retime(make_change: fn(edit Song)) {
   change(it => make_change(edit it))
 
   // The chords have shifted under any drag, which would go on to draw on the wrong one.
-  @interruptions += 1
+  drags.end_on_stage()
 }
 
 pub fn clear() {
@@ -246,35 +235,45 @@ pub fn toggle_pin(voice: Voice) {
 
 pub fn unpin(at: Int, voice: Voice) { change(it => it.unpin(at, voice)) }
 
-pub fn pin_toward(voice: Voice, aim: Aim, holder: Holder) {
+pub fn step_pin(voice: Voice, aim: Aim) {
+  if pin_toward(voice, aim) { sound_latest() }
+}
+
+pub fn slide_pin(voice: Voice, note: Int, pointer: Int) {
+  if pin_toward(voice, :near(note), Drag.pointer(pointer)) { sound_latest(:pointer(pointer)) }
+}
+
+// Returns whether the pin has moved.
+fn pin_toward(voice: Voice, aim: Aim, drag: Drag? = none) -> Bool {
   pins_before = @song.pins()
-  change(it => it.pin_toward(voice, aim), holder)
-  if @song.pins() != pins_before { sound_latest(holder) }
+  change(it => it.pin_toward(voice, aim), drag)
+  @song.pins() != pins_before
 }
 
 pub fn bend_melody(at: Int, aim: Aim) {
   change(it => it.bend_melody(at, aim))
-  sound(at, :tap)
+  sound(at)
 }
 
 pub fn erase_melody(at: Int) {
-  if change(it => it.set_melody(at, none)) { sound(at, :tap) }
+  if change(it => it.set_melody(at, none)) { sound(at) }
 }
 
 pub fn extend_melody(aim: Aim) {
-  if change(it => it.extend_melody(aim)) { sound_latest(:tap) }
+  if change(it => it.extend_melody(aim)) { sound_latest() }
 }
 
-pub fn start_stroke(spot: Spot, holder: Holder) -> Stroke {
-  begin_drag()
-  stroke = change(it => Stroke.start(edit it, spot), holder)
-  sound(stroke.at, holder)
+pub fn start_stroke(spot: Spot, pointer: Int) -> Stroke {
+  drags.close_step()
+  stroke = change(it => Stroke.start(edit it, spot), Drag.pointer(pointer))
+  sound(stroke.at, :pointer(pointer))
   stroke
 }
 
-pub fn continue_stroke(take stroke: Stroke, spot: Spot, holder: Holder) -> Stroke {
+pub fn continue_stroke(take stroke: Stroke, spot: Spot, pointer: Int) -> Stroke {
   before = (stroke.at, @song.steps.get(stroke.at)?.voicing)
-  change(it => stroke.move_to(edit it, spot), holder)
-  if (stroke.at, @song.steps.get(stroke.at)?.voicing) != before { sound(stroke.at, holder) }
+  change(it => stroke.move_to(edit it, spot), Drag.pointer(pointer))
+  after = (stroke.at, @song.steps.get(stroke.at)?.voicing)
+  if after != before { sound(stroke.at, :pointer(pointer)) }
   stroke
 }

@@ -58,7 +58,7 @@ pub fn tap() {
   }
 
   if session.song.steps.get(at) is some(step) {
-    choir.sing(at, step.voicing, :playback)
+    choir.sing(at, step.voicing, :tapping)
   } else {
     finish()
     linger()

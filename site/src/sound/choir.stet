@@ -4,8 +4,8 @@ import ./speaker { Speaker }
 
 const afterglow = 900ms
 
-// What's keeping a chord sounding. A `tap` is over as soon as it begins.
-pub type Holder = pointer(id: Int) | keyboard(code: Text) | playback | tap
+// What's keeping a chord sounding. If `nothing` is, the chord is let go as soon as it begins.
+pub type Holder = pointer(id: Int) | keyboard(code: Text) | playback | tapping | nothing
 
 // Where in the song the chord that's sounding is.
 pub var sounding: Int? = none
@@ -16,7 +16,7 @@ pub fn sing(at: Int, voicing: Voicing, holder: Holder) {
   Speaker.sing(voicing)
   @sounding = at
   @latest_holder = holder
-  if holder == :tap { let_go(holder) }
+  if holder == :nothing { let_go(holder) }
 }
 
 // A finger that lifts after another has come down doesn't end the newer chord.
@@ -44,6 +44,6 @@ pub fn hush() {
 task let_go_on_leaving {
   loop {
     await Window.wait_for(["blur"])
-    if @latest_holder is some(holder) and holder != :playback { let_go(holder) }
+    if @latest_holder is some(holder) and holder is :pointer(_) | :keyboard(_) { let_go(holder) }
   }
 }

@@ -22,11 +22,7 @@ pub view Column(at: Int, step: Step, rhythm: Rhythm, from: Voicing, on.grip: Int
     style.--length={in_columns(chord_width(rhythm))}
     style.--rest={in_columns(rest_width(rhythm))}
   >
-    <div
-      class="beads"
-      role="presentation"
-      on.click={if event.target_is_self { session.sound(at, :tap) }}
-    >
+    <div class="beads" role="presentation" on.click={if event.target_is_self { session.sound(at) }}>
       <div
         class="grip"
         role="slider"
@@ -43,8 +39,8 @@ pub view Column(at: Int, step: Step, rhythm: Rhythm, from: Voicing, on.grip: Int
         on.keydown={
           if aiming.by_arrow(event, @soprano) is some(aim) { session.bend_melody(at, aim) }
         }
-        on.keydown.enter={session.sound(at, :tap)}
-        on.keydown.space.prevent={if not tapping.is_on { session.sound(at, :tap) }}
+        on.keydown.enter={session.sound(at)}
+        on.keydown.space.prevent={if not tapping.is_on { session.sound(at) }}
       ></div>
       for voice in Voice.all { <Bead voice={voice} step={step} from={from}/> }
     </div>

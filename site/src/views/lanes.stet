@@ -1,5 +1,6 @@
 // Each voice has a lane at the end of the stage, which shows its range and lets the player pin it.
 import icons { Icon }
+import ../drags
 import ../music/pitch { Note }
 import ../music/step { Step }
 import ../music/voices { Voice }
@@ -29,7 +30,7 @@ view Lane(voice: Voice) {
     step = @latest else return
     @dragging_pointer = event.id
     @offset = offset_from_knob(event, step.voicing.get(voice))
-    session.begin_drag()
+    drags.close_step()
     follow(event)
   }
 
@@ -41,11 +42,11 @@ view Lane(voice: Voice) {
     }
 
     note = aiming.note_under(PointerEvent { ..event, y: event.y - @offset })
-    session.pin_toward(voice, :near(note), :pointer(event.id))
+    session.slide_pin(voice, note, event.id)
   }
 
-  task drop_when_interrupted {
-    restart on session.interruptions
+  task drop_when_ended {
+    restart on drags.times_ended
 
     @dragging_pointer = none
   }
@@ -97,9 +98,7 @@ view Knob(voice: Voice, step: Step) {
     aria-valuenow={@note}
     aria-valuetext={step.request.pad.spell_with_octave(@note)}
     style.top="{percent_down(@note)}%"
-    on.keydown={
-      if aiming.by_arrow(event, @note) is some(aim) { session.pin_toward(voice, aim, :tap) }
-    }
+    on.keydown={if aiming.by_arrow(event, @note) is some(aim) { session.step_pin(voice, aim) }}
   >
     {step.request.pad.spell(@note)}
   </div>

@@ -51,7 +51,7 @@ view PadButton(pad: Pad) {
     // With this handler the pad follows the pointer, so a release outside the window is heard.
     on.pointermove={}
     // A click with no count comes from a key or a screen reader, and had no pointerdown before it.
-    on.click={if event.click_count == 0 { session.press(pad.place, :tap) }}
+    on.click={if event.click_count == 0 { session.press(pad.place) }}
   >
     if session.song.voicing() is some(from) and session.previews[pad.place] is some(next) {
       <Moves from={from} to={next.voicing}/>

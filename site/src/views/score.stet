@@ -2,6 +2,7 @@
 import browser
 import icons { Icon }
 import page
+import ../drags
 import ../music/rhythm { Rhythm }
 import ../music/step { Step }
 import ../music/stroke { Spot, Stroke }
@@ -50,7 +51,7 @@ pub view Score(latest: Step) {
     }
 
     hold_still(placing)
-    stroke = session.start_stroke(spot_under(event, placing), :pointer(event.id))
+    stroke = session.start_stroke(spot_under(event, placing), event.id)
     @drag = Drag { pointer: event.id, placing, stroke }
   }
 
@@ -58,7 +59,7 @@ pub view Score(latest: Step) {
     if not aiming.is_held(event) { drop(event) }
     if @drag is some(drag) and drag.pointer == event.id {
       spot = spot_under(event, drag.placing)
-      stroke = session.continue_stroke(drag.stroke, spot, :pointer(event.id))
+      stroke = session.continue_stroke(drag.stroke, spot, event.id)
       @drag = Drag { ..drag, stroke }
     }
   }
@@ -67,8 +68,8 @@ pub view Score(latest: Step) {
     if @drag?.pointer == event.id { @drag = none }
   }
 
-  task drop_when_interrupted {
-    restart on session.interruptions
+  task drop_when_ended {
+    restart on drags.times_ended
 
     @drag = none
   }

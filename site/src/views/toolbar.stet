@@ -1,5 +1,6 @@
 import icons { Icon }
 import widgets/menus
+import ../drags
 import ../music/rhythm { fastest, slowest }
 import ../playback
 import ../session
@@ -67,7 +68,7 @@ view Speed() {
       on.pointerdown={@is_sliding = false}
       on.keydown={@is_sliding = event.repeat}
       on.input={
-        if not @is_sliding { session.begin_drag() }
+        if not @is_sliding { drags.close_step() }
         @is_sliding = true
         session.slide_tempo(value)
       }
