@@ -3,7 +3,7 @@ import ./board { Pad, Place, pad_count }
 import ./keys { MusicKey }
 import ./pitch { Note }
 import ./rhythm { Rhythm, Tempo }
-import ./song { Song }
+import ./song { Song, max_steps }
 import ./stroke { Spot, Stroke }
 import ./transpose { Direction }
 import ./voices { Voice, Voicing }
@@ -87,6 +87,12 @@ pub fn tune(song: Song) -> Text {
   song.steps.map(step => name_of(step.voicing.soprano)).join(" ")
 }
 
+// A place over chords of one beat, where the first bead is at 0.0 and the second at 1.0.
+pub fn spot_along(beads: F64, height: Int) -> Spot {
+  column = beads.round().to_int_clamped(0, max_steps)
+  Spot { column, offset: beads - F64(column), note: height }
+}
+
 // Everything that a player can do to a song, for tests that generate their own.
 pub type Move =
   | press(Place)
@@ -115,8 +121,8 @@ pub fn played(moves: [Move]) -> Song {
         song.transpose(direction) catch _ { break }
       }
       :drag(from, to, wanted) => {
-        var stroke = Stroke.start(edit song, Spot { time: F64(from) / 20.0 - 1.0, note: 72 })
-        stroke.move_to(edit song, Spot { time: F64(to) / 20.0 - 1.0, note: wanted })
+        var stroke = Stroke.start(edit song, spot_along(F64(from) / 20.0 - 1.0, 72))
+        stroke.move_to(edit song, spot_along(F64(to) / 20.0 - 1.0, wanted))
       }
     }
   }

@@ -1,21 +1,28 @@
 // Turns a drag across the stage into melody notes.
-import ./song { Song, draws_within, keeps_chords, max_steps }
+import ./song { Song, draws_within, keeps_chords }
 import ./step { Step }
 
-// A place on the stage. `time` counts chords, so the first bead is at 0.0 and the second at 1.0.
-// It may be outside the song, and the note may be outside the soprano's range.
-// A long chord or a rest reaches further from its bead than `time` can, by `overhang`.
-pub data Spot { time: F64, note: Int, overhang: F64 = 0.0 }
+// A place on the stage, `offset` to the right of its column's bead, in widths of a one-beat chord.
+// Past the song's end, the columns are those that the pencil would add. The note may be outside the
+// soprano's range.
+pub data Spot { column: Size, offset: F64, note: Int, is_past_end: Bool = false }
 
-// A place in column `at`, this far to the right of its bead.
-pub fn Spot.beside(at: Int, offset: F64, note: Int) -> Spot {
-  within = offset.clamp(-0.49, 0.49)
-  Spot { time: F64(at) + within, note, overhang: (offset - within).abs() }
+// A quick drag is filled in as if the beads were all one apart. A long chord or a rest reaches
+// further than halfway to the next bead, so an offset in the song counts as no more than this.
+const just_under_half = 0.49
+
+fn Spot.counted_offset(self) -> F64 {
+  if @is_past_end { @offset } else { @offset.clamp(-just_under_half, just_under_half) }
 }
 
-fn Spot.column(self) -> Int { @time.round().to_int_clamped(0, max_steps) }
+// Where the spot is for that filling in. The first bead is at 0.0, and the second at 1.0.
+fn Spot.along(self) -> F64 { F64(@column) + @counted_offset() }
 
-fn Spot.distance_to_bead(self) -> F64 { (@time - F64(@column())).abs() + @overhang }
+// This is the offset's size. It's added up in two parts because its rounding decides an exact tie
+// with the slack, so `@offset.abs()` would land a few drags on other notes.
+fn Spot.distance_to_bead(self) -> F64 {
+  (@along() - F64(@column)).abs() + (@offset - @counted_offset()).abs()
+}
 
 // A bead is left behind once the pointer has drawn this many columns away from it. If it followed
 // to the edge of its column, every peak in a melody would be pulled halfway down again.
@@ -53,7 +60,7 @@ spec fn Stroke.settled(self, song: Song) -> Int {
 }
 
 spec fn draws_between(before: Song, after: Song, from: Spot, to: Spot) -> Bool {
-  draws_within(before, after, min(from.column(), to.column()), max(from.column(), to.column()))
+  draws_within(before, after, min(from.column, to.column), max(from.column, to.column))
 }
 
 // Each chord that the pointer has left behind has a melody note, so only the player can move it.
@@ -72,9 +79,9 @@ spec fn keeps_other_notes(before: Song, after: Song, at: Int) -> Bool {
 pub fn Stroke.start(edit song: Song, spot: Spot) -> Stroke {
   claim result.settled(song) >= old song.steps.size
   claim keeps_chords(old song, song, old song.steps.size)
-  claim result.spot.column() == spot.column() and draws_between(old song, song, spot, spot)
+  claim result.spot.column == spot.column and draws_between(old song, song, spot, spot)
 
-  at = spot.column()
+  at = spot.column
   var stroke = Stroke { at, note: spot.note, closest: spot.distance_to_bead(), spot }
   is_on_ribbon =
     song.steps.get(at) is some(step) and (step.voicing.soprano - spot.note).abs() <= ribbon_reach
@@ -86,19 +93,19 @@ pub fn Stroke.move_to(edit self, edit song: Song, to: Spot) {
   // A chord that's settled stays so. These hold whatever was done to the song since the last move.
   claim @settled(song) >= old @settled(song)
   claim keeps_chords(old song, song, old @settled(song))
-  claim @spot.column() == to.column() and draws_between(old song, song, old @spot, to)
-  claim leaves_melody(old song, song, old @spot.column(), to.column())
+  claim @spot.column == to.column and draws_between(old song, song, old @spot, to)
+  claim leaves_melody(old song, song, old @spot.column, to.column)
 
   from = replace(edit @spot, to)
-  if to.column() != from.column() {
+  if to.column != from.column {
     @is_in_first_column = false
-    @take_back_drift(edit song, from.column())
+    @take_back_drift(edit song, from.column)
   }
 
   @fill_between(edit song, from, to)
 
   distance = to.distance_to_bead()
-  @closest = if to.column() == from.column() { min(@closest, distance) } else { distance }
+  @closest = if to.column == from.column { min(@closest, distance) } else { distance }
   @follow(edit song, to)
 }
 
@@ -110,14 +117,14 @@ fn Stroke.follow(edit self, edit song: Song, to: Spot) {
 
   if to.distance_to_bead() <= @closest + slack {
     // A new height near the bead is there to stay.
-    if @undrifted?.note != to.note { @take_back_drift(edit song, to.column()) }
+    if @undrifted?.note != to.note { @take_back_drift(edit song, to.column) }
   } else if not @is_in_first_column {
     return
   } else if @undrifted is none and to.note != @note {
     @undrifted = Undrifted { song, note: @note }
   }
 
-  if (to.column(), to.note) != (@at, @note) { @touch(edit song, to.column(), to.note) }
+  if (to.column, to.note) != (@at, @note) { @touch(edit song, to.column, to.note) }
 }
 
 // This may leave the chord without a melody note, as it was, so the caller has to draw one.
@@ -163,14 +170,14 @@ fn Stroke.fill_between(edit self, edit song: Song, from: Spot, to: Spot) {
   claim @settled(song) >= old @settled(song)
   claim keeps_chords(old song, song, old @settled(song))
   claim identical(@spot, old @spot) and draws_between(old song, song, from, to)
-  claim leaves_melody(old song, song, from.column(), to.column())
+  claim leaves_melody(old song, song, from.column, to.column)
 
-  var at = from.column()
-  while at != to.column() {
-    invariant min(from.column(), to.column()) <= at <= max(from.column(), to.column())
-    invariant leaves_melody(old song, song, from.column(), at)
+  var at = from.column
+  while at != to.column {
+    invariant min(from.column, to.column) <= at <= max(from.column, to.column)
+    invariant leaves_melody(old song, song, from.column, at)
 
-    progress = (F64(at) - from.time) / (to.time - from.time)
+    progress = (F64(at) - from.along()) / (to.along() - from.along())
     if progress > 0.0 {
       note = F64(from.note) + F64(to.note - from.note) * progress
       @touch(edit song, at, note.round().to_int_clamped(0, 127))
@@ -179,7 +186,7 @@ fn Stroke.fill_between(edit self, edit song: Song, from: Spot, to: Spot) {
       @touch(edit song, at, step.voicing.soprano)
     }
 
-    at += if at < to.column() { 1 } else { -1 }
+    at += if at < to.column { 1 } else { -1 }
   }
 }
 

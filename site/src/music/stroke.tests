@@ -1,9 +1,9 @@
-import ./helpers { Move, chords_of, note, played, press_all, rhythm_of, song_of, tune }
+import ./helpers { Move, chords_of, note, played, press_all, rhythm_of, song_of, spot_along, tune }
 import ./keys { MusicKey }
 import ./rhythm { Rhythm }
 import ./voices { Voice }
 
-fn spot(time: F64, name: Str) -> Spot { Spot { time, note: note(name) } }
+fn spot(beads: F64, name: Str) -> Spot { spot_along(beads, note(name)) }
 
 fn drawn(chords: Str, path: [Spot]) -> Song {
   var song = song_of(chords)
@@ -126,7 +126,7 @@ type Height = Int where 58 <= it <= 83
 data Point { drift: Drift, note: Height }
 
 fn Point.in_column(self, at: Int) -> Spot {
-  Spot { time: F64(at) + F64(@drift) / 100.0, note: @note }
+  Spot { column: at, offset: F64(@drift) / 100.0, note: @note }
 }
 
 test "in the column where a drag began, even the pencil's, drifting changes nothing" (
@@ -138,10 +138,10 @@ test "in the column where a drag began, even the pencil's, drifting changes noth
   var song = played(moves), plain_song = played(moves)
   at = Int(place) % (song.steps.size + 1)
   var stroke = Stroke.start(edit song, first.in_column(at))
-  var straight = Stroke.start(edit plain_song, Spot { time: F64(at), note: first.note })
+  var straight = Stroke.start(edit plain_song, Spot { column: at, offset: 0.0, note: first.note })
   for point in rest + [first] {
     stroke.move_to(edit song, point.in_column(at))
-    straight.move_to(edit plain_song, Spot { time: F64(at), note: point.note })
+    straight.move_to(edit plain_song, Spot { column: at, offset: 0.0, note: point.note })
     expect song.steps.get(at) == plain_song.steps.get(at)
     expect song.steps.map(step => step.request) == plain_song.steps.map(step => step.request)
   }
@@ -152,9 +152,9 @@ fn move_by_beads(edit stroke: Stroke, edit song: Song, to: Spot) {
   from = replace(edit stroke.spot, to)
   stroke.fill_between(edit song, from, to)
   distance = to.distance_to_bead()
-  if to.column() != from.column() or distance < stroke.closest { stroke.closest = distance }
-  if distance <= stroke.closest + 0.2 and (to.column(), to.note) != (stroke.at, stroke.note) {
-    stroke.touch(edit song, to.column(), to.note)
+  if to.column != from.column or distance < stroke.closest { stroke.closest = distance }
+  if distance <= stroke.closest + 0.2 and (to.column, to.note) != (stroke.at, stroke.note) {
+    stroke.touch(edit song, to.column, to.note)
   }
 }
 
@@ -176,7 +176,7 @@ test "once a drag has left its column, only the heights near the beads have coun
   for to in path {
     stroke.move_to(edit song, to)
     move_by_beads(edit model, edit model_song, to)
-    if to.column() != at { has_left = true }
+    if to.column != at { has_left = true }
     if has_left { expect song == model_song }
   }
 }

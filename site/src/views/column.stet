@@ -35,6 +35,7 @@ pub view Column(at: Int, step: Step, rhythm: Rhythm, from: Voicing, on.grip: Int
         aria-valuetext={step.request.pad.spell_with_octave(@soprano)}
         style.height="{@grip_height}%"
         on.pointerdown={on.grip(event.id)}
+        // With this handler the grip follows the pointer, so the sheet hears the whole drag.
         on.pointermove={}
         on.keydown={
           if aiming.by_arrow(event, @soprano) is some(aim) { session.bend_melody(at, aim) }

@@ -1,6 +1,7 @@
 // Where the chords lie along the stage. A chord of one beat with no rest is one column wide, and
 // the numbers here are in hundredths of that.
 import ../music/rhythm { Rhythm }
+import ../music/song { max_steps }
 import ../music/stroke { Spot }
 
 pub const column_width = 100
@@ -26,11 +27,14 @@ pub fn spot_at(rhythms: [Rhythm], x: F64, note: Int) -> Spot {
   var start = 0
   for at, rhythm in rhythms {
     if x < in_columns(start + full_width(rhythm)) {
-      return Spot.beside(at, x - in_columns(start + head_width(rhythm) / 2), note)
+      return Spot { column: at, offset: x - in_columns(start + head_width(rhythm) / 2), note }
     }
 
     start += full_width(rhythm)
   }
 
-  Spot { time: F64(rhythms.size) + x - in_columns(start) - 0.5, note }
+  // Each of those is one column wide, with its bead in the middle.
+  beads = F64(rhythms.size) + x - in_columns(start) - 0.5
+  column = beads.round().to_int_clamped(0, max_steps)
+  Spot { column, offset: beads - F64(column), note, is_past_end: true }
 }

@@ -25,3 +25,15 @@ test "a tune keeps its first note and its peak, however long their chords and re
   stroke.drag(edit song, path[0], path[1..])
   expect tune(song) == "C5 G5 C5"
 }
+
+test "a bead that's left by exactly the slack follows the pointer or not, as its rounding has it" {
+  var song = in_rhythm("C C C C C", "0.5 0.5 0.5 0.5 0.5")
+
+  // The last bead is at 3.6, and each pair of places is 0.2 further from it the second time.
+  (near, far, last_note) = each((3.62, 3.82, "E5"), (3.45, 3.95, "G5"))
+  path = [(2.8, "E5"), (near, "E5"), (far, "G5")].map(
+    ((x, name)) => spot_at(song.rhythms, x, note(name))
+  )
+  stroke.drag(edit song, path[0], path[1..])
+  expect tune(song).ends_with(last_note)
+}
