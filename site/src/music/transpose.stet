@@ -93,7 +93,7 @@ pub fn moved_step(step: Step, direction: Direction, from: Voicing?) -> Step? {
 
   request = moved_request(step, direction)
   wanted = moved_voicing(step, direction)
-  proof keeps_the_rules(step, request, wanted, rise)
+  proof stays_allowed(step, request, wanted, rise)
   Step.checked(request, wanted) else nearest_to(wanted, request, from)
 }
 
@@ -155,7 +155,7 @@ fn moved_voicing(step: Step, direction: Direction) -> Voicing {
 }
 
 // Apart from the ranges, the rules are the same in every key. The rest of this file proves that.
-proof fn keeps_the_rules(step: Step, request: Request, wanted: Voicing, rise: Int) {
+proof fn stays_allowed(step: Step, request: Request, wanted: Voicing, rise: Int) {
   require rise is 1 | -1 and is_moved_request(step.request, request, rise)
   require every voice: Voice { wanted.get(voice) == step.voicing.get(voice) + rise }
   claim if has_room(step, rise) { Step.checked(request, wanted) is not none }
