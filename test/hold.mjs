@@ -5,8 +5,8 @@ import { test } from "node:test";
 import { between, decibels, level, strength } from "./listen/measure.mjs";
 import { perform, pinnedChord } from "./listen/perform.mjs";
 
-// Fifths of a second, each of which overlaps the next by half.
-function fifths(voice, from, to) {
+// Slices of the sound, 0.2 seconds long, each of which overlaps the next by half.
+function slices(voice, from, to) {
   const parts = [];
   for (let at = from; at + 0.2 <= to; at += 0.1) parts.push(between(voice, at, at + 0.2));
   return parts;
@@ -14,7 +14,7 @@ function fifths(voice, from, to) {
 
 // How many decibels lie between the strongest of them and the weakest.
 function swing(voice, from, to, measure) {
-  const sizes = fifths(voice, from, to).map(measure);
+  const sizes = slices(voice, from, to).map(measure);
   return decibels(Math.max(...sizes) / Math.min(...sizes));
 }
 
@@ -37,7 +37,7 @@ test("the bass holds E2 steady for 30 seconds, loud and warm, under shimmering v
   const overtone = semitones => part => strength(part, 40 + semitones);
   const sizes = [[level, -25.8], [overtone(0), -24.3], [overtone(12), -32], [overtone(19), -35.7]];
   for (const [measure, wanted] of sizes) {
-    const heard = decibels(level(fifths(bass, 4, 32).map(measure)));
+    const heard = decibels(level(slices(bass, 4, 32).map(measure)));
     assert(Math.abs(heard - wanted) < 1, `the bass should have ${wanted} dB, and not ${heard}`);
   }
 });

@@ -1,23 +1,5 @@
 // Opens the built page in Chromium, and works it by the browser's own input, in real time.
-import { spawn } from "node:child_process";
-import { once } from "node:events";
-import { existsSync, mkdtempSync, readFileSync, rmSync } from "node:fs";
-import { createServer } from "node:http";
-import { tmpdir } from "node:os";
-import { extname, join } from "node:path";
-
-const types = { ".html": "text/html", ".js": "text/javascript", ".css": "text/css" };
-
-function serve() {
-  const server = createServer((request, response) => {
-    const file = join(process.env.SITE, request.url === "/" ? "index.html" : request.url);
-    const type = types[extname(file)];
-    if (type === undefined || !existsSync(file)) return response.end();
-    response.setHeader("content-type", `${type}; charset=utf-8`);
-    response.end(readFileSync(file));
-  });
-  return server.listen(0, "127.0.0.1");
-}
+import { withChromium } from "../chromium/launch.mjs";
 
 // Gives a function that sends a command of the DevTools protocol, and waits for its answer.
 function connect(chromium) {
@@ -92,22 +74,8 @@ async function open(command, address, { width, height, isTouch }) {
   };
 }
 
-export async function withTab(device, use) {
-  const server = serve();
-  await once(server, "listening");
-  const profile = mkdtempSync(join(tmpdir(), "drag-"));
-  const flags = ["--headless", "--no-sandbox", "--disable-background-networking", "--mute-audio"];
-  const chromium = spawn(
-    process.env.CHROME_PATH ?? "chromium",
-    [...flags, "--remote-debugging-pipe", `--user-data-dir=${profile}`],
-    { stdio: ["ignore", "ignore", "ignore", "pipe", "pipe"], detached: true },
-  );
-  try {
-    await use(await open(connect(chromium), `http://127.0.0.1:${server.address().port}/`, device));
-  } finally {
-    process.kill(-chromium.pid, "SIGKILL");
-    await once(chromium, "exit");
-    server.close();
-    rmSync(profile, { recursive: true, force: true, maxRetries: 10 });
-  }
+export function withTab(device, use) {
+  const args = () => ["--mute-audio", "--remote-debugging-pipe"];
+  return withChromium({ args }, async ({ chromium, address }) =>
+    use(await open(connect(chromium), address, device)));
 }
