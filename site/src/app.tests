@@ -1,5 +1,5 @@
 import test_tabs { css, open_tab }
-import ./helpers { chords_shown, notes_along, open_device, play, ribbon }
+import ./helpers { chords_shown, notes_along, open_device, play, point_to, ribbon, song_saved }
 import ./music/helpers as music_helpers
 import ./music/song_code
 
@@ -25,6 +25,26 @@ test "each press adds a chord, and the ribbons and beads show each voice's path"
   expect ribbon(tab, :tenor) == "G3 A3 G3 G3"
   expect ribbon(tab, :bass) == "C3 F2 G2 C3"
   expect tab.texts(css(".column .voice-alto")) == ["E", "F", "F", "E"]
+}
+
+test "the README's first song goes as it says" {
+  set_time_limit(120s)
+  tab = open_device("/", is_still: true)
+  play(tab, "C F G7 C")
+  expect music_helpers.notes_of(song_saved(tab))
+    == "C3 G3 E4 C5, F2 A3 F4 C5, G2 G3 F4 B4, C3 G3 E4 C5"
+  tab.click("Pin the alto")
+  expect tab.texts(css(".hint")) == ["Pinned: alto on E. 8 pads fit. Unpin to get the rest back."]
+  expect tab.count(css(".pad[aria-disabled=true] .mood", text: "has no E")) == 21 - 8
+  play(tab, "Am")
+  expect music_helpers.notes_of(song_saved(tab)).ends_with(", A2 A3 E4 C5")
+  point_to(tab, 0, "C5")
+  tab.pointer_down()
+  point_to(tab, 0, "D5")
+  tab.pointer_up()
+  expect ribbon(tab, :soprano) == "D5 C5 B4 C5 C5"
+  tab.click("Play")
+  expect tab.is_visible("Stop")
 }
 
 test "a bead spells its note as its own chord does" {
